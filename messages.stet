@@ -1,0 +1,63 @@
+// What a coordinator and its caller say to each other.
+import ./tree { Participant }
+
+// After `quit`, a participant is no longer registered. After `suspend`, it still is.
+pub type Kind = suspend | quit
+
+// A request to close a participant and everything inside it.
+pub type Request { internal number: Int, pub readonly target: Participant, pub readonly kind: Kind }
+
+pub Request is Equal
+
+internal fn Request.new(number: Int, target: Participant, kind: Kind) -> Request {
+  Request { number, target, kind }
+}
+
+// Asks one participant whether it may be closed. An answer has to quote its poll, so that a late
+// answer to an earlier one isn't taken for agreement.
+pub type Poll {
+  internal number: Int,
+  pub readonly participant: Participant,
+  pub readonly kind: Kind,
+}
+
+pub Poll is Equal
+
+internal fn Poll.new(number: Int, participant: Participant, kind: Kind) -> Poll {
+  Poll { number, participant, kind }
+}
+
+pub type Answer =
+  | agree         // Nothing would be lost.
+  | object(Text)  // The close has to be canceled, for this reason.
+
+// Something that the caller has to do.
+pub type Notice =
+  | prepare(Poll)  // Tell the participant to prepare, and bring back its answer.
+  | close(Teardown)
+  | cancel(Cancellation)
+
+// Tell each step's participant to close, in order. Children come before their parents, and
+// otherwise the last to register comes first. `requests` are the ones that this fulfills.
+pub data Teardown { requests: List<Request>, steps: List<Step> }
+
+pub data Step { participant: Participant, kind: Kind }
+
+// Tell each of `carry_on` to carry on. They're the ones that were told to prepare, parents first.
+pub data Cancellation {
+  requests: List<Request>,
+  objector: Participant,
+  objector_name: Text,
+  cause: Cause,
+  carry_on: List<Participant>,
+}
+
+pub type Cause = objected(Text)
+
+Cancellation is Shown {
+  fn text(self) -> Text {
+    match @cause {
+      :objected(reason) => "{@objector_name} objected: {reason}"
+    }
+  }
+}

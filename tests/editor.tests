@@ -1,0 +1,79 @@
+// A small editor for the tests to close. It refers to participants by name, and writes each notice
+// as a line of text.
+//
+//     app
+//       window
+//         notes
+//         draft
+//       terminal
+import closing { Answer, Coordinator, Kind, Notice, Participant, Poll, Request }
+
+pub type Editor {
+  pub coordinator: Coordinator,
+  participants: Map<Text, Participant> = Map(),
+  names: Map<Participant, Text> = Map(),
+  pub readonly polls: Map<Text, Poll> = Map(),  // Each participant's latest.
+  pub readonly ended: List<Request> = [],
+}
+
+pub fn Editor.new() -> Editor {
+  var editor = Editor { coordinator: Coordinator.new() }
+  editor.register("app", none)
+  editor.register("window", "app")
+  editor.register("notes", "window")
+  editor.register("draft", "window")
+  editor.register("terminal", "app")
+  editor
+}
+
+pub fn Editor.id(self, name: Str) -> Participant { @participants[name] }
+
+pub fn Editor.register(edit self, name: Str, parent: Str?) {
+  participant = @coordinator.register(name, parent.map(outer => @id(outer)))
+  @participants[name] = participant
+  @names[participant] = name
+}
+
+pub fn Editor.request(edit self, name: Str, kind: Kind) -> ignorable Request {
+  @coordinator.request(@id(name), kind)
+}
+
+pub fn Editor.answer(edit self, name: Str, answer: Answer) -> ignorable Bool {
+  @coordinator.answer(@polls[name], answer)
+}
+
+// Has each of the named participants agree.
+pub fn Editor.agree(edit self, names: Str) {
+  for name in names.words() { expect @answer(name, :agree) }
+}
+
+// Takes one notice.
+pub fn Editor.next(edit self) -> Text? { @receive(try @coordinator.next()) }
+
+// Takes all of the notices.
+pub fn Editor.notices(edit self) -> ignorable Text {
+  var lines = List<Text>()
+  while @next() is some(line) { lines.push(line) }
+  lines.join("; ")
+}
+
+fn Editor.receive(edit self, notice: Notice) -> Text {
+  match notice {
+    :prepare(poll) => "prepare {@keep(poll)}"
+    :close(teardown) => {
+      @ended.extend(teardown.requests)
+      teardown.steps.map(step => "{step.kind.name} {@names[step.participant]}").join(", ")
+    }
+    :cancel(cancellation) => {
+      @ended.extend(cancellation.requests)
+      expect @names[cancellation.objector] == cancellation.objector_name
+      "{cancellation}, so carry on {cancellation.carry_on.map(each => @names[each]).join(" ")}"
+    }
+  }
+}
+
+fn Editor.keep(edit self, poll: Poll) -> Text {
+  name = @names[poll.participant]
+  @polls[name] = poll
+  "{name} to {poll.kind.name}"
+}

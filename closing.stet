@@ -66,12 +66,20 @@ pub fn Coordinator.request(edit self, target: Participant, kind: Kind) -> ignora
 }
 
 // Records a participant's answer, and returns whether it counted. It doesn't if the poll's close
-// has ended, or the participant has already objected.
+// has ended, there's been a newer poll, or the participant has already objected.
 pub fn Coordinator.answer(edit self, poll: Poll, take answer: Answer) -> ignorable Bool {
   edit member = @members.get(poll.participant) else return false
   if not member.may_answer(poll) { return false }
   member.record(answer)
   true
+}
+
+// Reports that a participant has something new to lose. If it has been polled, then it's polled
+// again before it's closed, even if its agreement is still on the way. This fails if the change has
+// come too late, because the participant has quit.
+pub fn Coordinator.note_change(edit self, participant: Participant) fails Gone {
+  if not @tree.has(participant) { fail Gone { participant } }
+  if edit @members.get(participant) is some(member) { member.note_change() }
 }
 
 // Returns the next thing for the caller to do, or none if there's nothing until something else
@@ -81,8 +89,20 @@ pub fn Coordinator.next(edit self) -> Notice? {
     return :cancel(@cancel(objector))
   }
 
-  if @find(member => member.stage is :due) is some(participant) { return @poll(participant) }
-  :close(@tear_down(try @agreed_close()))
+  if @poll_next() is some(notice) { return notice }
+
+  // Nobody is reconsulted until the rest of its close has answered. Otherwise one that changes
+  // often would be polled over and over while the others make up their minds.
+  close = try @answered_close()
+  if @members.all((_, member) => member.close != close or member.has_agreed()) {
+    return :close(@tear_down(close))
+  }
+
+  for _, edit member in @members {
+    if member.close == close { member.reopen() }
+  }
+
+  @poll_next()
 }
 
 fn Coordinator.new_number(edit self) -> Int {
@@ -98,19 +118,22 @@ fn Coordinator.find(self, matches: fn(Member) -> Bool) -> Participant? {
   none
 }
 
-fn Coordinator.poll(edit self, participant: Participant) -> Notice {
+// Polls the first member that's due, if any is.
+fn Coordinator.poll_next(edit self) -> Notice? {
+  participant = try @find(member => member.stage is :due)
   number = @new_number()
   edit member = @members[participant]
   poll = Poll.new(number, participant, member.kind)
+  notice: Notice = if member.is_prepared() { :reconsult(poll) } else { :prepare(poll) }
   member.begin_poll(poll)
-  :prepare(poll)
+  notice
 }
 
-// Returns a close whose members have all agreed, if there is one.
-fn Coordinator.agreed_close(self) -> CloseId? {
+// Returns a close whose members have all answered, if there is one.
+fn Coordinator.answered_close(self) -> CloseId? {
   var waiting = Set<CloseId>()
   for _, member in @members {
-    if not member.has_agreed() { waiting.add(member.close) }
+    if not member.has_answered() { waiting.add(member.close) }
   }
 
   @members[try @find(member => not waiting.has(member.close))].close

@@ -14,14 +14,18 @@ pub type Member {
   pub close: CloseId,
   pub readonly kind: Kind,
   pub readonly stage: Stage = :due,
-  pub readonly poll: Poll? = none,  // The latest one. It's none until it's told to prepare.
+  pub readonly poll: Poll? = none,      // The latest one. It's none until it's told to prepare.
+  pub readonly is_stale: Bool = false,  // Something has changed since that poll was sent.
 }
 
 pub fn Member.new(close: CloseId, kind: Kind) -> Member { Member { close, kind } }
 
 pub fn Member.is_prepared(self) -> Bool { @poll is not none }
 
-pub fn Member.has_agreed(self) -> Bool { @stage is :agreed }
+pub fn Member.has_agreed(self) -> Bool { @stage is :agreed and not @is_stale }
+
+// Whether it has finished answering, though perhaps to a poll that's out of date.
+pub fn Member.has_answered(self) -> Bool { @stage is :agreed }
 
 // Returns why its close has to be canceled, if it does.
 pub fn Member.objection(self) -> Cause? {
@@ -34,6 +38,15 @@ pub fn Member.may_answer(self, poll: Poll) -> Bool { @poll == poll and @objectio
 pub fn Member.begin_poll(edit self, poll: Poll) {
   @poll = poll
   @stage = :thinking
+  @is_stale = false
+}
+
+// A poll that's under way is left to finish, so that an objection to it is still heard.
+pub fn Member.note_change(edit self) { @is_stale = true }
+
+// Makes it due for another poll, if its answer is out of date.
+pub fn Member.reopen(edit self) {
+  if @is_stale { @stage = :due }
 }
 
 pub fn Member.record(edit self, take answer: Answer) {

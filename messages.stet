@@ -33,7 +33,8 @@ pub type Answer =
 
 // Something that the caller has to do.
 pub type Notice =
-  | prepare(Poll)  // Tell the participant to prepare, and bring back its answer.
+  | prepare(Poll)    // Tell the participant to prepare, and bring back its answer.
+  | reconsult(Poll)  // It's already prepared, but its answer is out of date. Ask it again.
   | close(Teardown)
   | cancel(Cancellation)
 

@@ -42,6 +42,8 @@ pub fn Editor.answer(edit self, name: Str, answer: Answer) -> ignorable Bool {
   @coordinator.answer(@polls[name], answer)
 }
 
+pub fn Editor.change(edit self, name: Str) { @coordinator.note_change(@id(name)) }
+
 // Has each of the named participants agree.
 pub fn Editor.agree(edit self, names: Str) {
   for name in names.words() { expect @answer(name, :agree) }
@@ -60,6 +62,7 @@ pub fn Editor.notices(edit self) -> ignorable Text {
 fn Editor.receive(edit self, notice: Notice) -> Text {
   match notice {
     :prepare(poll) => "prepare {@keep(poll)}"
+    :reconsult(poll) => "reconsult {@keep(poll)}"
     :close(teardown) => {
       @ended.extend(teardown.requests)
       teardown.steps.map(step => "{step.kind.name} {@names[step.participant]}").join(", ")

@@ -52,13 +52,18 @@ pub fn Coordinator.name(self, participant: Participant) -> Str? { @tree.name(par
 
 // Asks to close a participant and everything inside it. The request is later listed in exactly one
 // Teardown or Cancellation.
+//
+// If it overlaps closes that are in progress, they all become one close, with one outcome. Answers
+// that have been given still count, except that an agreement to suspend isn't one to quit.
 pub fn Coordinator.request(edit self, target: Participant, kind: Kind) -> ignorable Request
     fails Gone {
   if not @tree.has(target) { fail Gone { participant: target } }
   request = Request.new(@new_number(), target, kind)
-  for participant in newest_first(@tree.subtree(target).keys()) {
-    if @members.has(participant) { panic("overlapping requests aren't merged yet") }
-    @members[participant] = Member.new(CloseId(request.number), kind)
+  close = CloseId(request.number)
+  affected = @tree.subtree(target)
+  @merge_overlapping(affected, close)
+  for participant in newest_first(affected.keys()) {
+    @members.get_or_insert(participant, Member.new(close, kind)).add_kind(kind)
   }
 
   @requests.push(request)
@@ -116,6 +121,18 @@ fn Coordinator.find(self, matches: fn(Member) -> Bool) -> Participant? {
   }
 
   none
+}
+
+// Moves each close that has one of the affected participants into `merged`.
+fn Coordinator.merge_overlapping(edit self, affected: Set<Participant>, merged: CloseId) {
+  var overlapping = Set<CloseId>()
+  for participant, member in @members {
+    if affected.has(participant) { overlapping.add(member.close) }
+  }
+
+  for _, edit member in @members {
+    if overlapping.has(member.close) { member.close = merged }
+  }
 }
 
 // Polls the first member that's due, if any is.

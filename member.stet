@@ -44,6 +44,14 @@ pub fn Member.begin_poll(edit self, poll: Poll) {
 // A poll that's under way is left to finish, so that an objection to it is still heard.
 pub fn Member.note_change(edit self) { @is_stale = true }
 
+// Adds another request for it. Quitting outranks suspending, and needs an agreement of its own.
+pub fn Member.add_kind(edit self, kind: Kind) {
+  if kind == :quit and @kind == :suspend {
+    @kind = :quit
+    @is_stale = true
+  }
+}
+
 // Makes it due for another poll, if its answer is out of date.
 pub fn Member.reopen(edit self) {
   if @is_stale { @stage = :due }

@@ -22,7 +22,13 @@ pub type Step = messages.Step
 pub type Cancellation = messages.Cancellation
 pub type Cause = messages.Cause
 
+pub data Limits {
+  // How long each participant may take, over all of its polls in one close.
+  reply_time: Duration = 5s,
+} where reply_time > 0s
+
 pub type Coordinator {
+  pub readonly limits: Limits,
   tree: Tree = Tree.new(),
 
   // Everyone who is affected by a close in progress, in the order that they're polled.
@@ -31,9 +37,12 @@ pub type Coordinator {
   // The requests that haven't ended, oldest first. Each belongs to its target's close.
   requests: List<Request> = [],
   next_number: Int = 0,
+
+  // The latest time that the caller has given. An earlier one is taken to mean this.
+  now: MonotonicTime = MonotonicTime.distant_past(),
 }
 
-pub fn Coordinator.new() -> Coordinator { Coordinator {} }
+pub fn Coordinator.new(limits: Limits = Limits {}) -> Coordinator { Coordinator { limits } }
 
 // Adds a participant, inside `parent` or at the top. If the parent is being closed, the newcomer is
 // polled too.
@@ -41,7 +50,7 @@ pub fn Coordinator.register(edit self, take name: Text, parent: Participant? = n
     fails Gone {
   added = @tree.add(name, parent)
   if parent is some(outer) and @members.get(outer) is some(member) {
-    @members[added] = Member.new(member.close, member.kind)
+    @members[added] = Member.new(member.close, member.kind, @limits.reply_time)
   }
 
   added
@@ -63,7 +72,7 @@ pub fn Coordinator.request(edit self, target: Participant, kind: Kind) -> ignora
   affected = @tree.subtree(target)
   @merge_overlapping(affected, close)
   for participant in newest_first(affected.keys()) {
-    @members.get_or_insert(participant, Member.new(close, kind)).add_kind(kind)
+    @members.get_or_insert(participant, Member.new(close, kind, @limits.reply_time)).add_kind(kind)
   }
 
   @requests.push(request)
@@ -71,11 +80,17 @@ pub fn Coordinator.request(edit self, target: Participant, kind: Kind) -> ignora
 }
 
 // Records a participant's answer, and returns whether it counted. It doesn't if the poll's close
-// has ended, there's been a newer poll, or the participant has already objected.
-pub fn Coordinator.answer(edit self, poll: Poll, take answer: Answer) -> ignorable Bool {
+// has ended, there's been a newer poll, or the participant has already objected or run out of time.
+pub fn Coordinator.answer(
+  edit self,
+  poll: Poll,
+  take answer: Answer,
+  now: MonotonicTime,
+) -> ignorable Bool {
+  @now = max(@now, now)
   edit member = @members.get(poll.participant) else return false
-  if not member.may_answer(poll) { return false }
-  member.record(answer)
+  if not member.may_answer(poll, @now) { return false }
+  member.record(answer, @now)
   true
 }
 
@@ -89,10 +104,9 @@ pub fn Coordinator.note_change(edit self, participant: Participant) fails Gone {
 
 // Returns the next thing for the caller to do, or none if there's nothing until something else
 // happens. Each notice is decided by this call, so act on it before you ask for another.
-pub fn Coordinator.next(edit self) -> Notice? {
-  if @find(member => member.objection() is not none) is some(objector) {
-    return :cancel(@cancel(objector))
-  }
+pub fn Coordinator.next(edit self, now: MonotonicTime) -> Notice? {
+  @now = max(@now, now)
+  if @find(member => member.objects(@now)) is some(objector) { return :cancel(@cancel(objector)) }
 
   if @poll_next() is some(notice) { return notice }
 
@@ -108,6 +122,12 @@ pub fn Coordinator.next(edit self) -> Notice? {
   }
 
   @poll_next()
+}
+
+// Once `next` has returned none, this says when to call it again if nothing else has happened. It's
+// none if nobody's time is running.
+pub fn Coordinator.deadline(self) -> MonotonicTime? {
+  @members.filter_map((_, member) => member.deadline()).min()
 }
 
 fn Coordinator.new_number(edit self) -> Int {
@@ -142,7 +162,7 @@ fn Coordinator.poll_next(edit self) -> Notice? {
   edit member = @members[participant]
   poll = Poll.new(number, participant, member.kind)
   notice: Notice = if member.is_prepared() { :reconsult(poll) } else { :prepare(poll) }
-  member.begin_poll(poll)
+  member.begin_poll(poll, @now)
   notice
 }
 
@@ -169,7 +189,7 @@ fn Coordinator.tear_down(edit self, close: CloseId) -> Teardown {
 
 fn Coordinator.cancel(edit self, objector: Participant) -> Cancellation {
   close = @members[objector].close
-  cause = @members[objector].objection() else panic("an objector has an objection")
+  cause = @members[objector].cause()
   objector_name: Text = @tree.name(objector) else panic("a member is registered")
   prepared = @members_of(close).filter(participant => @members[participant].is_prepared())
   carry_on = oldest_first(prepared)

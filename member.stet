@@ -16,9 +16,15 @@ pub type Member {
   pub readonly stage: Stage = :due,
   pub readonly poll: Poll? = none,      // The latest one. It's none until it's told to prepare.
   pub readonly is_stale: Bool = false,  // Something has changed since that poll was sent.
+
+  // What was left of its time at `since`. The time only runs down while it's working on a poll.
+  time_left: Duration,
+  since: MonotonicTime = MonotonicTime.distant_past(),
 }
 
-pub fn Member.new(close: CloseId, kind: Kind) -> Member { Member { close, kind } }
+pub fn Member.new(close: CloseId, kind: Kind, reply_time: Duration) -> Member {
+  Member { close, kind, time_left: reply_time }
+}
 
 pub fn Member.is_prepared(self) -> Bool { @poll is not none }
 
@@ -27,15 +33,29 @@ pub fn Member.has_agreed(self) -> Bool { @stage is :agreed and not @is_stale }
 // Whether it has finished answering, though perhaps to a poll that's out of date.
 pub fn Member.has_answered(self) -> Bool { @stage is :agreed }
 
-// Returns why its close has to be canceled, if it does.
-pub fn Member.objection(self) -> Cause? {
-  if @stage is :objected(reason) { :objected(reason) } else { none }
+// Returns when its time runs out, or none if its time isn't running.
+pub fn Member.deadline(self) -> MonotonicTime? {
+  if @stage is :thinking { @since + @time_left } else { none }
+}
+
+// Whether its close has to be canceled. Running out of time counts as an objection.
+pub fn Member.objects(self, now: MonotonicTime) -> Bool {
+  @stage is :objected(_) or (@deadline() is some(deadline) and deadline <= now)
+}
+
+// Says why it objects, given that it does.
+pub fn Member.cause(self) -> Cause {
+  if @stage is :objected(reason) { :objected(reason) } else { :timed_out }
 }
 
 // An objection is final. Until then, a later answer replaces an earlier one.
-pub fn Member.may_answer(self, poll: Poll) -> Bool { @poll == poll and @objection() is none }
+pub fn Member.may_answer(self, poll: Poll, now: MonotonicTime) -> Bool {
+  @poll == poll and not @objects(now)
+}
 
-pub fn Member.begin_poll(edit self, poll: Poll) {
+// Its time isn't renewed, or a participant that kept changing could hold up a close forever.
+pub fn Member.begin_poll(edit self, poll: Poll, now: MonotonicTime) {
+  @since = now
   @poll = poll
   @stage = :thinking
   @is_stale = false
@@ -57,7 +77,9 @@ pub fn Member.reopen(edit self) {
   if @is_stale { @stage = :due }
 }
 
-pub fn Member.record(edit self, take answer: Answer) {
+pub fn Member.record(edit self, take answer: Answer, now: MonotonicTime) {
+  if @deadline() is some(deadline) { @time_left = deadline - now }
+  @since = now
   @stage = match take answer {
     :agree => :agreed
     :object(reason) => :objected(reason)

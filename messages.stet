@@ -53,12 +53,13 @@ pub data Cancellation {
   carry_on: List<Participant>,
 }
 
-pub type Cause = objected(Text)
+pub type Cause = objected(Text) | timed_out
 
 Cancellation is Shown {
   fn text(self) -> Text {
     match @cause {
       :objected(reason) => "{@objector_name} objected: {reason}"
+      :timed_out => "{@objector_name} didn't answer in time"
     }
   }
 }

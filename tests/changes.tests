@@ -23,7 +23,7 @@ test "an agreement that crossed with a change doesn't count, however often it's 
   editor.change("notes")
   editor.agree("notes notes")
   expect editor.notices() == "reconsult notes to quit"
-  expect not editor.coordinator.answer(first, :agree)
+  expect not editor.coordinator.answer(first, :agree, editor.now)
   expect editor.notices() == ""
 }
 

@@ -10,6 +10,7 @@ import closing { Answer, Coordinator, Kind, Notice, Participant, Poll, Request }
 
 pub type Editor {
   pub coordinator: Coordinator,
+  pub now: MonotonicTime = MonotonicTime.distant_past(),
   participants: Map<Text, Participant> = Map(),
   names: Map<Participant, Text> = Map(),
   pub readonly polls: Map<Text, Poll> = Map(),  // Each participant's latest.
@@ -39,7 +40,7 @@ pub fn Editor.request(edit self, name: Str, kind: Kind) -> ignorable Request {
 }
 
 pub fn Editor.answer(edit self, name: Str, answer: Answer) -> ignorable Bool {
-  @coordinator.answer(@polls[name], answer)
+  @coordinator.answer(@polls[name], answer, @now)
 }
 
 pub fn Editor.change(edit self, name: Str) { @coordinator.note_change(@id(name)) }
@@ -50,7 +51,7 @@ pub fn Editor.agree(edit self, names: Str) {
 }
 
 // Takes one notice.
-pub fn Editor.next(edit self) -> Text? { @receive(try @coordinator.next()) }
+pub fn Editor.next(edit self) -> Text? { @receive(try @coordinator.next(@now)) }
 
 // Takes all of the notices.
 pub fn Editor.notices(edit self) -> ignorable Text {

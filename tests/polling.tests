@@ -63,7 +63,7 @@ test "an answer to a canceled close doesn't count in the next one" {
   editor.notices()
   editor.request("notes", :quit)
   expect editor.notices() == "prepare notes to quit"
-  expect not editor.coordinator.answer(first, :agree)
+  expect not editor.coordinator.answer(first, :agree, editor.now)
   expect editor.notices() == ""
 }
 

@@ -6,6 +6,7 @@
 
 pub module
 
+import ./allowance { Allowance }
 import ./member { CloseId, Member }
 import ./messages
 import ./tree { Tree, newest_first, oldest_first }
@@ -25,7 +26,10 @@ pub type Cause = messages.Cause
 pub data Limits {
   // How long each participant may take, over all of its polls in one close.
   reply_time: Duration = 5s,
-} where reply_time > 0s
+
+  // The most that extensions may add up to, over all the closes that are in progress.
+  allowance: Duration = 30s,
+} where reply_time > 0s and allowance >= 0s
 
 pub type Coordinator {
   pub readonly limits: Limits,
@@ -36,13 +40,16 @@ pub type Coordinator {
 
   // The requests that haven't ended, oldest first. Each belongs to its target's close.
   requests: List<Request> = [],
+  allowance: Allowance,
   next_number: Int = 0,
 
   // The latest time that the caller has given. An earlier one is taken to mean this.
   now: MonotonicTime = MonotonicTime.distant_past(),
 }
 
-pub fn Coordinator.new(limits: Limits = Limits {}) -> Coordinator { Coordinator { limits } }
+pub fn Coordinator.new(limits: Limits = Limits {}) -> Coordinator {
+  Coordinator { limits, allowance: Allowance.new(limits.allowance) }
+}
 
 // Adds a participant, inside `parent` or at the top. If the parent is being closed, the newcomer is
 // polled too.
@@ -93,6 +100,21 @@ pub fn Coordinator.answer(
   member.record(answer, @now)
   true
 }
+
+// Asks for more time on a participant's behalf, and returns how much was added to its deadline.
+// That's less than it wanted if the allowance has run short. It's 0s if the participant has already
+// agreed, or if an answer to this poll wouldn't count.
+pub fn Coordinator.extend(edit self, poll: Poll, wanted: Duration, now: MonotonicTime) -> Duration {
+  @now = max(@now, now)
+  edit member = @members.get(poll.participant) else return 0s
+  if not member.may_answer(poll, @now) or member.has_answered() { return 0s }
+  granted = @allowance.grant(member.close, wanted)
+  member.extend(granted)
+  granted
+}
+
+// Returns how much extra time can still be granted. A close gives its share back when it ends.
+pub fn Coordinator.allowance_left(self) -> Duration { @allowance.left() }
 
 // Reports that a participant has something new to lose. If it has been polled, then it's polled
 // again before it's closed, even if its agreement is still on the way. This fails if the change has
@@ -153,6 +175,8 @@ fn Coordinator.merge_overlapping(edit self, affected: Set<Participant>, merged: 
   for _, edit member in @members {
     if overlapping.has(member.close) { member.close = merged }
   }
+
+  for close in overlapping { @allowance.transfer(close, merged) }
 }
 
 // Polls the first member that's due, if any is.
@@ -201,5 +225,6 @@ fn Coordinator.end(edit self, close: CloseId) -> List<Request> {
   ended = @requests.filter(request => @members[request.target].close == close)
   @requests.retain(request => @members[request.target].close != close)
   @members.retain((_, member) => member.close != close)
+  @allowance.release(close)
   ended
 }

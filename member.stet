@@ -7,6 +7,7 @@ pub type CloseId = distinct Int
 pub type Stage =
   | due  // It has to be polled.
   | thinking
+  | saving
   | agreed
   | objected(Text)
 
@@ -35,7 +36,7 @@ pub fn Member.has_answered(self) -> Bool { @stage is :agreed }
 
 // Returns when its time runs out, or none if its time isn't running.
 pub fn Member.deadline(self) -> MonotonicTime? {
-  if @stage is :thinking { @since + @time_left } else { none }
+  if @stage is :thinking | :saving { @since + @time_left } else { none }
 }
 
 // Whether its close has to be canceled. Running out of time counts as an objection.
@@ -45,7 +46,11 @@ pub fn Member.objects(self, now: MonotonicTime) -> Bool {
 
 // Says why it objects, given that it does.
 pub fn Member.cause(self) -> Cause {
-  if @stage is :objected(reason) { :objected(reason) } else { :timed_out }
+  match @stage {
+    :objected(reason) => :objected(reason)
+    :saving => :save_timed_out
+    else => :timed_out
+  }
 }
 
 // An objection is final. Until then, a later answer replaces an earlier one.
@@ -72,6 +77,8 @@ pub fn Member.add_kind(edit self, kind: Kind) {
   }
 }
 
+pub fn Member.extend(edit self, extension: Duration) { @time_left += extension }
+
 // Makes it due for another poll, if its answer is out of date.
 pub fn Member.reopen(edit self) {
   if @is_stale { @stage = :due }
@@ -83,5 +90,6 @@ pub fn Member.record(edit self, take answer: Answer, now: MonotonicTime) {
   @stage = match take answer {
     :agree => :agreed
     :object(reason) => :objected(reason)
+    :saving => :saving
   }
 }

@@ -30,6 +30,7 @@ internal fn Poll.new(number: Int, participant: Participant, kind: Kind) -> Poll 
 pub type Answer =
   | agree         // Nothing would be lost.
   | object(Text)  // The close has to be canceled, for this reason.
+  | saving        // It's saving its work, and will answer again. Its time keeps running.
 
 // Something that the caller has to do.
 pub type Notice =
@@ -53,13 +54,14 @@ pub data Cancellation {
   carry_on: List<Participant>,
 }
 
-pub type Cause = objected(Text) | timed_out
+pub type Cause = objected(Text) | timed_out | save_timed_out
 
 Cancellation is Shown {
   fn text(self) -> Text {
     match @cause {
       :objected(reason) => "{@objector_name} objected: {reason}"
       :timed_out => "{@objector_name} didn't answer in time"
+      :save_timed_out => "{@objector_name} didn't finish saving in time"
     }
   }
 }

@@ -43,6 +43,10 @@ pub fn Editor.answer(edit self, name: Str, answer: Answer) -> ignorable Bool {
   @coordinator.answer(@polls[name], answer, @now)
 }
 
+pub fn Editor.extend(edit self, name: Str, wanted: Duration) -> Duration {
+  @coordinator.extend(@polls[name], wanted, @now)
+}
+
 pub fn Editor.change(edit self, name: Str) { @coordinator.note_change(@id(name)) }
 
 // Has each of the named participants agree.

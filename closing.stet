@@ -17,6 +17,7 @@ pub type Kind = messages.Kind
 pub type Request = messages.Request
 pub type Poll = messages.Poll
 pub type Answer = messages.Answer
+pub type Question = messages.Question
 pub type Notice = messages.Notice
 pub type Teardown = messages.Teardown
 pub type Step = messages.Step
@@ -41,6 +42,9 @@ pub type Coordinator {
   // The requests that haven't ended, oldest first. Each belongs to its target's close.
   requests: List<Request> = [],
   allowance: Allowance,
+
+  // The poll whose question has been shown, and not dismissed.
+  shown: Poll? = none,
   next_number: Int = 0,
 
   // The latest time that the caller has given. An earlier one is taken to mean this.
@@ -107,7 +111,7 @@ pub fn Coordinator.answer(
 pub fn Coordinator.extend(edit self, poll: Poll, wanted: Duration, now: MonotonicTime) -> Duration {
   @now = max(@now, now)
   edit member = @members.get(poll.participant) else return 0s
-  if not member.may_answer(poll, @now) or member.has_answered() { return 0s }
+  if not member.may_answer(poll, @now) or member.stage is :agreed { return 0s }
   granted = @allowance.grant(member.close, wanted)
   member.extend(granted)
   granted
@@ -128,22 +132,22 @@ pub fn Coordinator.note_change(edit self, participant: Participant) fails Gone {
 // happens. Each notice is decided by this call, so act on it before you ask for another.
 pub fn Coordinator.next(edit self, now: MonotonicTime) -> Notice? {
   @now = max(@now, now)
-  if @find(member => member.objects(@now)) is some(objector) { return :cancel(@cancel(objector)) }
+  if @asker() is some(asker) and @members.get(asker)?.stage is not some(:showing(_)) {
+    return @dismiss()
+  }
+
+  if @find(member => member.objects(@now)) is some(objector) {
+    close = @members[objector].close
+    if @asker() is some(asker) and @members[asker].close == close { return @dismiss() }
+    return :cancel(@cancel(objector))
+  }
 
   if @poll_next() is some(notice) { return notice }
 
   // Nobody is reconsulted until the rest of its close has answered. Otherwise one that changes
   // often would be polled over and over while the others make up their minds.
-  close = try @answered_close()
-  if @members.all((_, member) => member.close != close or member.has_agreed()) {
-    return :close(@tear_down(close))
-  }
-
-  for _, edit member in @members {
-    if member.close == close { member.reopen() }
-  }
-
-  @poll_next()
+  if @answered_close() is some(close) { return @conclude(close) }
+  if @shown is none { @show_next() } else { none }
 }
 
 // Once `next` has returned none, this says when to call it again if nothing else has happened. It's
@@ -198,6 +202,37 @@ fn Coordinator.answered_close(self) -> CloseId? {
   }
 
   @members[try @find(member => not waiting.has(member.close))].close
+}
+
+// Tears down a close whose members have all answered, or reconsults those who have changed.
+fn Coordinator.conclude(edit self, close: CloseId) -> Notice? {
+  if @members.all((_, member) => member.close != close or member.has_agreed()) {
+    return :close(@tear_down(close))
+  }
+
+  for _, edit member in @members {
+    if member.close == close { member.reopen() }
+  }
+
+  @poll_next()
+}
+
+// Returns the participant whose question is on the screen.
+fn Coordinator.asker(self) -> Participant? { @shown?.participant }
+
+// Shows the first question that's waiting, if any is.
+fn Coordinator.show_next(edit self) -> Notice? {
+  asker = try @find(member => member.has_question())
+  edit member = @members[asker]
+  poll = member.poll else panic("a question is an answer to a poll")
+  @shown = poll
+  :show(poll, member.show_question())
+}
+
+fn Coordinator.dismiss(edit self) -> Notice {
+  poll = @shown.take() else panic("only a question that's shown is dismissed")
+  if edit @members.get(poll.participant) is some(member) { member.hide_question() }
+  :dismiss(poll)
 }
 
 fn Coordinator.members_of(self, close: CloseId) -> List<Participant> {

@@ -1,5 +1,5 @@
 // One participant's part in a close that's in progress.
-import ./messages { Answer, Cause, Kind, Poll }
+import ./messages { Answer, Cause, Kind, Poll, Question }
 
 // Tells the closes that are in progress apart.
 pub type CloseId = distinct Int
@@ -8,6 +8,8 @@ pub type Stage =
   | due  // It has to be polled.
   | thinking
   | saving
+  | queued(Question)
+  | showing(Question)
   | agreed
   | objected(Text)
 
@@ -31,8 +33,13 @@ pub fn Member.is_prepared(self) -> Bool { @poll is not none }
 
 pub fn Member.has_agreed(self) -> Bool { @stage is :agreed and not @is_stale }
 
-// Whether it has finished answering, though perhaps to a poll that's out of date.
-pub fn Member.has_answered(self) -> Bool { @stage is :agreed }
+// Whether it has finished answering, though perhaps to a poll that's out of date. A question that
+// went out of date in the queue is dropped, or the user would have to answer twice.
+pub fn Member.has_answered(self) -> Bool {
+  @stage is :agreed or (@stage is :queued(_) and @is_stale)
+}
+
+pub fn Member.has_question(self) -> Bool { @stage is :queued(_) and not @is_stale }
 
 // Returns when its time runs out, or none if its time isn't running.
 pub fn Member.deadline(self) -> MonotonicTime? {
@@ -91,5 +98,16 @@ pub fn Member.record(edit self, take answer: Answer, now: MonotonicTime) {
     :agree => :agreed
     :object(reason) => :objected(reason)
     :saving => :saving
+    :ask(question) => :queued(question)
   }
+}
+
+pub fn Member.show_question(edit self) -> Question {
+  :queued(question) = copy @stage else panic("only a queued question is shown")
+  @stage = :showing(question)
+  question
+}
+
+pub fn Member.hide_question(edit self) {
+  if @stage is :showing(question) { @stage = :queued(question) }
 }

@@ -6,7 +6,7 @@
 //         notes
 //         draft
 //       terminal
-import closing { Answer, Coordinator, Kind, Notice, Participant, Poll, Request }
+import closing { Answer, Coordinator, Kind, Notice, Participant, Poll, Question, Request }
 
 pub type Editor {
   pub coordinator: Coordinator,
@@ -43,6 +43,8 @@ pub fn Editor.answer(edit self, name: Str, answer: Answer) -> ignorable Bool {
   @coordinator.answer(@polls[name], answer, @now)
 }
 
+pub fn Editor.ask(edit self, name: Str, text: Str) { expect @answer(name, :ask(Question { text })) }
+
 pub fn Editor.extend(edit self, name: Str, wanted: Duration) -> Duration {
   @coordinator.extend(@polls[name], wanted, @now)
 }
@@ -68,6 +70,8 @@ fn Editor.receive(edit self, notice: Notice) -> Text {
   match notice {
     :prepare(poll) => "prepare {@keep(poll)}"
     :reconsult(poll) => "reconsult {@keep(poll)}"
+    :show(poll, question) => "show {@names[poll.participant]}: {question.text}"
+    :dismiss(poll) => "dismiss {@names[poll.participant]}"
     :close(teardown) => {
       @ended.extend(teardown.requests)
       teardown.steps.map(step => "{step.kind.name} {@names[step.participant]}").join(", ")

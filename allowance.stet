@@ -34,5 +34,7 @@ pub fn Allowance.transfer(edit self, close: CloseId, merged: CloseId) {
   @shares.get_or_insert(merged, 0) += share
 }
 
-// Takes back the share of a close that has ended.
-pub fn Allowance.release(edit self, close: CloseId) { @shares.swap_remove(close) }
+// Takes back the shares of the closes that have ended.
+pub fn Allowance.keep_only(edit self, open: Set<CloseId>) {
+  @shares.retain((close, _) => open.has(close))
+}

@@ -41,6 +41,9 @@ pub type Coordinator {
 
   // The requests that haven't ended, oldest first. Each belongs to its target's close.
   requests: List<Request> = [],
+
+  // The forced requests that `next` hasn't carried out yet, oldest first.
+  forced: List<Request> = [],
   allowance: Allowance,
 
   // The poll whose question has been shown, and not dismissed.
@@ -87,6 +90,19 @@ pub fn Coordinator.request(edit self, target: Participant, kind: Kind) -> ignora
   }
 
   @requests.push(request)
+  request
+}
+
+// Closes a participant and everything inside it without asking anyone. `next` returns the Teardown.
+// This is also the way to remove a participant that has crashed.
+//
+// A close in progress carries on with whatever it still has to do. So if this only suspends a
+// participant that it was going to quit, that participant is told to prepare again.
+pub fn Coordinator.force(edit self, target: Participant, kind: Kind) -> ignorable Request
+    fails Gone {
+  if not @tree.has(target) { fail Gone { participant: target } }
+  request = Request.new(@new_number(), target, kind)
+  @forced.push(request)
   request
 }
 
@@ -140,6 +156,12 @@ pub fn Coordinator.next(edit self, now: MonotonicTime) -> Notice? {
     close = @members[objector].close
     if @asker() is some(asker) and @members[asker].close == close { return @dismiss() }
     return :cancel(@cancel(objector))
+  }
+
+  if @forced.first() is some(request) {
+    affected = @tree.subtree(request.target)
+    if @asker() is some(asker) and affected.has(asker) { return @dismiss() }
+    return :close(@tear_down_forced(request, affected))
   }
 
   if @poll_next() is some(notice) { return notice }
@@ -243,7 +265,49 @@ fn Coordinator.tear_down(edit self, close: CloseId) -> Teardown {
   order = newest_first(@members_of(close))
   steps = order.map(participant => Step { participant, kind: @members[participant].kind })
   @tree.remove(Set.of(order.filter(participant => @members[participant].kind == :quit)))
-  Teardown { requests: @end(close), steps }
+  Teardown { requests: @end(close), steps, is_forced: false }
+}
+
+fn Coordinator.tear_down_forced(
+  edit self,
+  request: Request,
+  affected: Set<Participant>,
+) -> Teardown {
+  kind = request.kind
+  fulfilled = (@requests + @forced).filter(other => is_fulfilled(other, affected, kind))
+  @requests.retain(other => not is_fulfilled(other, affected, kind))
+  @forced.retain(other => not is_fulfilled(other, affected, kind))
+
+  match kind {
+    :quit => {
+      @members.retain((participant, _) => not affected.has(participant))
+      @tree.remove(affected)
+    }
+    :suspend => {
+      // A member stays if a request that's left still affects it, and then it starts over.
+      has_outer_request = @tree.parent(request.target) is some(parent) and @members.has(parent)
+      @members.retain((participant, member) => {
+        not affected.has(participant) or has_outer_request or member.kind == :quit
+      })
+
+      for participant, edit member in @members {
+        if affected.has(participant) {
+          member = Member.new(member.close, member.kind, @limits.reply_time)
+        }
+      }
+    }
+  }
+
+  @release_allowance()
+  Teardown {
+    requests: fulfilled.sorted_by(other => other.number),
+    steps: newest_first(affected.keys()).map(participant => Step { participant, kind }),
+    is_forced: true,
+  }
+}
+
+fn is_fulfilled(request: Request, closed: Set<Participant>, kind: Kind) -> Bool {
+  closed.has(request.target) and kind.covers(request.kind)
 }
 
 fn Coordinator.cancel(edit self, objector: Participant) -> Cancellation {
@@ -260,6 +324,10 @@ fn Coordinator.end(edit self, close: CloseId) -> List<Request> {
   ended = @requests.filter(request => @members[request.target].close == close)
   @requests.retain(request => @members[request.target].close != close)
   @members.retain((_, member) => member.close != close)
-  @allowance.release(close)
+  @release_allowance()
   ended
+}
+
+fn Coordinator.release_allowance(edit self) {
+  @allowance.keep_only(Set.of(@members.map((_, member) => member.close)))
 }

@@ -78,8 +78,8 @@ pub fn Member.note_change(edit self) { @is_stale = true }
 
 // Adds another request for it. Quitting outranks suspending, and needs an agreement of its own.
 pub fn Member.add_kind(edit self, kind: Kind) {
-  if kind == :quit and @kind == :suspend {
-    @kind = :quit
+  if not @kind.covers(kind) {
+    @kind = kind
     @is_stale = true
   }
 }

@@ -4,6 +4,9 @@ import ./tree { Participant }
 // After `quit`, a participant is no longer registered. After `suspend`, it still is.
 pub type Kind = suspend | quit
 
+// Quitting satisfies a request to suspend, but not the other way around.
+internal fn Kind.covers(self, other: Kind) -> Bool { self == :quit or other == :suspend }
+
 // A request to close a participant and everything inside it.
 pub type Request { internal number: Int, pub readonly target: Participant, pub readonly kind: Kind }
 
@@ -47,7 +50,7 @@ pub type Notice =
 
 // Tell each step's participant to close, in order. Children come before their parents, and
 // otherwise the last to register comes first. `requests` are the ones that this fulfills.
-pub data Teardown { requests: List<Request>, steps: List<Step> }
+pub data Teardown { requests: List<Request>, steps: List<Step>, is_forced: Bool }
 
 pub data Step { participant: Participant, kind: Kind }
 

@@ -39,6 +39,10 @@ pub fn Editor.request(edit self, name: Str, kind: Kind) -> ignorable Request {
   @coordinator.request(@id(name), kind)
 }
 
+pub fn Editor.force(edit self, name: Str, kind: Kind) -> ignorable Request {
+  @coordinator.force(@id(name), kind)
+}
+
 pub fn Editor.answer(edit self, name: Str, answer: Answer) -> ignorable Bool {
   @coordinator.answer(@polls[name], answer, @now)
 }
@@ -74,7 +78,8 @@ fn Editor.receive(edit self, notice: Notice) -> Text {
     :dismiss(poll) => "dismiss {@names[poll.participant]}"
     :close(teardown) => {
       @ended.extend(teardown.requests)
-      teardown.steps.map(step => "{step.kind.name} {@names[step.participant]}").join(", ")
+      steps = teardown.steps.map(step => "{step.kind.name} {@names[step.participant]}").join(", ")
+      if teardown.is_forced { "forced: {steps}" } else { steps }
     }
     :cancel(cancellation) => {
       @ended.extend(cancellation.requests)

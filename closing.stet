@@ -122,12 +122,12 @@ pub fn Coordinator.answer(
 }
 
 // Asks for more time on a participant's behalf, and returns how much was added to its deadline.
-// That's less than it wanted if the allowance has run short. It's 0s if the participant has already
-// agreed, or if an answer to this poll wouldn't count.
+// That's less than it wanted if the allowance has run short. It's 0s if an answer to this poll
+// wouldn't count.
 pub fn Coordinator.extend(edit self, poll: Poll, wanted: Duration, now: MonotonicTime) -> Duration {
   @now = max(@now, now)
   edit member = @members.get(poll.participant) else return 0s
-  if not member.may_answer(poll, @now) or member.stage is :agreed { return 0s }
+  if not member.may_answer(poll, @now) { return 0s }
   granted = @allowance.grant(member.close, wanted)
   member.extend(granted)
   granted

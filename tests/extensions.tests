@@ -52,16 +52,26 @@ test "merging closes doesn't make the allowance go further" {
   expect editor.coordinator.allowance_left() == 30s
 }
 
-test "nothing is granted for a negative time, after agreeing, or too late" {
+test "nothing is granted for a negative time, or too late" {
   var editor = Editor()
   editor.request("window", :quit)
   editor.notices()
   expect editor.extend("window", -1s) == 0s
-  editor.agree("draft")
-  expect editor.extend("draft", 1s) == 0s
   editor.now += 5s
   expect editor.extend("notes", 1s) == 0s
   expect editor.coordinator.allowance_left() == 30s
   editor.notices()
   expect editor.extend("notes", 1s) == 0s
+}
+
+test "a participant that has agreed can still get time for a late save" {
+  var editor = Editor()
+  editor.request("window", :quit)
+  editor.notices()
+  editor.agree("notes draft window")
+  editor.change("notes")
+  editor.change("draft")
+  expect editor.extend("draft", 1s) == 1s
+  expect editor.next() == "reconsult draft to quit"
+  expect editor.extend("notes", 1s) == 1s
 }

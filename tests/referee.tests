@@ -1,0 +1,269 @@
+// Checks the rules in NOTES.md from outside. The Referee keeps its own books, using only the calls
+// that it makes and the notices that it gets.
+import closing {
+  Answer, Cancellation, Coordinator, Kind, Limits, Notice, Participant, Poll, Request, Teardown,
+}
+
+const reply_time = 5s
+const allowance = 12s
+
+// What's known of a participant that has been told to prepare.
+type Prepared {
+  poll: Poll,
+  answer: Answer? = none,
+  has_changed: Bool = false,
+  time_left: Duration = reply_time,
+}
+
+fn Prepared.is_working(self) -> Bool { @answer is none or @answer == :saving }
+
+// Requests that have been merged, and the extra time that they've been granted.
+type Group { requests: List<Request>, granted: Duration }
+
+pub type Referee {
+  coordinator: Coordinator,
+  now: MonotonicTime = MonotonicTime.distant_past(),
+  parents: Map<Participant, Participant?> = Map(),
+  prepared: Map<Participant, Prepared> = Map(),
+  groups: List<Group> = [],
+  forced: List<Request> = [],
+  shown: Poll? = none,
+  pub readonly polls: List<Poll> = [],
+  pub readonly seen: Set<Text> = Set(),  // The kinds of notice that it has had.
+}
+
+pub fn Referee.new() -> Referee {
+  Referee { coordinator: Coordinator.new(Limits { reply_time, allowance }) }
+}
+
+pub fn Referee.participants(self) -> List<Participant> { @parents.keys() }
+
+pub fn Referee.register(edit self, parent: Participant?) {
+  added = @coordinator.register("part", parent)
+  @parents[added] = parent
+}
+
+pub fn Referee.request(edit self, target: Participant, kind: Kind) {
+  var merged = Group { requests: [@coordinator.request(target, kind)], granted: 0s }
+  var apart = List<Group>()
+  for group in @groups {
+    if group.requests.any(r => @is_inside(r.target, target) or @is_inside(target, r.target)) {
+      merged.requests.extend(group.requests)
+      merged.granted += group.granted
+    } else {
+      apart.push(group)
+    }
+  }
+
+  @groups = apart + [merged]
+}
+
+pub fn Referee.force(edit self, target: Participant, kind: Kind) {
+  @forced.push(@coordinator.force(target, kind))
+}
+
+pub fn Referee.change(edit self, participant: Participant) {
+  @coordinator.note_change(participant)
+  if edit @prepared.get(participant) is some(prepared) { prepared.has_changed = true }
+}
+
+pub fn Referee.answer(edit self, poll: Poll, answer: Answer) {
+  expect @coordinator.answer(poll, answer, @now) == @is_open(poll)
+  if @is_open(poll) { @prepared[poll.participant].answer = answer }
+}
+
+pub fn Referee.extend(edit self, poll: Poll, wanted: Duration) {
+  granted = @coordinator.extend(poll, wanted, @now)
+  if not @is_open(poll) {
+    expect granted == 0s
+    return
+  }
+
+  expect granted <= wanted
+  @prepared[poll.participant].time_left += granted
+  @groups[@group_of(poll.participant)].granted += granted
+  total = @groups.sum(group => group.granted.micros())
+  expect total <= allowance.micros()
+  expect granted == wanted or total == allowance.micros()
+}
+
+pub fn Referee.wait(edit self, time: Duration) {
+  @now += time
+  for _, edit prepared in @prepared {
+    if prepared.is_working() { prepared.time_left -= time }
+  }
+}
+
+// Takes one notice, and returns false if there was none.
+pub fn Referee.next(edit self) -> ignorable Bool {
+  notice = @coordinator.next(@now) else {
+    @check_nothing_is_stuck()
+    return false
+  }
+
+  @seen.add(@receive(notice))
+  true
+}
+
+// Has everyone agree, and expects that nothing is then left unfinished.
+pub fn Referee.finish(edit self) {
+  for _ in 0..3 {
+    while @next() {}
+    for prepared in @prepared.values() { @answer(prepared.poll, :agree) }
+  }
+
+  expect @prepared.is_empty() and @groups.is_empty() and @forced.is_empty() and @shown is none
+  expect @coordinator.allowance_left() == allowance
+  for participant in @participants() { expect @coordinator.name(participant) == "part" }
+}
+
+fn Referee.receive(edit self, notice: Notice) -> Text {
+  match notice {
+    :prepare(poll) => {
+      expect not @prepared.has(poll.participant)
+      @check_poll(poll)
+      @prepared[poll.participant] = Prepared { poll }
+      "prepare"
+    }
+    :reconsult(poll) => {
+      Prepared { poll: earlier, has_changed, time_left, .. } = copy @prepared[poll.participant]
+      expect has_changed or earlier.kind != poll.kind
+      @check_poll(poll)
+      @prepared[poll.participant] = Prepared { poll, time_left }
+      "reconsult"
+    }
+    :show(poll, question) => {
+      expect @shown is none and @is_open(poll)
+      expect @prepared[poll.participant].answer == :ask(question)
+      expect not @prepared[poll.participant].has_changed
+      @shown = poll
+      "show"
+    }
+    :dismiss(poll) => {
+      expect @shown.take() == poll
+      "dismiss"
+    }
+    :close(teardown) => {
+      if teardown.is_forced { @check_forced(teardown) } else { @check_agreed(teardown) }
+      @close(teardown)
+      if teardown.is_forced { "forced" } else { "agreed" }
+    }
+    :cancel(cancellation) => @cancel(cancellation)
+  }
+}
+
+fn Referee.check_poll(edit self, poll: Poll) {
+  expect not @polls.has(poll)
+  expect @wanted(@groups[@group_of(poll.participant)].requests, poll.participant) == poll.kind
+  @polls.push(poll)
+}
+
+fn Referee.check_agreed(self, teardown: Teardown) {
+  expect @groups.any(group => Set.of(group.requests) == Set.of(teardown.requests))
+  for step in teardown.steps {
+    prepared = @prepared[step.participant]
+    expect prepared.answer == :agree and not prepared.has_changed
+    expect prepared.poll.kind == step.kind
+  }
+}
+
+fn Referee.check_forced(self, teardown: Teardown) {
+  expect teardown.requests.has(@forced[0])
+  for step in teardown.steps { expect @wanted(@forced[..1], step.participant) == step.kind }
+}
+
+fn Referee.close(edit self, teardown: Teardown) {
+  for participant in @participants() {
+    kinds = teardown.steps.filter(step => step.participant == participant).map(step => step.kind)
+    expect kinds.size <= 1 and kinds.first() == @wanted(teardown.requests, participant)
+  }
+
+  for at, step in teardown.steps {
+    expect @parents.has(step.participant) and @shown?.participant != step.participant
+    expect not teardown.steps[at + 1..].any(
+      later => @is_inside(later.participant, step.participant)
+    )
+  }
+
+  for step in teardown.steps {
+    @prepared.swap_remove(step.participant)
+    if step.kind == :quit { @parents.swap_remove(step.participant) }
+    expect (@coordinator.name(step.participant) is none) == (step.kind == :quit)
+  }
+
+  @end(teardown.requests)
+}
+
+fn Referee.cancel(edit self, cancellation: Cancellation) -> Text {
+  requests = copy @groups[@group_of(cancellation.objector)].requests
+  expect Set.of(requests) == Set.of(cancellation.requests)
+  objector = copy @prepared[cancellation.objector]
+  for participant in cancellation.carry_on {
+    expect @wanted(requests, participant) is not none and @shown?.participant != participant
+    expect @prepared.swap_remove(participant) is not none
+  }
+
+  expect @prepared.all((participant, _) => @wanted(requests, participant) is none)
+  @end(cancellation.requests)
+  match cancellation.cause {
+    :objected(reason) => {
+      expect objector.answer == :object(reason)
+      "objected"
+    }
+    :timed_out => {
+      expect objector.answer is none and objector.time_left <= 0s
+      "timed out"
+    }
+    :save_timed_out => {
+      expect objector.answer == :saving and objector.time_left <= 0s
+      "save timed out"
+    }
+  }
+}
+
+fn Referee.end(edit self, requests: [Request]) {
+  for request in requests {
+    expect @forced.has(request) or @groups.any(group => group.requests.has(request))
+    @forced.retain(other => other != request)
+    for edit group in @groups { group.requests.retain(other => other != request) }
+  }
+
+  @groups.retain(group => not group.requests.is_empty())
+}
+
+// When there are no notices, each close has to be waiting for a participant or for the user.
+fn Referee.check_nothing_is_stuck(self) {
+  expect @forced.is_empty() and @prepared.all((_, prepared) => @is_open(prepared.poll))
+  for group in @groups {
+    affected = @participants().filter(each => @wanted(group.requests, each) is not none)
+    expect affected.all(each => @prepared.has(each))
+    expect affected.any(each => {
+      @prepared[each].is_working()
+        or (@prepared[each].answer is some(:ask(_)) and @shown is not none)
+    })
+  }
+
+  if @shown is some(poll) { expect @prepared[poll.participant].answer is some(:ask(_)) }
+  working = @prepared.values().filter(prepared => prepared.is_working())
+  expect @coordinator.deadline() == working.map(prepared => @now + prepared.time_left).min()
+}
+
+fn Referee.is_open(self, poll: Poll) -> Bool {
+  prepared = @prepared.get(poll.participant) else return false
+  prepared.poll == poll and prepared.answer is not some(:object(_)) and prepared.time_left > 0s
+}
+
+fn Referee.is_inside(self, inner: Participant, outer: Participant) -> Bool {
+  inner == outer or (@parents[inner] is some(parent) and @is_inside(parent, outer))
+}
+
+// What these requests ask of a participant, if they affect it.
+fn Referee.wanted(self, requests: [Request], participant: Participant) -> Kind? {
+  kinds = requests.filter(r => @is_inside(participant, r.target)).map(r => r.kind)
+  if kinds.has(:quit) { :quit } else { kinds.first() }
+}
+
+fn Referee.group_of(self, participant: Participant) -> Int {
+  @groups.find_where(group => @wanted(group.requests, participant) is not none)
+    else panic("no request affects this participant")
+}

@@ -1,0 +1,60 @@
+// Random sessions, in which requests, answers, changes and delays interleave.
+import closing { Answer, Kind, Question }
+import random
+import ./referee { Referee }
+
+fn play(seed: u32) -> Referee {
+  var referee = Referee(), rng = random.new(seed)
+  for _ in 0..400 {
+    act(edit referee, edit rng)
+
+    // A caller needn't take all of its notices before it reports something else.
+    if rng.below(3) == 0 {
+      while referee.next() {}
+    } else if rng.below(2) == 0 {
+      referee.next()
+    }
+  }
+
+  referee.finish()
+  referee
+}
+
+fn act(edit referee: Referee, edit rng: random.Rng) {
+  participants = referee.participants()
+  participant: closing.Participant = rng.choice(participants) else return referee.register(none)
+  kind: Kind = if rng.below(2) == 0 { :quit } else { :suspend }
+
+  // Some of these polls are still open, and some aren't.
+  poll: closing.Poll? = rng.choice(referee.polls.last_items(8))
+  match rng.below(100) {
+    0..=1 => if participants.size < 10 { referee.register(none) }
+    2..=13 => if participants.size < 10 { referee.register(participant) }
+    14..=23 => referee.request(participant, kind)
+    24..=25 => referee.force(participant, kind)
+    26..=33 => referee.change(participant)
+    34..=38 => referee.wait(rng.below(4) * 1s)
+    39..=46 => if poll is some(chosen) { referee.extend(chosen, rng.below(9) * 1s) }
+    else => if poll is some(chosen) { referee.answer(chosen, any_answer(edit rng)) }
+  }
+}
+
+fn any_answer(edit rng: random.Rng) -> Answer {
+  match rng.below(30) {
+    0 => :object("reason {rng.below(100)}")
+    1..=3 => :saving
+    4..=9 => :ask(Question { text: "question {rng.below(100)}" })
+    else => :agree
+  }
+}
+
+test "the rules hold in a random session" (seed: u32) { _ = play(seed) }
+
+test "random sessions reach each kind of notice and ending" {
+  var seen = Set<Text>()
+  for seed in 0..200 { seen.add_all(play(u32(seed)).seen) }
+  expect seen == Set.of([
+    "prepare", "reconsult", "show", "dismiss", "agreed", "forced", "objected", "timed out",
+    "save timed out",
+  ])
+}

@@ -17,6 +17,10 @@ type Node { name: Text, parent: Participant? }
 
 // Participants are numbered as they register, so a parent's number is less than its children's.
 pub type Tree { nodes: Map<Participant, Node> = Map(), next_number: Int = 0 }
+  claim every participant, _ in @nodes { participant.number < @next_number }
+  claim every participant, node in @nodes {
+    if node.parent is some(parent) { @nodes.has(parent) and parent.number < participant.number }
+  }
 
 pub fn Tree.new() -> Tree { Tree {} }
 
@@ -29,6 +33,18 @@ pub fn Tree.parent(self, participant: Participant) -> Participant? {
 }
 
 pub fn Tree.add(edit self, take name: Text, parent: Participant?) -> Participant fails Gone {
+  claim fails == (parent is some(outer) and not (old self).has(outer))
+  claim if fails { identical(self, old self) }
+  claim if succeeds {
+    not (old self).has(result) and @has(result) and @parent(result) == parent
+  }
+
+  claim if succeeds {
+    every other: Participant {
+      other == result or @nodes.get(other) == (old @nodes).get(other)
+    }
+  }
+
   if parent is some(participant) and not @has(participant) { fail Gone { participant } }
   added = Participant { number: @next_number }
   @next_number += 1
@@ -40,25 +56,62 @@ pub fn Tree.add(edit self, take name: Text, parent: Participant?) -> Participant
 pub fn Tree.subtree(self, root: Participant) -> Set<Participant> {
   require @has(root)
 
+  claim @is_subtree(result, root)
+
   var inside = Set.of([root])
-  for participant in oldest_first(@nodes.keys()) {
+  order = oldest_first(@nodes.keys())
+  for at, participant in order {
+    invariant inside.has(root)
+    invariant every each in inside {
+      each == root or (@parent(each) is some(parent) and inside.has(parent))
+    }
+
+    invariant every each in order[..at] {
+      if @parent(each) is some(parent) and inside.has(parent) { inside.has(each) }
+    }
+
     if @parent(participant) is some(parent) and inside.has(parent) { inside.add(participant) }
   }
 
   inside
 }
 
-// Removes participants, which have to include all of their own children.
+// Whether these are just the root, its children, their children and so on.
+pub spec fn Tree.is_subtree(self, inside: Set<Participant>, root: Participant) -> Bool {
+  every each: Participant {
+    inside.has(each) == (each == root or (@parent(each) is some(parent) and inside.has(parent)))
+  }
+}
+
 pub fn Tree.remove(edit self, leaving: Set<Participant>) {
+  // Nobody is left without its parent.
+  require every child, node in @nodes {
+    if node.parent is some(parent) and leaving.has(parent) { leaving.has(child) }
+  }
+
+  claim every each: Participant {
+    if leaving.has(each) { not @has(each) } else { @nodes.get(each) == (old @nodes).get(each) }
+  }
+
   @nodes.retain((participant, _) => not leaving.has(participant))
 }
 
 // Puts each parent before its children.
 pub fn oldest_first(participants: [Participant]) -> List<Participant> {
+  claim is_permutation(result, participants)
+  claim every later in 0..result.size {
+    every earlier in 0..later { result[earlier].number <= result[later].number }
+  }
+
   participants.sorted_by(participant => participant.number)
 }
 
 // Puts each parent after its children.
 pub fn newest_first(participants: [Participant]) -> List<Participant> {
+  claim is_permutation(result, participants)
+  claim every later in 0..result.size {
+    every earlier in 0..later { result[earlier].number >= result[later].number }
+  }
+
   oldest_first(participants).reversed()
 }

@@ -6,9 +6,12 @@
 
 pub module
 
+part steps
+
 import ./allowance { Allowance }
 import ./member { CloseId, Member }
 import ./messages
+import ./roster { Roster }
 import ./tree { Tree, newest_first, oldest_first }
 
 pub type Participant = tree.Participant
@@ -35,9 +38,7 @@ pub data Limits {
 pub type Coordinator {
   pub readonly limits: Limits,
   tree: Tree = Tree.new(),
-
-  // Everyone who is affected by a close in progress, in the order that they're polled.
-  members: Map<Participant, Member> = Map(),
+  roster: Roster = Roster.new(),
 
   // The requests that haven't ended, oldest first. Each belongs to its target's close.
   requests: List<Request> = [],
@@ -63,8 +64,8 @@ pub fn Coordinator.new(limits: Limits = Limits {}) -> Coordinator {
 pub fn Coordinator.register(edit self, take name: Text, parent: Participant? = none) -> Participant
     fails Gone {
   added = @tree.add(name, parent)
-  if parent is some(outer) and @members.get(outer) is some(member) {
-    @members[added] = Member.new(member.close, member.kind, @limits.reply_time)
+  if parent is some(outer) and @roster.get(outer) is some(member) {
+    @roster.enlist(added, Member.new(member.close, member.kind, @limits.reply_time))
   }
 
   added
@@ -84,11 +85,10 @@ pub fn Coordinator.request(edit self, target: Participant, kind: Kind) -> ignora
   request = Request.new(@new_number(), target, kind)
   close = CloseId(request.number)
   affected = @tree.subtree(target)
-  @merge_overlapping(affected, close)
-  for participant in newest_first(affected.keys()) {
-    @members.get_or_insert(participant, Member.new(close, kind, @limits.reply_time)).add_kind(kind)
-  }
-
+  overlapping = @roster.closes_where((participant, _) => affected.has(participant))
+  @roster.merge(overlapping, close)
+  for other in overlapping { @allowance.transfer(other, close) }
+  @roster.enlist_all(newest_first(affected.keys()), Member.new(close, kind, @limits.reply_time))
   @requests.push(request)
   request
 }
@@ -115,7 +115,7 @@ pub fn Coordinator.answer(
   now: MonotonicTime,
 ) -> ignorable Bool {
   @now = max(@now, now)
-  edit member = @members.get(poll.participant) else return false
+  edit member = @roster.get(poll.participant) else return false
   if not member.may_answer(poll, @now) { return false }
   member.record(answer, @now)
   true
@@ -126,7 +126,7 @@ pub fn Coordinator.answer(
 // wouldn't count.
 pub fn Coordinator.extend(edit self, poll: Poll, wanted: Duration, now: MonotonicTime) -> Duration {
   @now = max(@now, now)
-  edit member = @members.get(poll.participant) else return 0s
+  edit member = @roster.get(poll.participant) else return 0s
   if not member.may_answer(poll, @now) { return 0s }
   granted = @allowance.grant(member.close, wanted)
   member.extend(granted)
@@ -141,20 +141,20 @@ pub fn Coordinator.allowance_left(self) -> Duration { @allowance.left() }
 // come too late, because the participant has quit.
 pub fn Coordinator.note_change(edit self, participant: Participant) fails Gone {
   if not @tree.has(participant) { fail Gone { participant } }
-  if edit @members.get(participant) is some(member) { member.note_change() }
+  if edit @roster.get(participant) is some(member) { member.note_change() }
 }
 
 // Returns the next thing for the caller to do, or none if there's nothing until something else
 // happens. Each notice is decided by this call, so act on it before you ask for another.
 pub fn Coordinator.next(edit self, now: MonotonicTime) -> Notice? {
   @now = max(@now, now)
-  if @asker() is some(asker) and @members.get(asker)?.stage is not some(:showing(_)) {
+  if @asker() is some(asker) and @roster.get(asker)?.stage is not some(:showing(_)) {
     return @dismiss()
   }
 
-  if @find(member => member.objects(@now)) is some(objector) {
-    close = @members[objector].close
-    if @asker() is some(asker) and @members[asker].close == close { return @dismiss() }
+  if @roster.find(member => member.objects(@now)) is some(objector) {
+    close = @roster.at(objector).close
+    if @asker() is some(asker) and @roster.at(asker).close == close { return @dismiss() }
     return :cancel(@cancel(objector))
   }
 
@@ -168,166 +168,15 @@ pub fn Coordinator.next(edit self, now: MonotonicTime) -> Notice? {
 
   // Nobody is reconsulted until the rest of its close has answered. Otherwise one that changes
   // often would be polled over and over while the others make up their minds.
-  if @answered_close() is some(close) { return @conclude(close) }
+  if @roster.answered_close() is some(close) { return @conclude(close) }
   if @shown is none { @show_next() } else { none }
 }
 
 // Once `next` has returned none, this says when to call it again if nothing else has happened. It's
 // none if nobody's time is running.
-pub fn Coordinator.deadline(self) -> MonotonicTime? {
-  @members.filter_map((_, member) => member.deadline()).min()
-}
+pub fn Coordinator.deadline(self) -> MonotonicTime? { @roster.deadline() }
 
 fn Coordinator.new_number(edit self) -> Int {
   @next_number += 1
   @next_number
-}
-
-fn Coordinator.find(self, matches: fn(Member) -> Bool) -> Participant? {
-  for participant, member in @members {
-    if matches(member) { return participant }
-  }
-
-  none
-}
-
-// Moves each close that has one of the affected participants into `merged`.
-fn Coordinator.merge_overlapping(edit self, affected: Set<Participant>, merged: CloseId) {
-  var overlapping = Set<CloseId>()
-  for participant, member in @members {
-    if affected.has(participant) { overlapping.add(member.close) }
-  }
-
-  for _, edit member in @members {
-    if overlapping.has(member.close) { member.close = merged }
-  }
-
-  for close in overlapping { @allowance.transfer(close, merged) }
-}
-
-// Polls the first member that's due, if any is.
-fn Coordinator.poll_next(edit self) -> Notice? {
-  participant = try @find(member => member.stage is :due)
-  number = @new_number()
-  edit member = @members[participant]
-  poll = Poll.new(number, participant, member.kind)
-  notice: Notice = if member.is_prepared() { :reconsult(poll) } else { :prepare(poll) }
-  member.begin_poll(poll, @now)
-  notice
-}
-
-// Returns a close whose members have all answered, if there is one.
-fn Coordinator.answered_close(self) -> CloseId? {
-  var waiting = Set<CloseId>()
-  for _, member in @members {
-    if not member.has_answered() { waiting.add(member.close) }
-  }
-
-  @members[try @find(member => not waiting.has(member.close))].close
-}
-
-// Tears down a close whose members have all answered, or reconsults those who have changed.
-fn Coordinator.conclude(edit self, close: CloseId) -> Notice? {
-  if @members.all((_, member) => member.close != close or member.has_agreed()) {
-    return :close(@tear_down(close))
-  }
-
-  for _, edit member in @members {
-    if member.close == close { member.reopen() }
-  }
-
-  @poll_next()
-}
-
-// Returns the participant whose question is on the screen.
-fn Coordinator.asker(self) -> Participant? { @shown?.participant }
-
-// Shows the first question that's waiting, if any is.
-fn Coordinator.show_next(edit self) -> Notice? {
-  asker = try @find(member => member.has_question())
-  edit member = @members[asker]
-  poll = member.poll else panic("a question is an answer to a poll")
-  @shown = poll
-  :show(poll, member.show_question())
-}
-
-fn Coordinator.dismiss(edit self) -> Notice {
-  poll = @shown.take() else panic("only a question that's shown is dismissed")
-  if edit @members.get(poll.participant) is some(member) { member.hide_question() }
-  :dismiss(poll)
-}
-
-fn Coordinator.members_of(self, close: CloseId) -> List<Participant> {
-  @members.keys().filter(participant => @members[participant].close == close)
-}
-
-fn Coordinator.tear_down(edit self, close: CloseId) -> Teardown {
-  order = newest_first(@members_of(close))
-  steps = order.map(participant => Step { participant, kind: @members[participant].kind })
-  @tree.remove(Set.of(order.filter(participant => @members[participant].kind == :quit)))
-  Teardown { requests: @end(close), steps, is_forced: false }
-}
-
-fn Coordinator.tear_down_forced(
-  edit self,
-  request: Request,
-  affected: Set<Participant>,
-) -> Teardown {
-  kind = request.kind
-  fulfilled = (@requests + @forced).filter(other => is_fulfilled(other, affected, kind))
-  @requests.retain(other => not is_fulfilled(other, affected, kind))
-  @forced.retain(other => not is_fulfilled(other, affected, kind))
-
-  match kind {
-    :quit => {
-      @members.retain((participant, _) => not affected.has(participant))
-      @tree.remove(affected)
-    }
-    :suspend => {
-      // A member stays if a request that's left still affects it, and then it starts over.
-      has_outer_request = @tree.parent(request.target) is some(parent) and @members.has(parent)
-      @members.retain((participant, member) => {
-        not affected.has(participant) or has_outer_request or member.kind == :quit
-      })
-
-      for participant, edit member in @members {
-        if affected.has(participant) {
-          member = Member.new(member.close, member.kind, @limits.reply_time)
-        }
-      }
-    }
-  }
-
-  @release_allowance()
-  Teardown {
-    requests: fulfilled.sorted_by(other => other.number),
-    steps: newest_first(affected.keys()).map(participant => Step { participant, kind }),
-    is_forced: true,
-  }
-}
-
-fn is_fulfilled(request: Request, closed: Set<Participant>, kind: Kind) -> Bool {
-  closed.has(request.target) and kind.covers(request.kind)
-}
-
-fn Coordinator.cancel(edit self, objector: Participant) -> Cancellation {
-  close = @members[objector].close
-  cause = @members[objector].cause()
-  objector_name: Text = @tree.name(objector) else panic("a member is registered")
-  prepared = @members_of(close).filter(participant => @members[participant].is_prepared())
-  carry_on = oldest_first(prepared)
-  Cancellation { requests: @end(close), objector, objector_name, cause, carry_on }
-}
-
-// Forgets a close, and returns its requests.
-fn Coordinator.end(edit self, close: CloseId) -> List<Request> {
-  ended = @requests.filter(request => @members[request.target].close == close)
-  @requests.retain(request => @members[request.target].close != close)
-  @members.retain((_, member) => member.close != close)
-  @release_allowance()
-  ended
-}
-
-fn Coordinator.release_allowance(edit self) {
-  @allowance.keep_only(Set.of(@members.map((_, member) => member.close)))
 }

@@ -1,0 +1,83 @@
+// Everyone who is affected by a close in progress. A close is just the members that share its id.
+import ./member { CloseId, Member }
+import ./tree { Participant }
+
+// The members are kept in the order that they're polled.
+pub type Roster { members: Map<Participant, Member> = Map() }
+
+pub fn Roster.new() -> Roster { Roster {} }
+
+pub fn Roster.has(self, participant: Participant) -> Bool { @members.has(participant) }
+
+pub fn Roster.get(self, participant: Participant) -> edit Member? { @members.get(participant) }
+
+pub fn Roster.at(self, participant: Participant) -> edit Member {
+  require @has(participant)
+
+  @members[participant]
+}
+
+pub fn Roster.find(self, matches: fn(Member) -> Bool) -> Participant? {
+  for participant, member in @members {
+    if matches(member) { return participant }
+  }
+
+  none
+}
+
+pub fn Roster.members_of(self, close: CloseId) -> List<Participant> {
+  @members.keys().filter(participant => @members[participant].close == close)
+}
+
+pub fn Roster.closes(self) -> Set<CloseId> { @closes_where((_, _) => true) }
+
+// Returns the closes that have at least one member that passes the test.
+pub fn Roster.closes_where(self, matches: fn(Participant, Member) -> Bool) -> Set<CloseId> {
+  var closes = Set<CloseId>()
+  for participant, member in @members {
+    if matches(participant, member) { closes.add(member.close) }
+  }
+
+  closes
+}
+
+// Returns a close whose members have all answered, if there is one.
+pub fn Roster.answered_close(self) -> CloseId? {
+  waiting = @closes_where((_, member) => not member.has_answered())
+  @members[try @find(member => not waiting.has(member.close))].close
+}
+
+pub fn Roster.deadline(self) -> MonotonicTime? {
+  @members.filter_map((_, member) => member.deadline()).min()
+}
+
+// Adds a participant as `newcomer`. If it's already a member, it only takes on the newcomer's kind.
+pub fn Roster.enlist(edit self, participant: Participant, newcomer: Member) {
+  @members.get_or_insert(participant, newcomer).add_kind(newcomer.kind)
+}
+
+pub fn Roster.enlist_all(edit self, participants: [Participant], newcomer: Member) {
+  for participant in participants { @enlist(participant, newcomer) }
+}
+
+pub fn Roster.merge(edit self, closes: Set<CloseId>, merged: CloseId) {
+  for _, edit member in @members {
+    if closes.has(member.close) { member.close = merged }
+  }
+}
+
+// Makes each member of a close due for another poll, if its answer is out of date.
+pub fn Roster.reopen(edit self, close: CloseId) {
+  for _, edit member in @members {
+    if member.close == close { member.reopen() }
+  }
+}
+
+// Has each of these members start over, as though it had never been told to prepare.
+pub fn Roster.restart(edit self, participants: Set<Participant>, reply_time: Duration) {
+  for participant, edit member in @members {
+    if participants.has(participant) { member = Member.new(member.close, member.kind, reply_time) }
+  }
+}
+
+pub fn Roster.retain(edit self, keep: fn(Participant, Member) -> Bool) { @members.retain(keep) }

@@ -1,0 +1,105 @@
+// The steps that `next` chooses among. Each makes one notice.
+part of closing
+
+// Polls the first member that's due, if any is.
+fn Coordinator.poll_next(edit self) -> Notice? {
+  participant = try @roster.find(member => member.stage is :due)
+  number = @new_number()
+  edit member = @roster.at(participant)
+  poll = Poll.new(number, participant, member.kind)
+  notice: Notice = if member.is_prepared() { :reconsult(poll) } else { :prepare(poll) }
+  member.begin_poll(poll, @now)
+  notice
+}
+
+// Returns the participant whose question is on the screen.
+fn Coordinator.asker(self) -> Participant? { @shown?.participant }
+
+// Shows the first question that's waiting, if any is.
+fn Coordinator.show_next(edit self) -> Notice? {
+  asker = try @roster.find(member => member.has_question())
+  edit member = @roster.at(asker)
+  poll = member.poll else panic("a question is an answer to a poll")
+  @shown = poll
+  :show(poll, member.show_question())
+}
+
+fn Coordinator.dismiss(edit self) -> Notice {
+  poll = @shown.take() else panic("only a question that's shown is dismissed")
+  if edit @roster.get(poll.participant) is some(member) { member.hide_question() }
+  :dismiss(poll)
+}
+
+// Tears down a close whose members have all answered, or reconsults those who have changed.
+fn Coordinator.conclude(edit self, close: CloseId) -> Notice? {
+  if @roster.find(member => member.close == close and not member.has_agreed()) is none {
+    return :close(@tear_down(close))
+  }
+
+  @roster.reopen(close)
+  @poll_next()
+}
+
+fn Coordinator.tear_down(edit self, close: CloseId) -> Teardown {
+  members = @roster.members_of(close)
+  steps = newest_first(members).map(each => Step { participant: each, kind: @roster.at(each).kind })
+  leaving = Set.of(members.filter(each => @roster.at(each).kind == :quit))
+  requests = @end(close)
+  @tree.remove(leaving)
+  Teardown { requests, steps, is_forced: false }
+}
+
+fn Coordinator.tear_down_forced(
+  edit self,
+  request: Request,
+  affected: Set<Participant>,
+) -> Teardown {
+  kind = request.kind
+  fulfilled = (@requests + @forced).filter(other => is_fulfilled(other, affected, kind))
+  @requests.retain(other => not is_fulfilled(other, affected, kind))
+  @forced.retain(other => not is_fulfilled(other, affected, kind))
+
+  match kind {
+    :quit => {
+      @roster.retain((participant, _) => not affected.has(participant))
+      @tree.remove(affected)
+    }
+    :suspend => {
+      // A member stays if a request that's left still affects it.
+      has_outer_request = @tree.parent(request.target) is some(parent) and @roster.has(parent)
+      @roster.retain((participant, member) => {
+        not affected.has(participant) or has_outer_request or member.kind == :quit
+      })
+
+      @roster.restart(affected, @limits.reply_time)
+    }
+  }
+
+  @allowance.keep_only(@roster.closes())
+  Teardown {
+    requests: fulfilled.sorted_by(other => other.number),
+    steps: newest_first(affected.keys()).map(participant => Step { participant, kind }),
+    is_forced: true,
+  }
+}
+
+fn is_fulfilled(request: Request, closed: Set<Participant>, kind: Kind) -> Bool {
+  closed.has(request.target) and kind.covers(request.kind)
+}
+
+fn Coordinator.cancel(edit self, objector: Participant) -> Cancellation {
+  close = @roster.at(objector).close
+  cause = @roster.at(objector).cause()
+  objector_name: Text = @tree.name(objector) else panic("a member is registered")
+  carry_on = oldest_first(@roster.members_of(close).filter(each => @roster.at(each).is_prepared()))
+  Cancellation { requests: @end(close), objector, objector_name, cause, carry_on }
+}
+
+// Forgets a close, and returns its requests.
+fn Coordinator.end(edit self, close: CloseId) -> List<Request> {
+  ended = @requests.filter(request => @roster.at(request.target).close == close)
+  @requests.retain(request => @roster.at(request.target).close != close)
+  @roster.retain((_, member) => member.close != close)
+  @allowance.keep_only(@roster.closes())
+  ended
+}

@@ -54,6 +54,23 @@ pub type Coordinator {
   // The latest time that the caller has given. An earlier one is taken to mean this.
   now: MonotonicTime = MonotonicTime.distant_past(),
 }
+  claim every each: Participant {
+    if @roster.has(each) { @tree.has(each) }
+  }
+  claim every request in @forced { @tree.has(request.target) }
+
+  // A close affects the target of each of its requests, and each child of anyone that it affects.
+  claim every request in @requests {
+    @roster.get(request.target) is some(member) and member.kind.covers(request.kind)
+  }
+
+  claim every child: Participant {
+    if @tree.parent(child) is some(parent) and @roster.get(parent) is some(outer) {
+      @roster.get(child) is some(inner)
+        and inner.close == outer.close
+        and inner.kind.covers(outer.kind)
+    }
+  }
 
 pub fn Coordinator.new(limits: Limits = Limits {}) -> Coordinator {
   Coordinator { limits, allowance: Allowance.new(limits.allowance) }
@@ -85,10 +102,8 @@ pub fn Coordinator.request(edit self, target: Participant, kind: Kind) -> ignora
   request = Request.new(@new_number(), target, kind)
   close = CloseId(request.number)
   affected = @tree.subtree(target)
-  overlapping = @roster.closes_where((participant, _) => affected.has(participant))
-  @roster.merge(overlapping, close)
-  for other in overlapping { @allowance.transfer(other, close) }
-  @roster.enlist_all(newest_first(affected.keys()), Member.new(close, kind, @limits.reply_time))
+  @merge_overlapping(affected, close)
+  @enlist(affected, request, close)
   @requests.push(request)
   request
 }
@@ -175,6 +190,27 @@ pub fn Coordinator.next(edit self, now: MonotonicTime) -> Notice? {
 // Once `next` has returned none, this says when to call it again if nothing else has happened. It's
 // none if nobody's time is running.
 pub fn Coordinator.deadline(self) -> MonotonicTime? { @roster.deadline() }
+
+// Moves each close that has one of the affected participants into `merged`.
+fn Coordinator.merge_overlapping(edit self, affected: Set<Participant>, merged: CloseId) {
+  claim every each in affected {
+    if @roster.get(each) is some(member) { member.close == merged }
+  }
+
+  overlapping = @roster.closes_where((participant, _) => affected.has(participant))
+  @roster.merge(overlapping, merged)
+  for close in overlapping { @allowance.transfer(close, merged) }
+}
+
+fn Coordinator.enlist(edit self, affected: Set<Participant>, request: Request, close: CloseId) {
+  proved require @tree.has(request.target) and @tree.is_subtree(affected, request.target)
+  proved require every each in affected {
+    if @roster.get(each) is some(member) { member.close == close }
+  }
+
+  newcomer = Member.new(close, request.kind, @limits.reply_time)
+  @roster.enlist_all(newest_first(affected.keys()), newcomer)
+}
 
 fn Coordinator.new_number(edit self) -> Int {
   @next_number += 1

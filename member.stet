@@ -111,3 +111,15 @@ pub fn Member.show_question(edit self) -> Question {
 pub fn Member.hide_question(edit self) {
   if @stage is :showing(question) { @stage = :queued(question) }
 }
+
+// These say what `add_kind`, a merge and `reopen` make of a member, for the Roster's claims.
+
+pub spec fn Member.with_kind(self, kind: Kind) -> Member {
+  if @kind.covers(kind) { self } else { Member { ..self, kind, is_stale: true } }
+}
+
+pub spec fn Member.with_close(self, close: CloseId) -> Member { Member { ..self, close } }
+
+pub spec fn Member.reopened(self) -> Member {
+  if @is_stale { Member { ..self, stage: :due } } else { self }
+}

@@ -18,6 +18,11 @@ pub fn Roster.at(self, participant: Participant) -> edit Member {
 }
 
 pub fn Roster.find(self, matches: fn(Member) -> Bool) -> Participant? {
+  claim if result is some(found) { @get(found) is some(member) and matches(member) }
+  claim if result is none {
+    every _, member in @members { not matches(member) }
+  }
+
   for participant, member in @members {
     if matches(member) { return participant }
   }
@@ -26,6 +31,8 @@ pub fn Roster.find(self, matches: fn(Member) -> Bool) -> Participant? {
 }
 
 pub fn Roster.members_of(self, close: CloseId) -> List<Participant> {
+  claim every each: Participant { result.has(each) == (@get(each)?.close == close) }
+
   @members.keys().filter(participant => @members[participant].close == close)
 }
 
@@ -33,6 +40,10 @@ pub fn Roster.closes(self) -> Set<CloseId> { @closes_where((_, _) => true) }
 
 // Returns the closes that have at least one member that passes the test.
 pub fn Roster.closes_where(self, matches: fn(Participant, Member) -> Bool) -> Set<CloseId> {
+  claim every participant, member in @members {
+    if matches(participant, member) { result.has(member.close) }
+  }
+
   var closes = Set<CloseId>()
   for participant, member in @members {
     if matches(participant, member) { closes.add(member.close) }
@@ -57,10 +68,39 @@ pub fn Roster.enlist(edit self, participant: Participant, newcomer: Member) {
 }
 
 pub fn Roster.enlist_all(edit self, participants: [Participant], newcomer: Member) {
-  for participant in participants { @enlist(participant, newcomer) }
+  claim @has_enlisted(old self, participants, newcomer)
+
+  for at, participant in participants {
+    invariant @has_enlisted(old self, participants[..at], newcomer)
+
+    @enlist(participant, newcomer)
+  }
+}
+
+spec fn Roster.has_enlisted(
+  self,
+  before: Roster,
+  participants: [Participant],
+  newcomer: Member,
+) -> Bool {
+  every each: Participant {
+    if participants.has(each) {
+      @get(each) == (before.get(each) else newcomer).with_kind(newcomer.kind)
+    } else {
+      @get(each) == before.get(each)
+    }
+  }
 }
 
 pub fn Roster.merge(edit self, closes: Set<CloseId>, merged: CloseId) {
+  claim every each: Participant {
+    if (old self).get(each) is some(was) and closes.has(was.close) {
+      @get(each) == was.with_close(merged)
+    } else {
+      @get(each) == (old self).get(each)
+    }
+  }
+
   for _, edit member in @members {
     if closes.has(member.close) { member.close = merged }
   }
@@ -68,6 +108,14 @@ pub fn Roster.merge(edit self, closes: Set<CloseId>, merged: CloseId) {
 
 // Makes each member of a close due for another poll, if its answer is out of date.
 pub fn Roster.reopen(edit self, close: CloseId) {
+  claim every each: Participant {
+    if (old self).get(each) is some(was) and was.close == close {
+      @get(each) == was.reopened()
+    } else {
+      @get(each) == (old self).get(each)
+    }
+  }
+
   for _, edit member in @members {
     if member.close == close { member.reopen() }
   }
@@ -75,6 +123,14 @@ pub fn Roster.reopen(edit self, close: CloseId) {
 
 // Has each of these members start over, as though it had never been told to prepare.
 pub fn Roster.restart(edit self, participants: Set<Participant>, reply_time: Duration) {
+  claim every each: Participant {
+    if (old self).get(each) is some(was) and participants.has(each) {
+      @get(each) == Member.new(was.close, was.kind, reply_time)
+    } else {
+      @get(each) == (old self).get(each)
+    }
+  }
+
   for participant, edit member in @members {
     if participants.has(participant) { member = Member.new(member.close, member.kind, reply_time) }
   }

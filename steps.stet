@@ -32,6 +32,8 @@ fn Coordinator.dismiss(edit self) -> Notice {
 
 // Tears down a close whose members have all answered, or reconsults those who have changed.
 fn Coordinator.conclude(edit self, close: CloseId) -> Notice? {
+  proved require @forced.is_empty()
+
   if @roster.find(member => member.close == close and not member.has_agreed()) is none {
     return :close(@tear_down(close))
   }
@@ -41,6 +43,8 @@ fn Coordinator.conclude(edit self, close: CloseId) -> Notice? {
 }
 
 fn Coordinator.tear_down(edit self, close: CloseId) -> Teardown {
+  proved require @forced.is_empty()
+
   members = @roster.members_of(close)
   steps = newest_first(members).map(each => Step { participant: each, kind: @roster.at(each).kind })
   leaving = Set.of(members.filter(each => @roster.at(each).kind == :quit))
@@ -54,33 +58,52 @@ fn Coordinator.tear_down_forced(
   request: Request,
   affected: Set<Participant>,
 ) -> Teardown {
+  proved require @tree.is_subtree(affected, request.target)
+
   kind = request.kind
-  fulfilled = (@requests + @forced).filter(other => is_fulfilled(other, affected, kind))
-  @requests.retain(other => not is_fulfilled(other, affected, kind))
-  @forced.retain(other => not is_fulfilled(other, affected, kind))
-
+  steps = newest_first(affected.keys()).map(participant => Step { participant, kind })
+  requests = @take_fulfilled(affected, kind)
   match kind {
-    :quit => {
-      @roster.retain((participant, _) => not affected.has(participant))
-      @tree.remove(affected)
-    }
-    :suspend => {
-      // A member stays if a request that's left still affects it.
-      has_outer_request = @tree.parent(request.target) is some(parent) and @roster.has(parent)
-      @roster.retain((participant, member) => {
-        not affected.has(participant) or has_outer_request or member.kind == :quit
-      })
-
-      @roster.restart(affected, @limits.reply_time)
-    }
+    :quit => @force_quit(affected, request.target)
+    :suspend => @force_suspend(affected, request.target)
   }
 
   @allowance.keep_only(@roster.closes())
-  Teardown {
-    requests: fulfilled.sorted_by(other => other.number),
-    steps: newest_first(affected.keys()).map(participant => Step { participant, kind }),
-    is_forced: true,
-  }
+  Teardown { requests, steps, is_forced: true }
+}
+
+// Removes and returns the requests that a forced close fulfills, oldest first.
+fn Coordinator.take_fulfilled(edit self, closed: Set<Participant>, kind: Kind) -> List<Request> {
+  claim @has_fulfilled(closed, kind)
+
+  fulfilled = (@requests + @forced).filter(request => is_fulfilled(request, closed, kind))
+  @requests.retain(request => not is_fulfilled(request, closed, kind))
+  @forced.retain(request => not is_fulfilled(request, closed, kind))
+  fulfilled.sorted_by(request => request.number)
+}
+
+spec fn Coordinator.has_fulfilled(self, closed: Set<Participant>, kind: Kind) -> Bool {
+  (every request in @requests { not is_fulfilled(request, closed, kind) })
+    and every request in @forced { not is_fulfilled(request, closed, kind) }
+}
+
+fn Coordinator.force_quit(edit self, affected: Set<Participant>, root: Participant) {
+  proved require @tree.is_subtree(affected, root) and @has_fulfilled(affected, :quit)
+
+  @roster.retain((participant, _) => not affected.has(participant))
+  @tree.remove(affected)
+}
+
+fn Coordinator.force_suspend(edit self, affected: Set<Participant>, root: Participant) {
+  proved require @tree.is_subtree(affected, root) and @has_fulfilled(affected, :suspend)
+
+  // A member stays if a request that's left still affects it.
+  has_outer_request = @tree.parent(root) is some(parent) and @roster.has(parent)
+  @roster.retain((participant, member) => {
+    not affected.has(participant) or has_outer_request or member.kind == :quit
+  })
+
+  @roster.restart(affected, @limits.reply_time)
 }
 
 fn is_fulfilled(request: Request, closed: Set<Participant>, kind: Kind) -> Bool {

@@ -85,8 +85,8 @@ pub spec fn Tree.is_subtree(self, inside: Set<Participant>, root: Participant) -
 
 pub fn Tree.remove(edit self, leaving: Set<Participant>) {
   // Nobody is left without its parent.
-  require every child, node in @nodes {
-    if node.parent is some(parent) and leaving.has(parent) { leaving.has(child) }
+  proved require every child: Participant {
+    if @parent(child) is some(parent) and leaving.has(parent) { leaving.has(child) }
   }
 
   claim every each: Participant {
@@ -98,6 +98,7 @@ pub fn Tree.remove(edit self, leaving: Set<Participant>) {
 
 // Puts each parent before its children.
 pub fn oldest_first(participants: [Participant]) -> List<Participant> {
+  claim every each: Participant { result.has(each) == participants.has(each) }
   claim is_permutation(result, participants)
   claim every later in 0..result.size {
     every earlier in 0..later { result[earlier].number <= result[later].number }
@@ -108,6 +109,7 @@ pub fn oldest_first(participants: [Participant]) -> List<Participant> {
 
 // Puts each parent after its children.
 pub fn newest_first(participants: [Participant]) -> List<Participant> {
+  claim every each: Participant { result.has(each) == participants.has(each) }
   claim is_permutation(result, participants)
   claim every later in 0..result.size {
     every earlier in 0..later { result[earlier].number >= result[later].number }

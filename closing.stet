@@ -6,7 +6,7 @@
 
 pub module
 
-part steps
+part rules, steps
 
 import ./allowance { Allowance }
 import ./member { CloseId, Member }
@@ -72,7 +72,14 @@ pub type Coordinator {
     }
   }
 
+  // Only these four methods change where a participant stands, and each of them claims how.
+  claim every pub method except [request, answer, note_change, next] {
+    @has_same_consents(old self)
+  }
+
 pub fn Coordinator.new(limits: Limits = Limits {}) -> Coordinator {
+  claim every each: Participant { result.consent(each) is :unprepared }
+
   Coordinator { limits, allowance: Allowance.new(limits.allowance) }
 }
 
@@ -98,6 +105,11 @@ pub fn Coordinator.name(self, participant: Participant) -> Str? { @tree.name(par
 // that have been given still count, except that an agreement to suspend isn't one to quit.
 pub fn Coordinator.request(edit self, target: Participant, kind: Kind) -> ignorable Request
     fails Gone {
+  claim every each: Participant {
+    @consent(each) == (old self).consent(each)
+      or @consent(each) == (old self).consent(each).after_change()
+  }
+
   if not @tree.has(target) { fail Gone { participant: target } }
   request = Request.new(@new_number(), target, kind)
   close = CloseId(request.number)
@@ -129,6 +141,14 @@ pub fn Coordinator.answer(
   take answer: Answer,
   now: MonotonicTime,
 ) -> ignorable Bool {
+  claim every each: Participant {
+    if result and each == poll.participant {
+      @consent(each) == (old self).consent(each).after_answer(poll, old answer)
+    } else {
+      @consent(each) == (old self).consent(each)
+    }
+  }
+
   @now = max(@now, now)
   edit member = @roster.get(poll.participant) else return false
   if not member.may_answer(poll, @now) { return false }
@@ -155,6 +175,11 @@ pub fn Coordinator.allowance_left(self) -> Duration { @allowance.left() }
 // again before it's closed, even if its agreement is still on the way. This fails if the change has
 // come too late, because the participant has quit.
 pub fn Coordinator.note_change(edit self, participant: Participant) fails Gone {
+  claim @consent(participant) == (old self).consent(participant).after_change()
+  claim every each: Participant {
+    each == participant or @consent(each) == (old self).consent(each)
+  }
+
   if not @tree.has(participant) { fail Gone { participant } }
   if edit @roster.get(participant) is some(member) { member.note_change() }
 }
@@ -162,6 +187,8 @@ pub fn Coordinator.note_change(edit self, participant: Participant) fails Gone {
 // Returns the next thing for the caller to do, or none if there's nothing until something else
 // happens. Each notice is decided by this call, so act on it before you ask for another.
 pub fn Coordinator.next(edit self, now: MonotonicTime) -> Notice? {
+  claim (old self).permits(result) and @reflects(result, old self)
+
   @now = max(@now, now)
   if @asker() is some(asker) and @roster.get(asker)?.stage is not some(:showing(_)) {
     return @dismiss()
@@ -193,6 +220,7 @@ pub fn Coordinator.deadline(self) -> MonotonicTime? { @roster.deadline() }
 
 // Moves each close that has one of the affected participants into `merged`.
 fn Coordinator.merge_overlapping(edit self, affected: Set<Participant>, merged: CloseId) {
+  claim @has_same_consents(old self)
   claim every each in affected {
     if @roster.get(each) is some(member) { member.close == merged }
   }

@@ -24,6 +24,8 @@ pub type Member {
   time_left: Duration,
   since: MonotonicTime = MonotonicTime.distant_past(),
 }
+  claim if @poll is some(poll) { @is_stale or (poll.kind == @kind and @stage is not :due) }
+  claim @poll is not none or @stage is :due
 
 pub fn Member.new(close: CloseId, kind: Kind, reply_time: Duration) -> Member {
   Member { close, kind, time_left: reply_time }
@@ -67,6 +69,8 @@ pub fn Member.may_answer(self, poll: Poll, now: MonotonicTime) -> Bool {
 
 // Its time isn't renewed, or a participant that kept changing could hold up a close forever.
 pub fn Member.begin_poll(edit self, poll: Poll, now: MonotonicTime) {
+  proved require poll.kind == @kind
+
   @since = now
   @poll = poll
   @stage = :thinking
@@ -92,6 +96,8 @@ pub fn Member.reopen(edit self) {
 }
 
 pub fn Member.record(edit self, take answer: Answer, now: MonotonicTime) {
+  proved require @is_prepared()
+
   if @deadline() is some(deadline) { @time_left = deadline - now }
   @since = now
   @stage = match take answer {

@@ -52,6 +52,10 @@ pub type Notice =
 // otherwise the last to register comes first. `requests` are the ones that this fulfills.
 pub data Teardown { requests: List<Request>, steps: List<Step>, is_forced: Bool }
 
+internal spec fn Teardown.has(self, participant: Participant) -> Bool {
+  any step in @steps { step.participant == participant }
+}
+
 pub data Step { participant: Participant, kind: Kind }
 
 // Tell each of `carry_on` to carry on. They're the ones that were told to prepare, parents first.

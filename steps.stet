@@ -3,6 +3,8 @@ part of closing
 
 // Polls the first member that's due, if any is.
 fn Coordinator.poll_next(edit self) -> Notice? {
+  claim (old self).permits(result) and @reflects(result, old self)
+
   participant = try @roster.find(member => member.stage is :due)
   number = @new_number()
   edit member = @roster.at(participant)
@@ -17,6 +19,8 @@ fn Coordinator.asker(self) -> Participant? { @shown?.participant }
 
 // Shows the first question that's waiting, if any is.
 fn Coordinator.show_next(edit self) -> Notice? {
+  claim (old self).permits(result) and @reflects(result, old self)
+
   asker = try @roster.find(member => member.has_question())
   edit member = @roster.at(asker)
   poll = member.poll else panic("a question is an answer to a poll")
@@ -25,6 +29,8 @@ fn Coordinator.show_next(edit self) -> Notice? {
 }
 
 fn Coordinator.dismiss(edit self) -> Notice {
+  claim result is :dismiss(_) and @has_same_consents(old self)
+
   poll = @shown.take() else panic("only a question that's shown is dismissed")
   if edit @roster.get(poll.participant) is some(member) { member.hide_question() }
   :dismiss(poll)
@@ -33,6 +39,8 @@ fn Coordinator.dismiss(edit self) -> Notice {
 // Tears down a close whose members have all answered, or reconsults those who have changed.
 fn Coordinator.conclude(edit self, close: CloseId) -> Notice? {
   proved require @forced.is_empty()
+
+  claim (old self).permits(result) and @reflects(result, old self)
 
   if @roster.find(member => member.close == close and not member.has_agreed()) is none {
     return :close(@tear_down(close))
@@ -44,6 +52,11 @@ fn Coordinator.conclude(edit self, close: CloseId) -> Notice? {
 
 fn Coordinator.tear_down(edit self, close: CloseId) -> Teardown {
   proved require @forced.is_empty()
+  proved require every each: Participant {
+    if @roster.get(each) is some(member) and member.close == close { member.has_agreed() }
+  }
+
+  claim (old self).permits(:close(result)) and @reflects(:close(result), old self)
 
   members = @roster.members_of(close)
   steps = newest_first(members).map(each => Step { participant: each, kind: @roster.at(each).kind })
@@ -59,6 +72,8 @@ fn Coordinator.tear_down_forced(
   affected: Set<Participant>,
 ) -> Teardown {
   proved require @tree.is_subtree(affected, request.target)
+
+  claim result.is_forced and @reflects(:close(result), old self)
 
   kind = request.kind
   steps = newest_first(affected.keys()).map(participant => Step { participant, kind })
@@ -111,6 +126,8 @@ fn is_fulfilled(request: Request, closed: Set<Participant>, kind: Kind) -> Bool 
 }
 
 fn Coordinator.cancel(edit self, objector: Participant) -> Cancellation {
+  claim (old self).permits(:cancel(result)) and @reflects(:cancel(result), old self)
+
   close = @roster.at(objector).close
   cause = @roster.at(objector).cause()
   objector_name: Text = @tree.name(objector) else panic("a member is registered")
@@ -120,6 +137,11 @@ fn Coordinator.cancel(edit self, objector: Participant) -> Cancellation {
 
 // Forgets a close, and returns its requests.
 fn Coordinator.end(edit self, close: CloseId) -> List<Request> {
+  claim every each: Participant {
+    @roster.get(each)
+      == if (old @roster).get(each)?.close == close { none } else { (old @roster).get(each) }
+  }
+
   ended = @requests.filter(request => @roster.at(request.target).close == close)
   @requests.retain(request => @roster.at(request.target).close != close)
   @roster.retain((_, member) => member.close != close)

@@ -77,8 +77,14 @@ pub type Coordinator {
     @has_same_consents(old self)
   }
 
+  // Nothing is forced unless the caller forces it.
+  claim every pub method except [force] {
+    every request in @forced { (old @forced).has(request) }
+  }
+
 pub fn Coordinator.new(limits: Limits = Limits {}) -> Coordinator {
   claim every each: Participant { result.consent(each) is :unprepared }
+  claim result.forced.is_empty()
 
   Coordinator { limits, allowance: Allowance.new(limits.allowance) }
 }
@@ -127,6 +133,9 @@ pub fn Coordinator.request(edit self, target: Participant, kind: Kind) -> ignora
 // participant that it was going to quit, that participant is told to prepare again.
 pub fn Coordinator.force(edit self, target: Participant, kind: Kind) -> ignorable Request
     fails Gone {
+  claim if succeeds { result.target == target and result.kind == kind }
+  claim @forced == if succeeds { old @forced + [result] } else { old @forced }
+
   if not @tree.has(target) { fail Gone { participant: target } }
   request = Request.new(@new_number(), target, kind)
   @forced.push(request)
@@ -188,6 +197,10 @@ pub fn Coordinator.note_change(edit self, participant: Participant) fails Gone {
 // happens. Each notice is decided by this call, so act on it before you ask for another.
 pub fn Coordinator.next(edit self, now: MonotonicTime) -> Notice? {
   claim (old self).permits(result) and @reflects(result, old self)
+  claim (old self).is_orderly(result)
+  claim if result is some(:close(teardown)) and teardown.is_forced {
+    (old self).was_told_to_force(teardown)
+  }
 
   @now = max(@now, now)
   if @asker() is some(asker) and @roster.get(asker)?.stage is not some(:showing(_)) {

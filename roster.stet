@@ -32,6 +32,7 @@ pub fn Roster.find(self, matches: fn(Member) -> Bool) -> Participant? {
 
 pub fn Roster.members_of(self, close: CloseId) -> List<Participant> {
   claim every each: Participant { result.has(each) == (@get(each)?.close == close) }
+  claim result.all_distinct(each => each.number)
 
   @members.keys().filter(participant => @members[participant].close == close)
 }

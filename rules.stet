@@ -60,3 +60,45 @@ spec fn Coordinator.permits(self, notice: Notice?) -> Bool {
     some(:show(_, _)) | some(:dismiss(_)) | none => true
   }
 }
+
+// Whether a notice that ends a close is complete and in order. Nobody can be in it twice.
+spec fn Coordinator.is_orderly(self, notice: Notice?) -> Bool {
+  match notice {
+    some(:close(teardown)) => is_newest_first(teardown.steps) and @is_covered_by(teardown)
+    some(:cancel(cancellation)) => every later in 0..cancellation.carry_on.size {
+      every earlier in 0..later {
+        cancellation.carry_on[earlier].number < cancellation.carry_on[later].number
+      }
+    }
+    else => true
+  }
+}
+
+// The Tree claims that a child is newer than its parent, so this puts children first.
+spec fn is_newest_first(steps: [Step]) -> Bool {
+  every later in 0..steps.size {
+    every earlier in 0..later {
+      steps[earlier].participant.number > steps[later].participant.number
+    }
+  }
+}
+
+// Whether a teardown has its requests' targets, and each child of anyone that it has.
+spec fn Coordinator.is_covered_by(self, teardown: Teardown) -> Bool {
+  (every request in teardown.requests { teardown.has(request.target) })
+    and every child: Participant {
+      if @tree.parent(child) is some(parent) and teardown.has(parent) { teardown.has(child) }
+    }
+}
+
+// Whether a teardown is of exactly what the oldest forced request asks for.
+spec fn Coordinator.was_told_to_force(self, teardown: Teardown) -> Bool {
+  @forced.first() is some(request) and @is_exactly(teardown, request)
+}
+
+spec fn Coordinator.is_exactly(self, teardown: Teardown, request: Request) -> Bool {
+  (every step in teardown.steps { step.kind == request.kind }) and every each: Participant {
+    teardown.has(each)
+      == (each == request.target or (@tree.parent(each) is some(parent) and teardown.has(parent)))
+  }
+}

@@ -57,6 +57,7 @@ fn Coordinator.tear_down(edit self, close: CloseId) -> Teardown {
   }
 
   claim (old self).permits(:close(result)) and @reflects(:close(result), old self)
+  claim (old self).is_orderly(:close(result))
 
   members = @roster.members_of(close)
   steps = newest_first(members).map(each => Step { participant: each, kind: @roster.at(each).kind })
@@ -74,9 +75,14 @@ fn Coordinator.tear_down_forced(
   proved require @tree.is_subtree(affected, request.target)
 
   claim result.is_forced and @reflects(:close(result), old self)
+  claim (old self).is_orderly(:close(result)) and (old self).is_exactly(result, request)
 
   kind = request.kind
   steps = newest_first(affected.keys()).map(participant => Step { participant, kind })
+  prove every each: Participant {
+    affected.has(each) == any step in steps { step.participant == each }
+  }
+
   requests = @take_fulfilled(affected, kind)
   match kind {
     :quit => @force_quit(affected, request.target)
@@ -90,6 +96,7 @@ fn Coordinator.tear_down_forced(
 // Removes and returns the requests that a forced close fulfills, oldest first.
 fn Coordinator.take_fulfilled(edit self, closed: Set<Participant>, kind: Kind) -> List<Request> {
   claim @has_fulfilled(closed, kind)
+  claim every request in result { closed.has(request.target) }
 
   fulfilled = (@requests + @forced).filter(request => is_fulfilled(request, closed, kind))
   @requests.retain(request => not is_fulfilled(request, closed, kind))
@@ -127,6 +134,7 @@ fn is_fulfilled(request: Request, closed: Set<Participant>, kind: Kind) -> Bool 
 
 fn Coordinator.cancel(edit self, objector: Participant) -> Cancellation {
   claim (old self).permits(:cancel(result)) and @reflects(:cancel(result), old self)
+  claim (old self).is_orderly(:cancel(result))
 
   close = @roster.at(objector).close
   cause = @roster.at(objector).cause()

@@ -98,21 +98,25 @@ pub fn Tree.remove(edit self, leaving: Set<Participant>) {
 
 // Puts each parent before its children.
 pub fn oldest_first(participants: [Participant]) -> List<Participant> {
+  proved require participants.all_distinct(each => each.number)
+
   claim every each: Participant { result.has(each) == participants.has(each) }
-  claim is_permutation(result, participants)
   claim every later in 0..result.size {
-    every earlier in 0..later { result[earlier].number <= result[later].number }
+    every earlier in 0..later { result[earlier].number < result[later].number }
   }
 
-  participants.sorted_by(participant => participant.number)
+  sorted = participants.sorted_by(participant => participant.number)
+  proof permutation_distinct(sorted, participants, each => each.number)
+  sorted
 }
 
 // Puts each parent after its children.
 pub fn newest_first(participants: [Participant]) -> List<Participant> {
+  proved require participants.all_distinct(each => each.number)
+
   claim every each: Participant { result.has(each) == participants.has(each) }
-  claim is_permutation(result, participants)
   claim every later in 0..result.size {
-    every earlier in 0..later { result[earlier].number >= result[later].number }
+    every earlier in 0..later { result[earlier].number > result[later].number }
   }
 
   oldest_first(participants).reversed()

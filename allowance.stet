@@ -15,23 +15,38 @@ pub type Allowance {
 pub fn Allowance.new(total: Duration) -> Allowance {
   require total >= 0s
 
+  claim result.total == total and result.left() == total
+
   Allowance { total }
 }
 
-pub fn Allowance.left(self) -> Duration { @total - @shares.values().sum() * 1us }
+pub fn Allowance.left(self) -> Duration {
+  claim 0s <= result <= @total
+
+  @total - @shares.values().sum() * 1us
+}
 
 // Grants as much of what's wanted as is left.
 pub fn Allowance.grant(edit self, close: CloseId, wanted: Duration) -> Duration {
+  claim result == min(max(wanted, 0s), (old self).left())
+  claim @left() == (old self).left() - result and @total == old @total
+
   if wanted <= 0s { return 0s }
   granted = min(wanted, @left())
   @shares.get_or_insert(close, 0) += granted.micros()
   granted
 }
 
-// Charges one close's share to the close that it has been merged into.
-pub fn Allowance.transfer(edit self, close: CloseId, merged: CloseId) {
-  share = @shares.swap_remove(close) else return
-  @shares.get_or_insert(merged, 0) += share
+// Charges these closes' shares to the close that they've been merged into.
+pub fn Allowance.merge(edit self, closes: Set<CloseId>, merged: CloseId) {
+  claim @left() == (old self).left() and @total == old @total
+
+  for close in closes {
+    invariant @shares.values().sum() == (old @shares).values().sum() and @total == old @total
+
+    share = @shares.swap_remove(close) else continue
+    @shares.get_or_insert(merged, 0) += share
+  }
 }
 
 // Takes back the shares of the closes that have ended.

@@ -77,6 +77,14 @@ pub type Coordinator {
     @has_same_consents(old self)
   }
 
+  // Only an extension spends the allowance, and only the end of a close gives any back.
+  claim @allowance.total == @limits.allowance
+  claim every pub method { @limits == old @limits }
+  claim every pub method except [extend, next] { @allowance_left() == (old self).allowance_left() }
+
+  // Only `next` puts a question on the screen or takes one off.
+  claim every pub method except [next] { @shown == old @shown }
+
   // Nothing is forced unless the caller forces it.
   claim every pub method except [force] {
     every request in @forced { (old @forced).has(request) }
@@ -84,7 +92,8 @@ pub type Coordinator {
 
 pub fn Coordinator.new(limits: Limits = Limits {}) -> Coordinator {
   claim every each: Participant { result.consent(each) is :unprepared }
-  claim result.forced.is_empty()
+  claim result.forced.is_empty() and result.shown is none
+  claim result.limits == limits and result.allowance_left() == limits.allowance
 
   Coordinator { limits, allowance: Allowance.new(limits.allowance) }
 }
@@ -169,6 +178,9 @@ pub fn Coordinator.answer(
 // That's less than it wanted if the allowance has run short. It's 0s if an answer to this poll
 // wouldn't count.
 pub fn Coordinator.extend(edit self, poll: Poll, wanted: Duration, now: MonotonicTime) -> Duration {
+  claim 0s <= result <= max(wanted, 0s)
+  claim @allowance_left() == (old self).allowance_left() - result
+
   @now = max(@now, now)
   edit member = @roster.get(poll.participant) else return 0s
   if not member.may_answer(poll, @now) { return 0s }
@@ -178,7 +190,11 @@ pub fn Coordinator.extend(edit self, poll: Poll, wanted: Duration, now: Monotoni
 }
 
 // Returns how much extra time can still be granted. A close gives its share back when it ends.
-pub fn Coordinator.allowance_left(self) -> Duration { @allowance.left() }
+pub fn Coordinator.allowance_left(self) -> Duration {
+  claim 0s <= result <= @limits.allowance
+
+  @allowance.left()
+}
 
 // Reports that a participant has something new to lose. If it has been polled, then it's polled
 // again before it's closed, even if its agreement is still on the way. This fails if the change has
@@ -198,6 +214,15 @@ pub fn Coordinator.note_change(edit self, participant: Participant) fails Gone {
 pub fn Coordinator.next(edit self, now: MonotonicTime) -> Notice? {
   claim (old self).permits(result) and @reflects(result, old self)
   claim (old self).is_orderly(result)
+  claim result is some(:close(_) | :cancel(_)) or @allowance_left() == (old self).allowance_left()
+
+  // A question is only shown when the last one has been dismissed.
+  claim match result {
+    some(:show(poll, _)) => old @shown is none and @shown == poll
+    some(:dismiss(poll)) => old @shown == poll and @shown is none
+    else => @shown == old @shown
+  }
+
   claim if result is some(:close(teardown)) and teardown.is_forced {
     (old self).was_told_to_force(teardown)
   }
@@ -233,14 +258,14 @@ pub fn Coordinator.deadline(self) -> MonotonicTime? { @roster.deadline() }
 
 // Moves each close that has one of the affected participants into `merged`.
 fn Coordinator.merge_overlapping(edit self, affected: Set<Participant>, merged: CloseId) {
-  claim @has_same_consents(old self)
+  claim @has_same_consents(old self) and @allowance_left() == (old self).allowance_left()
   claim every each in affected {
     if @roster.get(each) is some(member) { member.close == merged }
   }
 
   overlapping = @roster.closes_where((participant, _) => affected.has(participant))
   @roster.merge(overlapping, merged)
-  for close in overlapping { @allowance.transfer(close, merged) }
+  @allowance.merge(overlapping, merged)
 }
 
 fn Coordinator.enlist(edit self, affected: Set<Participant>, request: Request, close: CloseId) {

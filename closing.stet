@@ -72,6 +72,13 @@ pub type Coordinator {
     }
   }
 
+  // A member's poll is its own, and it only waits for the user while its question is on the screen.
+  claim every each: Participant {
+    if @roster.get(each) is some(member) and member.poll is some(poll) {
+      poll.participant == each and if member.stage is :showing(_) { @shown == poll }
+    }
+  }
+
   // Only these four methods change where a participant stands, and each of them claims how.
   claim every pub method except [request, answer, note_change, next] {
     @has_same_consents(old self)
@@ -215,6 +222,9 @@ pub fn Coordinator.next(edit self, now: MonotonicTime) -> Notice? {
   claim (old self).permits(result) and @reflects(result, old self)
   claim (old self).is_orderly(result)
   claim result is some(:close(_) | :cancel(_)) or @allowance_left() == (old self).allowance_left()
+
+  // A close never gets stuck.
+  claim if result is none { @is_waiting() }
 
   // A question is only shown when the last one has been dismissed.
   claim match result {

@@ -45,6 +45,10 @@ pub fn Roster.closes_where(self, matches: fn(Participant, Member) -> Bool) -> Se
     if matches(participant, member) { result.has(member.close) }
   }
 
+  claim every close in result {
+    any participant, member in @members { member.close == close and matches(participant, member) }
+  }
+
   var closes = Set<CloseId>()
   for participant, member in @members {
     if matches(participant, member) { closes.add(member.close) }
@@ -55,6 +59,16 @@ pub fn Roster.closes_where(self, matches: fn(Participant, Member) -> Bool) -> Se
 
 // Returns a close whose members have all answered, if there is one.
 pub fn Roster.answered_close(self) -> CloseId? {
+  claim if result is some(close) {
+    every _, member in @members { member.close != close or member.has_answered() }
+  }
+
+  claim if result is none {
+    every _, member in @members {
+      any _, other in @members { other.close == member.close and not other.has_answered() }
+    }
+  }
+
   waiting = @closes_where((_, member) => not member.has_answered())
   @members[try @find(member => not waiting.has(member.close))].close
 }

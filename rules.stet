@@ -102,3 +102,22 @@ spec fn Coordinator.is_exactly(self, teardown: Teardown, request: Request) -> Bo
       == (each == request.target or (@tree.parent(each) is some(parent) and teardown.has(parent)))
   }
 }
+
+// Whether all that's left is to wait. Each close has to be waiting for a member whose deadline is
+// still to come, or for the user to deal with a question that's on the screen.
+spec fn Coordinator.is_waiting(self) -> Bool {
+  @forced.is_empty() and every each: Participant {
+    if @roster.get(each) is some(member) {
+      any other: Participant {
+        @roster.get(other) is some(awaited)
+          and awaited.close == member.close
+          and @waits_for(awaited)
+      }
+    }
+  }
+}
+
+spec fn Coordinator.waits_for(self, member: Member) -> Bool {
+  (member.deadline() is some(deadline) and deadline > @now)
+    or (member.stage is :queued(_) | :showing(_) and @shown is not none)
+}

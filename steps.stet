@@ -19,6 +19,8 @@ fn Coordinator.asker(self) -> Participant? { @shown?.participant }
 
 // Shows the first question that's waiting, if any is.
 fn Coordinator.show_next(edit self) -> Notice? {
+  proved require @shown is none
+
   claim (old self).permits(result) and @reflects(result, old self)
 
   asker = try @roster.find(member => member.has_question())
@@ -39,7 +41,11 @@ fn Coordinator.dismiss(edit self) -> Notice {
 // Tears down a close whose members have all answered, or reconsults those who have changed.
 fn Coordinator.conclude(edit self, close: CloseId) -> Notice? {
   proved require @forced.is_empty()
+  proved require every each: Participant {
+    if @roster.get(each) is some(member) and member.close == close { member.has_answered() }
+  }
 
+  claim result is not none
   claim (old self).permits(result) and @reflects(result, old self)
 
   if @roster.find(member => member.close == close and not member.has_agreed()) is none {

@@ -21,9 +21,19 @@ pub fn Allowance.new(total: Duration) -> Allowance {
 }
 
 pub fn Allowance.left(self) -> Duration {
+  claim result.micros() == @total.micros() - @shares.values().sum()
   claim 0s <= result <= @total
 
-  @total - @shares.values().sum() * 1us
+  var spent = 0
+  shares = @shares.values()
+  for at, share in shares {
+    invariant spent == shares[..at].sum()
+
+    prove 0 <= spent + share <= shares.sum()
+    spent += share
+  }
+
+  @total - spent * 1us
 }
 
 // Grants as much of what's wanted as is left.

@@ -8,6 +8,8 @@ pub module
 
 part rules, steps
 
+must only panic explicitly
+
 import ./allowance { Allowance }
 import ./member { CloseId, Member }
 import ./messages
@@ -84,6 +86,8 @@ pub type Coordinator {
     @has_same_consents(old self)
   }
 
+  claim every pub method { @next_number >= old @next_number }
+
   // Only an extension spends the allowance, and only the end of a close gives any back.
   claim @allowance.total == @limits.allowance
   claim every pub method { @limits == old @limits }
@@ -127,6 +131,10 @@ pub fn Coordinator.name(self, participant: Participant) -> Str? { @tree.name(par
 // that have been given still count, except that an agreement to suspend isn't one to quit.
 pub fn Coordinator.request(edit self, target: Participant, kind: Kind) -> ignorable Request
     fails Gone {
+  claim if succeeds {
+    result.target == target and result.kind == kind and @requests.has(result)
+  }
+
   claim every each: Participant {
     @consent(each) == (old self).consent(each)
       or @consent(each) == (old self).consent(each).after_change()
@@ -222,6 +230,11 @@ pub fn Coordinator.next(edit self, now: MonotonicTime) -> Notice? {
   claim (old self).permits(result) and @reflects(result, old self)
   claim (old self).is_orderly(result)
   claim result is some(:close(_) | :cancel(_)) or @allowance_left() == (old self).allowance_left()
+
+  // No two polls are equal, so an answer to an old one can't pass for an answer to a new one.
+  claim if result is some(:prepare(poll) | :reconsult(poll)) {
+    old @next_number < poll.number <= @next_number
+  }
 
   // A close never gets stuck.
   claim if result is none { @is_waiting() }

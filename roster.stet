@@ -12,9 +12,7 @@ pub fn Roster.has(self, participant: Participant) -> Bool { @members.has(partici
 pub fn Roster.get(self, participant: Participant) -> edit Member? { @members.get(participant) }
 
 pub fn Roster.at(self, participant: Participant) -> edit Member {
-  require @has(participant)
-
-  @members[participant]
+  @members.get(participant) else panic("only a member is looked up")
 }
 
 pub fn Roster.find(self, matches: fn(Member) -> Bool) -> Participant? {

@@ -139,6 +139,8 @@ fn is_fulfilled(request: Request, closed: Set<Participant>, kind: Kind) -> Bool 
 }
 
 fn Coordinator.cancel(edit self, objector: Participant) -> Cancellation {
+  proved require @roster.has(objector)
+
   claim (old self).permits(:cancel(result)) and @reflects(:cancel(result), old self)
   claim (old self).is_orderly(:cancel(result))
 

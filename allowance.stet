@@ -25,14 +25,7 @@ pub fn Allowance.left(self) -> Duration {
   claim 0s <= result <= @total
 
   var spent = 0
-  shares = @shares.values()
-  for at, share in shares {
-    invariant spent == shares[..at].sum()
-
-    prove 0 <= spent + share <= shares.sum()
-    spent += share
-  }
-
+  for share in @shares.values() { spent += share }
   @total - spent * 1us
 }
 

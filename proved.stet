@@ -26,6 +26,8 @@ pub fn rules_hold(limits: Limits, calls: [Call], participant: Participant) -> Bo
   var coordinator = Coordinator.new(limits), witness = Witness { participant }
   for call in calls {
     invariant witness.participant == participant
+
+    // The coordinator never credits the participant with more than it has said.
     invariant witness.confirms(coordinator.consent(participant))
 
     if not make_call(edit coordinator, edit witness, call) { return false }

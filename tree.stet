@@ -105,9 +105,7 @@ pub fn oldest_first(participants: [Participant]) -> List<Participant> {
     every earlier in 0..later { result[earlier].number < result[later].number }
   }
 
-  sorted = participants.sorted_by(participant => participant.number)
-  proof permutation_distinct(sorted, participants, each => each.number)
-  sorted
+  participants.sorted_by(participant => participant.number)
 }
 
 // Puts each parent after its children.

@@ -24,3 +24,24 @@ SPEC.md leaves these open. Each says what was decided.
 5. Nothing is torn down before the things inside it, and nothing that I didn't ask to close is.
 6. Each of my requests ends exactly once, and a cancellation names someone who really objected or
    ran out of time.
+
+## Other rules that a user would notice
+- A participant has one `reply_time` for a whole close, and being reconsulted doesn't renew it. The
+  time runs from its poll until it agrees or asks the user, and again while it's saving.
+- An answer that comes at the deadline is too late, even if `next` hasn't been called yet.
+- A time that's earlier than one given before is taken to be that later time.
+- An extension is cut down to what's left of the allowance. Unused time isn't refunded.
+- An objection is final. Any other answer can be replaced by a later one to the same poll.
+- A change that's reported while a poll is under way causes a reconsultation, even if the change is
+  the participant's own save.
+- Those who changed are reconsulted together, once everyone else in their close has answered.
+- Questions are shown in the order that participants joined a close, which is newest first for one
+  request. A question is dropped if its participant changes before it's shown.
+- A question is dismissed before its participant is told to close or carry on.
+- A participant that registers inside one that's being closed joins that close.
+- Where a quit and a suspend are merged, only those that a request asked to quit do so.
+- A forced suspend fulfills the requests to suspend that are inside it. Any other request that
+  affects those participants goes on, and tells them to prepare again.
+- A close lasts until `next` reports its end. So a request that's merged into one that already has an
+  objection is canceled with it.
+- If several participants have objected or run out of time, the one that joined first is named.

@@ -6,7 +6,7 @@
 //         notes
 //         draft
 //       terminal
-import closing { Answer, Coordinator, Kind, Notice, Participant, Poll, Question, Request }
+import closing { Answer, Coordinator, Kind, Limits, Notice, Participant, Poll, Question, Request }
 
 pub type Editor {
   pub coordinator: Coordinator,
@@ -17,8 +17,8 @@ pub type Editor {
   pub readonly ended: List<Request> = [],
 }
 
-pub fn Editor.new() -> Editor {
-  var editor = Editor { coordinator: Coordinator.new() }
+pub fn Editor.new(limits: Limits = Limits {}) -> Editor {
+  var editor = Editor { coordinator: Coordinator.new(limits) }
   editor.register("app", none)
   editor.register("window", "app")
   editor.register("notes", "window")

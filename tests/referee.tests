@@ -4,16 +4,8 @@ import closing {
   Answer, Cancellation, Coordinator, Kind, Limits, Notice, Participant, Poll, Request, Teardown,
 }
 
-const reply_time = 5s
-const allowance = 12s
-
 // What's known of a participant that has been told to prepare.
-type Prepared {
-  poll: Poll,
-  answer: Answer? = none,
-  has_changed: Bool = false,
-  time_left: Duration = reply_time,
-}
+type Prepared { poll: Poll, answer: Answer? = none, has_changed: Bool = false, time_left: Duration }
 
 fn Prepared.is_working(self) -> Bool { @answer is none or @answer == :saving }
 
@@ -21,6 +13,7 @@ fn Prepared.is_working(self) -> Bool { @answer is none or @answer == :saving }
 type Group { requests: List<Request>, granted: Duration }
 
 pub type Referee {
+  limits: Limits,
   coordinator: Coordinator,
   now: MonotonicTime = MonotonicTime.distant_past(),
   parents: Map<Participant, Participant?> = Map(),
@@ -32,8 +25,8 @@ pub type Referee {
   pub readonly seen: Set<Text> = Set(),  // The kinds of notice that it has had.
 }
 
-pub fn Referee.new() -> Referee {
-  Referee { coordinator: Coordinator.new(Limits { reply_time, allowance }) }
+pub fn Referee.new(limits: Limits) -> Referee {
+  Referee { limits, coordinator: Coordinator.new(limits) }
 }
 
 pub fn Referee.participants(self) -> List<Participant> { @parents.keys() }
@@ -79,12 +72,11 @@ pub fn Referee.extend(edit self, poll: Poll, wanted: Duration) {
     return
   }
 
-  expect granted <= wanted
+  expect 0s <= granted <= wanted
   @prepared[poll.participant].time_left += granted
   @groups[@group_of(poll.participant)].granted += granted
-  total = @groups.sum(group => group.granted.micros())
-  expect total <= allowance.micros()
-  expect granted == wanted or total == allowance.micros()
+  expect @allowance_left() >= 0s
+  expect granted == wanted or @allowance_left() == 0s
 }
 
 pub fn Referee.wait(edit self, time: Duration) {
@@ -102,6 +94,7 @@ pub fn Referee.next(edit self) -> ignorable Bool {
   }
 
   @seen.add(@receive(notice))
+  expect @coordinator.allowance_left() == @allowance_left()
   true
 }
 
@@ -113,7 +106,7 @@ pub fn Referee.finish(edit self) {
   }
 
   expect @prepared.is_empty() and @groups.is_empty() and @forced.is_empty() and @shown is none
-  expect @coordinator.allowance_left() == allowance
+  expect @coordinator.allowance_left() == @limits.allowance
   for participant in @participants() { expect @coordinator.name(participant) == "part" }
 }
 
@@ -122,7 +115,7 @@ fn Referee.receive(edit self, notice: Notice) -> Text {
     :prepare(poll) => {
       expect not @prepared.has(poll.participant)
       @check_poll(poll)
-      @prepared[poll.participant] = Prepared { poll }
+      @prepared[poll.participant] = Prepared { poll, time_left: @limits.reply_time }
       "prepare"
     }
     :reconsult(poll) => {
@@ -246,6 +239,10 @@ fn Referee.check_nothing_is_stuck(self) {
   if @shown is some(poll) { expect @prepared[poll.participant].answer is some(:ask(_)) }
   working = @prepared.values().filter(prepared => prepared.is_working())
   expect @coordinator.deadline() == working.map(prepared => @now + prepared.time_left).min()
+}
+
+fn Referee.allowance_left(self) -> Duration {
+  @limits.allowance - @groups.sum(group => group.granted.micros()) * 1us
 }
 
 fn Referee.is_open(self, poll: Poll) -> Bool {

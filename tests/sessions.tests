@@ -1,10 +1,12 @@
 // Random sessions, in which requests, answers, changes and delays interleave.
-import closing { Answer, Kind, Question }
+import closing { Answer, Kind, Limits, Question }
 import random
 import ./referee { Referee }
 
 fn play(seed: u32) -> Referee {
-  var referee = Referee(), rng = random.new(seed)
+  var rng = random.new(seed)
+  var referee =
+    Referee(Limits { reply_time: 1s + rng.below(9) * 1s, allowance: rng.below(25) * 1s })
   for _ in 0..400 {
     act(edit referee, edit rng)
 

@@ -15,7 +15,8 @@ type Group { requests: List<Request>, granted: Duration }
 pub type Referee {
   limits: Limits,
   coordinator: Coordinator,
-  now: MonotonicTime = MonotonicTime.distant_past(),
+  clock: MonotonicTime = MonotonicTime.distant_past(),  // The caller's, which may go back.
+  now: MonotonicTime = MonotonicTime.distant_past(),    // The latest time that a call has given.
   parents: Map<Participant, Participant?> = Map(),
   prepared: Map<Participant, Prepared> = Map(),
   groups: List<Group> = [],
@@ -61,12 +62,14 @@ pub fn Referee.change(edit self, participant: Participant) {
 }
 
 pub fn Referee.answer(edit self, poll: Poll, answer: Answer) {
-  expect @coordinator.answer(poll, answer, @now) == @is_open(poll)
+  now = @read_clock()
+  expect @coordinator.answer(poll, answer, now) == @is_open(poll)
   if @is_open(poll) { @prepared[poll.participant].answer = answer }
 }
 
 pub fn Referee.extend(edit self, poll: Poll, wanted: Duration) {
-  granted = @coordinator.extend(poll, wanted, @now)
+  now = @read_clock()
+  granted = @coordinator.extend(poll, wanted, now)
   if not @is_open(poll) {
     expect granted == 0s
     return
@@ -79,16 +82,23 @@ pub fn Referee.extend(edit self, poll: Poll, wanted: Duration) {
   expect granted == wanted or @allowance_left() == 0s
 }
 
-pub fn Referee.wait(edit self, time: Duration) {
-  @now += time
+pub fn Referee.move_clock(edit self, change: Duration) { @clock += change }
+
+// Returns the time to give a call, and charges those who are working for any time that's new.
+fn Referee.read_clock(edit self) -> MonotonicTime {
+  elapsed = max(@clock - @now, 0s)
+  @now += elapsed
   for _, edit prepared in @prepared {
-    if prepared.is_working() { prepared.time_left -= time }
+    if prepared.is_working() { prepared.time_left -= elapsed }
   }
+
+  @clock
 }
 
 // Takes one notice, and returns false if there was none.
 pub fn Referee.next(edit self) -> ignorable Bool {
-  notice = @coordinator.next(@now) else {
+  now = @read_clock()
+  notice = @coordinator.next(now) else {
     @check_nothing_is_stuck()
     return false
   }

@@ -35,8 +35,9 @@ fn act(edit referee: Referee, edit rng: random.Rng) {
     14..=23 => referee.request(participant, kind)
     24..=25 => referee.force(participant, kind)
     26..=33 => referee.change(participant)
-    34..=38 => referee.wait(rng.below(4) * 1s)
-    39..=46 => if poll is some(chosen) { referee.extend(chosen, rng.below(9) * 1s) }
+    34..=39 => referee.move_clock(rng.below(4) * 1s)
+    40..=41 => referee.move_clock(rng.below(4) * -1s)
+    42..=49 => if poll is some(chosen) { referee.extend(chosen, rng.below(9) * 1s) }
     else => if poll is some(chosen) { referee.answer(chosen, any_answer(edit rng)) }
   }
 }

@@ -73,3 +73,49 @@ test "a time from the past doesn't win any back" {
   expect editor.notices() == "reconsult notes to quit"
   expect editor.coordinator.deadline() == deadline
 }
+
+type Call = answer | extend | next
+
+// Gives the coordinator the time, by a call that has no other effect.
+fn tell_time(edit editor: Editor, call: Call) {
+  match call {
+    :answer => _ = editor.answer("terminal", :agree)
+    :extend => _ = editor.extend("terminal", 0s)
+    :next => _ = editor.next()
+  }
+}
+
+// Returns an editor whose terminal has a poll to quote, which may or may not be open.
+fn editor_with_poll(is_open: Bool) -> Editor {
+  var editor = Editor()
+  editor.request("terminal", :suspend)
+  editor.notices()
+  if is_open { editor.ask("terminal", "Stop the build?") } else { editor.agree("terminal") }
+  editor.notices()
+  editor
+}
+
+test "a poll starts at the latest time that any call has given" {
+  var editor = editor_with_poll(each(false, true))
+  latest = editor.now + 1h
+  editor.now = latest
+  tell_time(edit editor, each(Call.all))
+  editor.now -= 1m
+  tell_time(edit editor, each(Call.all))
+  editor.notices()
+  editor.request("notes", :quit)
+  expect editor.notices() == "prepare notes to quit"
+  expect editor.coordinator.deadline() == latest + 5s
+}
+
+test "once any call has given the deadline, an earlier time is too late as well" {
+  var editor = editor_with_poll(each(false, true))
+  editor.request("notes", :quit)
+  editor.notices()
+  editor.now += 5s
+  tell_time(edit editor, each(Call.answer, Call.extend))
+  editor.now -= 1s
+  expect editor.extend("notes", 10s) == 0s
+  expect not editor.answer("notes", :agree)
+  expect editor.notices().contains("notes didn't answer in time, so carry on notes")
+}

@@ -1,4 +1,4 @@
-import closing { Gone }
+import closing { Gone, Kind }
 import ./editor { Editor }
 
 test "a forced close asks nobody, and keeps the order" {
@@ -66,4 +66,27 @@ test "an objection can't stop a forced close, and isn't lost to one" {
   editor.force("notes", :quit)
   expect editor.notices()
     == "notes objected: no, so carry on window notes draft; forced: quit notes"
+}
+
+test "a question stays up when someone else is forced, even in the same close" {
+  (other, kind) = (each("terminal", "draft"), each(Kind.all))
+  var editor = Editor()
+  editor.request("window", :quit)
+  editor.notices()
+  editor.ask("notes", "Save?")
+  expect editor.notices() == "show notes: Save?"
+  editor.force(other, kind)
+  expect editor.next() == "forced: {kind.name} {other}"
+  expect not editor.notices().contains("notes")
+}
+
+test "a question is only taken down for the forced close that affects it" {
+  var editor = Editor()
+  editor.request("notes", :quit)
+  editor.notices()
+  editor.ask("notes", "Save?")
+  editor.notices()
+  editor.force("terminal", :quit)
+  editor.force("notes", :quit)
+  expect editor.notices() == "forced: quit terminal; dismiss notes; forced: quit notes"
 }

@@ -89,3 +89,24 @@ test "closes that don't overlap end separately" {
   editor.agree("terminal")
   expect editor.notices() == "quit terminal"
 }
+
+test "of several objectors, the one that joined first is named, whoever spoke first" {
+  var editor = Editor()
+  editor.request("window", :quit)
+  editor.notices()
+  for name in each("draft notes window", "window notes draft", "notes draft window").words() {
+    editor.answer(name, :object("{name} is busy"))
+  }
+
+  expect editor.notices() == "draft objected: draft is busy, so carry on window notes draft"
+}
+
+test "a merge keeps the order of joining, and silence ranks with an objection" {
+  var editor = Editor()
+  editor.request("notes", :quit)
+  editor.request("window", :quit)
+  editor.notices()
+  editor.answer("draft", :object("no"))
+  editor.now += 5s
+  expect editor.notices() == "notes didn't answer in time, so carry on window notes draft"
+}

@@ -16,12 +16,14 @@ pub type Referee {
   limits: Limits,
   coordinator: Coordinator,
   clock: MonotonicTime = MonotonicTime.distant_past(),  // The caller's, which may go back.
-  now: MonotonicTime = MonotonicTime.distant_past(),    // The latest time that a call has given.
-  parents: Map<Participant, Participant?> = Map(),
+  now: MonotonicTime = MonotonicTime.distant_past(),  // The latest time that a call has given.
+  parents: Map<Participant, Participant?> = Map(),  // Oldest first.
+  joined: List<Participant> = [],  // Those that a request affects, in the order that they joined.
   prepared: Map<Participant, Prepared> = Map(),
   groups: List<Group> = [],
   forced: List<Request> = [],
   shown: Poll? = none,
+  is_shown_answered: Bool = false,
   pub readonly polls: List<Poll> = [],
   pub readonly seen: Set<Text> = Set(),  // The kinds of notice that it has had.
 }
@@ -35,6 +37,7 @@ pub fn Referee.participants(self) -> List<Participant> { @parents.keys() }
 pub fn Referee.register(edit self, parent: Participant?) {
   added = @coordinator.register("part", parent)
   @parents[added] = parent
+  @update_joined()
 }
 
 pub fn Referee.request(edit self, target: Participant, kind: Kind) {
@@ -50,6 +53,7 @@ pub fn Referee.request(edit self, target: Participant, kind: Kind) {
   }
 
   @groups = apart + [merged]
+  @update_joined()
 }
 
 pub fn Referee.force(edit self, target: Participant, kind: Kind) {
@@ -64,7 +68,9 @@ pub fn Referee.change(edit self, participant: Participant) {
 pub fn Referee.answer(edit self, poll: Poll, answer: Answer) {
   now = @read_clock()
   expect @coordinator.answer(poll, answer, now) == @is_open(poll)
-  if @is_open(poll) { @prepared[poll.participant].answer = answer }
+  if not @is_open(poll) { return }
+  @prepared[poll.participant].answer = answer
+  if @shown == poll { @is_shown_answered = true }
 }
 
 pub fn Referee.extend(edit self, poll: Poll, wanted: Duration) {
@@ -139,11 +145,16 @@ fn Referee.receive(edit self, notice: Notice) -> Text {
       expect @shown is none and @is_open(poll)
       expect @prepared[poll.participant].answer == :ask(question)
       expect not @prepared[poll.participant].has_changed
+      expect @joined.first_where(each => @has_question(each)) == poll.participant
       @shown = poll
+      @is_shown_answered = false
       "show"
     }
     :dismiss(poll) => {
       expect @shown.take() == poll
+      expect @is_shown_answered
+        or @first_objector(poll.participant) is not none
+        or @wanted(@forced.first_items(1), poll.participant) is not none
       "dismiss"
     }
     :close(teardown) => {
@@ -188,9 +199,11 @@ fn Referee.close(edit self, teardown: Teardown) {
     )
   }
 
+  closed = teardown.steps.map(step => step.participant)
+  expect closed == @participants().filter(each => closed.has(each)).reversed()
   for step in teardown.steps {
     @prepared.swap_remove(step.participant)
-    if step.kind == :quit { @parents.swap_remove(step.participant) }
+    if step.kind == :quit { @parents.retain((each, _) => each != step.participant) }
     expect (@coordinator.name(step.participant) is none) == (step.kind == :quit)
   }
 
@@ -200,6 +213,8 @@ fn Referee.close(edit self, teardown: Teardown) {
 fn Referee.cancel(edit self, cancellation: Cancellation) -> Text {
   requests = copy @groups[@group_of(cancellation.objector)].requests
   expect Set.of(requests) == Set.of(cancellation.requests)
+  expect @first_objector(cancellation.objector) == cancellation.objector
+  expect cancellation.carry_on == @participants().filter(each => cancellation.carry_on.has(each))
   objector = copy @prepared[cancellation.objector]
   for participant in cancellation.carry_on {
     expect @wanted(requests, participant) is not none and @shown?.participant != participant
@@ -232,6 +247,15 @@ fn Referee.end(edit self, requests: [Request]) {
   }
 
   @groups.retain(group => not group.requests.is_empty())
+  @update_joined()
+}
+
+// Drops those that no request affects any more, and adds those that one now does, newest first.
+fn Referee.update_joined(edit self) {
+  requests = @groups.flat_map(group => group.requests)
+  affected = @participants().filter(each => @wanted(requests, each) is not none)
+  @joined.retain(each => affected.has(each))
+  for each in reverse affected { @joined.push_unique(each) }
 }
 
 // When there are no notices, each close has to be waiting for a participant or for the user.
@@ -247,6 +271,7 @@ fn Referee.check_nothing_is_stuck(self) {
   }
 
   if @shown is some(poll) { expect @prepared[poll.participant].answer is some(:ask(_)) }
+  expect @shown is none or not @is_shown_answered
   working = @prepared.values().filter(prepared => prepared.is_working())
   expect @coordinator.deadline() == working.map(prepared => @now + prepared.time_left).min()
 }
@@ -258,6 +283,24 @@ fn Referee.allowance_left(self) -> Duration {
 fn Referee.is_open(self, poll: Poll) -> Bool {
   prepared = @prepared.get(poll.participant) else return false
   prepared.poll == poll and prepared.answer is not some(:object(_)) and prepared.time_left > 0s
+}
+
+fn Referee.has_question(self, participant: Participant) -> Bool {
+  prepared = @prepared.get(participant) else return false
+  prepared.answer is some(:ask(_))
+    and not prepared.has_changed
+    and @wanted(@groups[@group_of(participant)].requests, participant) == prepared.poll.kind
+}
+
+// Of those in a participant's close who have objected or run out of time, returns the first to
+// join.
+fn Referee.first_objector(self, participant: Participant) -> Participant? {
+  requests = @groups[@group_of(participant)].requests
+  @joined.first_where(each => {
+    @wanted(requests, each) is not none
+      and @prepared.get(each) is some(prepared)
+      and not @is_open(prepared.poll)
+  })
 }
 
 fn Referee.is_inside(self, inner: Participant, outer: Participant) -> Bool {

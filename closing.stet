@@ -6,7 +6,7 @@
 
 pub module
 
-part rules, steps
+part rules, steps, timing
 
 must only panic explicitly
 
@@ -86,6 +86,15 @@ pub type Coordinator {
     @has_same_consents(old self)
   }
 
+  // Everyone starts with the caller's reply time, and only the calls that take a time change that.
+  claim every each: Participant {
+    if @roster.get(each) is some(member) and member.poll is none {
+      member.time_left == @limits.reply_time
+    }
+  }
+
+  claim every pub method except [answer, extend, next] { @has_same_turns(old self) }
+
   claim every pub method { @next_number >= old @next_number }
 
   // Only an extension spends the allowance, and only the end of a close gives any back.
@@ -103,6 +112,8 @@ pub type Coordinator {
 
 pub fn Coordinator.new(limits: Limits = Limits {}) -> Coordinator {
   claim every each: Participant { result.consent(each) is :unprepared }
+  claim every each: Participant { result.turn(each) is none }
+  claim result.now == MonotonicTime.distant_past()
   claim result.forced.is_empty() and result.shown is none
   claim result.limits == limits and result.allowance_left() == limits.allowance
 
@@ -174,6 +185,15 @@ pub fn Coordinator.answer(
   take answer: Answer,
   now: MonotonicTime,
 ) -> ignorable Bool {
+  claim @now == max(old @now, now) and result == (old self).is_open(poll, @now)
+  claim every each: Participant {
+    if result and each == poll.participant and (old self).turn(each) is some(turn) {
+      @turn(each) == turn.after_answer(old answer, @now)
+    } else {
+      @turn(each) == (old self).turn(each)
+    }
+  }
+
   claim every each: Participant {
     if result and each == poll.participant {
       @consent(each) == (old self).consent(each).after_answer(poll, old answer)
@@ -195,6 +215,22 @@ pub fn Coordinator.answer(
 pub fn Coordinator.extend(edit self, poll: Poll, wanted: Duration, now: MonotonicTime) -> Duration {
   claim 0s <= result <= max(wanted, 0s)
   claim @allowance_left() == (old self).allowance_left() - result
+  claim @now == max(old @now, now)
+  claim result
+    == if (old self).is_open(poll, @now) {
+      min(max(wanted, 0s), (old self).allowance_left())
+    } else {
+      0s
+    }
+
+  // This participant gets just the time that was granted, and nobody else gets any.
+  claim every each: Participant {
+    if each == poll.participant and (old self).turn(each) is some(turn) {
+      @turn(each) == turn.extended(result)
+    } else {
+      @turn(each) == (old self).turn(each)
+    }
+  }
 
   @now = max(@now, now)
   edit member = @roster.get(poll.participant) else return 0s
@@ -229,6 +265,8 @@ pub fn Coordinator.note_change(edit self, participant: Participant) fails Gone {
 pub fn Coordinator.next(edit self, now: MonotonicTime) -> Notice? {
   claim (old self).permits(result) and @reflects(result, old self)
   claim (old self).is_orderly(result)
+  claim @now == max(old @now, now) and @times(result, old self)
+  claim (old self).heeds_objections(result, @now)
   claim result is some(:close(_) | :cancel(_)) or @allowance_left() == (old self).allowance_left()
 
   // No two polls are equal, so an answer to an old one can't pass for an answer to a new one.
@@ -277,11 +315,26 @@ pub fn Coordinator.next(edit self, now: MonotonicTime) -> Notice? {
 
 // Once `next` has returned none, this says when to call it again if nothing else has happened. It's
 // none if nobody's time is running.
-pub fn Coordinator.deadline(self) -> MonotonicTime? { @roster.deadline() }
+pub fn Coordinator.deadline(self) -> MonotonicTime? {
+  claim every each: Participant {
+    if @turn(each) is some(turn) and turn.timer.deadline() is some(deadline) {
+      result is some(soonest) and soonest <= deadline
+    }
+  }
+
+  claim if result is some(soonest) {
+    any each: Participant {
+      @turn(each) is some(turn) and turn.timer.deadline() == soonest
+    }
+  }
+
+  @roster.deadline()
+}
 
 // Moves each close that has one of the affected participants into `merged`.
 fn Coordinator.merge_overlapping(edit self, affected: Set<Participant>, merged: CloseId) {
   claim @has_same_consents(old self) and @allowance_left() == (old self).allowance_left()
+  claim @has_same_turns(old self)
   claim every each in affected {
     if @roster.get(each) is some(member) { member.close == merged }
   }

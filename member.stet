@@ -21,13 +21,16 @@ pub type Member {
   pub readonly is_stale: Bool = false,  // Something has changed since that poll was sent.
 
   // What was left of its time at `since`. The time only runs down while it's working on a poll.
-  time_left: Duration,
-  since: MonotonicTime = MonotonicTime.distant_past(),
+  pub readonly time_left: Duration,
+  pub readonly since: MonotonicTime = MonotonicTime.distant_past(),
 }
   claim if @poll is some(poll) { @is_stale or (poll.kind == @kind and @stage is not :due) }
   claim @poll is not none or @stage is :due
+  claim @time_left >= 0s
 
 pub fn Member.new(close: CloseId, kind: Kind, reply_time: Duration) -> Member {
+  proved require reply_time > 0s
+
   Member { close, kind, time_left: reply_time }
 }
 
@@ -88,7 +91,11 @@ pub fn Member.add_kind(edit self, kind: Kind) {
   }
 }
 
-pub fn Member.extend(edit self, extension: Duration) { @time_left += extension }
+pub fn Member.extend(edit self, extension: Duration) {
+  proved require extension >= 0s
+
+  @time_left += extension
+}
 
 // Makes it due for another poll, if its answer is out of date.
 pub fn Member.reopen(edit self) {
@@ -96,7 +103,7 @@ pub fn Member.reopen(edit self) {
 }
 
 pub fn Member.record(edit self, take answer: Answer, now: MonotonicTime) {
-  proved require @is_prepared()
+  proved require @is_prepared() and not @objects(now)
 
   if @deadline() is some(deadline) { @time_left = deadline - now }
   @since = now

@@ -136,6 +136,8 @@ pub fn Roster.reopen(edit self, close: CloseId) {
 
 // Has each of these members start over, as though it had never been told to prepare.
 pub fn Roster.restart(edit self, participants: Set<Participant>, reply_time: Duration) {
+  proved require reply_time > 0s
+
   claim every each: Participant {
     if (old self).get(each) is some(was) and participants.has(each) {
       @get(each) == Member.new(was.close, was.kind, reply_time)

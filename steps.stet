@@ -4,6 +4,7 @@ part of closing
 // Polls the first member that's due, if any is.
 fn Coordinator.poll_next(edit self) -> Notice? {
   claim (old self).permits(result) and @reflects(result, old self)
+  claim @now == old @now and @times(result, old self)
 
   participant = try @roster.find(member => member.stage is :due)
   number = @new_number()
@@ -22,6 +23,7 @@ fn Coordinator.show_next(edit self) -> Notice? {
   proved require @shown is none
 
   claim (old self).permits(result) and @reflects(result, old self)
+  claim @has_same_turns(old self)
 
   asker = try @roster.find(member => member.has_question())
   edit member = @roster.at(asker)
@@ -31,7 +33,7 @@ fn Coordinator.show_next(edit self) -> Notice? {
 }
 
 fn Coordinator.dismiss(edit self) -> Notice {
-  claim result is :dismiss(_) and @has_same_consents(old self)
+  claim result is :dismiss(_) and @has_same_consents(old self) and @has_same_turns(old self)
 
   poll = @shown.take() else panic("only a question that's shown is dismissed")
   if edit @roster.get(poll.participant) is some(member) { member.hide_question() }
@@ -47,6 +49,7 @@ fn Coordinator.conclude(edit self, close: CloseId) -> Notice? {
 
   claim result is not none
   claim (old self).permits(result) and @reflects(result, old self)
+  claim @now == old @now and @times(result, old self)
 
   if @roster.find(member => member.close == close and not member.has_agreed()) is none {
     return :close(@tear_down(close))
@@ -64,6 +67,7 @@ fn Coordinator.tear_down(edit self, close: CloseId) -> Teardown {
 
   claim (old self).permits(:close(result)) and @reflects(:close(result), old self)
   claim (old self).is_orderly(:close(result))
+  claim @now == old @now and @times(:close(result), old self)
 
   members = @roster.members_of(close)
   steps = newest_first(members).map(each => Step { participant: each, kind: @roster.at(each).kind })
@@ -82,6 +86,7 @@ fn Coordinator.tear_down_forced(
 
   claim result.is_forced and @reflects(:close(result), old self)
   claim (old self).is_orderly(:close(result)) and (old self).is_exactly(result, request)
+  claim @now == old @now and @times(:close(result), old self)
 
   kind = request.kind
   steps = newest_first(affected.keys()).map(participant => Step { participant, kind })
@@ -143,6 +148,7 @@ fn Coordinator.cancel(edit self, objector: Participant) -> Cancellation {
 
   claim (old self).permits(:cancel(result)) and @reflects(:cancel(result), old self)
   claim (old self).is_orderly(:cancel(result))
+  claim @now == old @now and @times(:cancel(result), old self)
 
   close = @roster.at(objector).close
   cause = @roster.at(objector).cause()

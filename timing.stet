@@ -1,0 +1,101 @@
+// The terms for the claims about time, and about which answers count. None of this is compiled.
+part of closing
+
+// A prepared participant's latest poll, and how it's getting on with it.
+internal spec data Turn { poll: Poll, timer: Timer }
+
+internal spec type Timer =
+  | thinking(MonotonicTime)  // This and the next hold its deadline.
+  | saving(MonotonicTime)
+  | stopped(Duration)  // It's waiting for others or the user, and has this much time left.
+  | objected(Text)
+
+internal spec fn Coordinator.turn(self, participant: Participant) -> Turn? {
+  member = try @roster.get(participant)
+  timer: Timer = match member.stage {
+    :thinking => :thinking(member.since + member.time_left)
+    :saving => :saving(member.since + member.time_left)
+    :due | :queued(_) | :showing(_) | :agreed => :stopped(member.time_left)
+    :objected(reason) => :objected(reason)
+  }
+
+  Turn { poll: try member.poll, timer }
+}
+
+internal spec fn Coordinator.latest_time(self) -> MonotonicTime { @now }
+
+spec fn Coordinator.has_same_turns(self, before: Coordinator) -> Bool {
+  @now == before.now and every each: Participant { @turn(each) == before.turn(each) }
+}
+
+spec fn Timer.deadline(self) -> MonotonicTime? {
+  if self is :thinking(deadline) | :saving(deadline) { deadline } else { none }
+}
+
+// Why its participant is holding up a close at this time, if it is.
+spec fn Timer.cause(self, now: MonotonicTime) -> Cause? {
+  match self {
+    :thinking(deadline) => if deadline <= now { :timed_out } else { none }
+    :saving(deadline) => if deadline <= now { :save_timed_out } else { none }
+    :stopped(_) => none
+    :objected(reason) => :objected(reason)
+  }
+}
+
+// Whether an answer to this poll counts at this time.
+spec fn Coordinator.is_open(self, poll: Poll, now: MonotonicTime) -> Bool {
+  @turn(poll.participant) is some(turn) and turn.poll == poll and turn.timer.cause(now) is none
+}
+
+spec fn Turn.after_answer(self, answer: Answer, now: MonotonicTime) -> Turn {
+  timer: Timer = match (answer, @timer) {
+    (:object(reason), _) | (_, :objected(reason)) => :objected(reason)
+    (:saving, :thinking(deadline) | :saving(deadline)) => :saving(deadline)
+    (:saving, :stopped(time_left)) => :saving(now + time_left)
+    (_, :thinking(deadline) | :saving(deadline)) => :stopped(deadline - now)
+    (_, :stopped(time_left)) => :stopped(time_left)
+  }
+
+  Turn { ..self, timer }
+}
+
+spec fn Turn.extended(self, extension: Duration) -> Turn {
+  timer: Timer = match @timer {
+    :thinking(deadline) => :thinking(deadline + extension)
+    :saving(deadline) => :saving(deadline + extension)
+    :stopped(time_left) => :stopped(time_left + extension)
+    :objected(reason) => :objected(reason)
+  }
+
+  Turn { ..self, timer }
+}
+
+// Whether each participant's turn is as it was, apart from those that the notice names.
+spec fn Coordinator.times(self, notice: Notice?, before: Coordinator) -> Bool {
+  every each: Participant {
+    match notice {
+      some(:prepare(poll)) if each == poll.participant => @turn(each)
+        == Turn { poll, timer: :thinking(@now + @limits.reply_time) }
+      some(:reconsult(poll)) if each == poll.participant => before.turn(each)?.timer
+          is some(:stopped(time_left))
+        and @turn(each) == Turn { poll, timer: :thinking(@now + time_left) }
+      some(:close(teardown)) if teardown.has(each) => @turn(each) is none
+      some(:cancel(cancellation)) if cancellation.carry_on.has(each) => @turn(each) is none
+      else => @turn(each) == before.turn(each)
+    }
+  }
+}
+
+// Whether a cancellation names a real objector, and no other notice but a dismissal passes one
+// over.
+spec fn Coordinator.heeds_objections(self, notice: Notice?, now: MonotonicTime) -> Bool {
+  match notice {
+    some(:cancel(cancellation)) => cancellation.carry_on.has(cancellation.objector)
+      and @turn(cancellation.objector) is some(turn)
+      and turn.timer.cause(now) == cancellation.cause
+    some(:dismiss(_)) => true
+    else => every each: Participant {
+      if @turn(each) is some(turn) { turn.timer.cause(now) is none }
+    }
+  }
+}

@@ -1,6 +1,6 @@
-// The two main rules, proved for any series of calls. This file is only here for its proofs, and
-// the package's users can't import it.
-import ./closing { Answer, Consent, Coordinator, Kind, Limits, Notice, Participant, Poll }
+// The rules about one participant, proved for any series of calls. This file is only here for its
+// proofs, and the package's users can't import it.
+import ./closing { Answer, Cause, Consent, Coordinator, Kind, Limits, Notice, Participant, Poll }
 
 pub type Call =
   | register(Text, Participant?)
@@ -11,24 +11,31 @@ pub type Call =
   | note_change(Participant)
   | next(MonotonicTime)
 
-// What one participant knows, from what it has been told and what it has said.
+// What one participant knows, from what it has been told and what it has said. It keeps its own
+// clock, and decides for itself whether an answer was in time.
 type Witness {
   participant: Participant,
-  is_prepared: Bool = false,
-  poll: Poll? = none,        // The latest one that it was sent, unless it has changed since.
-  has_agreed: Bool = false,  // Whether it has answered that poll by agreeing.
+  reply_time: Duration,
+  now: MonotonicTime = MonotonicTime.distant_past(),
+  prepared: Prepared? = none,
+}
+
+// What it remembers from when it's told to prepare until it's told to close or to carry on.
+type Prepared {
+  poll: Poll,                 // The latest one that it was sent.
+  deadline: MonotonicTime,    // This is put off for as long as it waits for others or the user.
+  answer: Answer? = none,     // Its latest answer to that poll that was in time.
+  has_changed: Bool = false,  // Whether it has changed since that poll.
 }
 
 // Makes the calls, and returns whether the rules held for one participant, which may be any.
 pub fn rules_hold(limits: Limits, calls: [Call], participant: Participant) -> Bool {
   claim result
 
-  var coordinator = Coordinator.new(limits), witness = Witness { participant }
+  var coordinator = Coordinator.new(limits)
+  var witness = Witness { participant, reply_time: limits.reply_time }
   for call in calls {
-    invariant witness.participant == participant
-
-    // The coordinator never credits the participant with more than it has said.
-    invariant witness.confirms(coordinator.consent(participant))
+    invariant witness.participant == participant and witness.confirms(coordinator)
 
     if not make_call(edit coordinator, edit witness, call) { return false }
   }
@@ -37,67 +44,149 @@ pub fn rules_hold(limits: Limits, calls: [Call], participant: Participant) -> Bo
 }
 
 fn make_call(edit coordinator: Coordinator, edit witness: Witness, call: Call) -> Bool {
-  proved require witness.confirms(coordinator.consent(witness.participant))
+  proved require witness.confirms(coordinator)
 
   claim result and witness.participant == old witness.participant
-  claim witness.confirms(coordinator.consent(witness.participant))
+  claim witness.confirms(coordinator)
 
   match call {
     :register(name, parent) => _ = coordinator.register(name, parent) catch _ { return true }
     :request(target, kind) => _ = coordinator.request(target, kind) catch _ { return true }
     :force(target, kind) => _ = coordinator.force(target, kind) catch _ { return true }
-    :extend(poll, wanted, now) => _ = coordinator.extend(poll, wanted, now)
+    :extend(poll, wanted, now) => {
+      witness.read_clock(now)
+      return witness.extend(poll, coordinator.extend(poll, wanted, now))
+    }
     :answer(poll, answer, now) => {
-      counted = coordinator.answer(poll, answer, now)
-      if counted and poll.participant == witness.participant and witness.poll == poll {
-        witness.has_agreed = answer is :agree
-      }
+      witness.read_clock(now)
+      return witness.answer(poll, answer, coordinator.answer(poll, answer, now))
     }
     :note_change(participant) => {
-      if participant == witness.participant { witness.forget_poll() }
+      witness.note_change(participant)
       coordinator.note_change(participant) catch _ {}
     }
-    :next(now) => if coordinator.next(now) is some(notice) { return witness.hear(notice) }
+    :next(now) => {
+      witness.read_clock(now)
+      return witness.hear(coordinator.next(now))
+    }
   }
 
   true
 }
 
-// Returns false if the notice breaks a rule.
-fn Witness.hear(edit self, notice: Notice) -> Bool {
+// This and the next two return false if the coordinator has broken a rule.
+fn Witness.answer(edit self, poll: Poll, answer: Answer, counted: Bool) -> Bool {
+  if poll.participant != @participant { return true }
+
+  // An answer that's in time always counts, even one that takes back an agreement. No other does.
+  if not @may_answer(poll) { return not counted }
+  if edit @prepared is some(prepared) { prepared.answer = answer }
+  counted
+}
+
+fn Witness.extend(edit self, poll: Poll, granted: Duration) -> Bool {
+  if poll.participant != @participant { return true }
+  if not @may_answer(poll) { return granted == 0s }
+  if edit @prepared is some(prepared) { prepared.deadline += granted }
+  true
+}
+
+fn Witness.hear(edit self, notice: Notice?) -> Bool {
+  // Once it has objected or run out of time, nothing goes ahead until its close is canceled.
+  if @objection() is not none and notice is not some(:cancel(_) | :dismiss(_)) { return false }
+
   match notice {
-    :prepare(poll) | :reconsult(poll) => if poll.participant == @participant {
+    some(:prepare(poll)) => if poll.participant == @participant {
       // It isn't told to prepare again until it has been told to close or to carry on.
-      if @is_prepared != (notice is :reconsult(_)) { return false }
-      self = Witness { participant: @participant, is_prepared: true, poll }
+      if @prepared is not none { return false }
+      @prepared = Prepared { poll, deadline: @now + @reply_time }
     }
-    :close(teardown) => if teardown.steps.first_where(step => step.participant == @participant)
-        is some(step) {
+    some(:reconsult(poll)) => if poll.participant == @participant {
+      deadline = @prepared?.deadline else return false
+      @prepared = Prepared { poll, deadline }
+    }
+    some(:close(teardown)) => if teardown.steps.first_where(
+      step => step.participant == @participant
+    ) is some(step) {
       // It's only closed in the way that it has agreed to since its last change.
-      if not teardown.is_forced and not (@has_agreed and @poll?.kind == step.kind) { return false }
-      self = Witness { participant: @participant }
+      if not teardown.is_forced and not @has_agreed_to(step.kind) { return false }
+      @prepared = none
     }
-    :cancel(cancellation) => if cancellation.carry_on.has(@participant) {
+    some(:cancel(cancellation)) => {
+      // It's only blamed for what it did.
+      if cancellation.objector == @participant and @objection() != cancellation.cause {
+        return false
+      }
+
       // It isn't told to carry on unless it's still waiting to hear.
-      if not @is_prepared { return false }
-      self = Witness { participant: @participant }
+      if cancellation.carry_on.has(@participant) and @prepared.take() is none { return false }
     }
-    :show(_, _) | :dismiss(_) => {}
+    some(:show(_, _)) | some(:dismiss(_)) | none => {}
   }
 
   true
 }
 
-fn Witness.forget_poll(edit self) {
-  @poll = none
-  @has_agreed = false
+fn Witness.note_change(edit self, participant: Participant) {
+  if participant == @participant and edit @prepared is some(prepared) {
+    prepared.has_changed = true
+  }
 }
 
-spec fn Witness.confirms(self, consent: Consent) -> Bool {
+fn Witness.read_clock(edit self, now: MonotonicTime) {
+  if now <= @now { return }
+  if edit @prepared is some(prepared) and not prepared.is_working() {
+    prepared.deadline += now - @now
+  }
+
+  @now = now
+}
+
+fn Witness.has_agreed_to(self, kind: Kind) -> Bool {
+  prepared = @prepared else return false
+  prepared.answer is some(:agree) and not prepared.has_changed and prepared.poll.kind == kind
+}
+
+fn Witness.may_answer(self, poll: Poll) -> Bool { @prepared?.poll == poll and @objection() is none }
+
+fn Witness.objection(self) -> Cause? {
+  prepared = try @prepared
+  match prepared.answer {
+    some(:object(reason)) => :objected(reason)
+    some(:saving) if prepared.deadline <= @now => :save_timed_out
+    none if prepared.deadline <= @now => :timed_out
+    else => none
+  }
+}
+
+fn Prepared.is_working(self) -> Bool { @answer is none | some(:saving) }
+
+// Whether the coordinator has the same times as the witness, and credits it with no more than it
+// has said.
+spec fn Witness.confirms(self, coordinator: Coordinator) -> Bool {
+  @now == coordinator.latest_time()
+    and @reply_time == coordinator.limits.reply_time
+    and @confirms_consent(coordinator.consent(@participant))
+    and @confirms_turn(coordinator.turn(@participant))
+}
+
+spec fn Witness.confirms_consent(self, consent: Consent) -> Bool {
+  prepared = @prepared else return consent is :unprepared
   match consent {
-    :unprepared => not @is_prepared
-    :outdated => @is_prepared
-    :awaited(poll) => @is_prepared and @poll == poll
-    :given(poll) => @is_prepared and @poll == poll and @has_agreed
+    :unprepared => false
+    :outdated => true
+    :awaited(poll) => prepared.poll == poll and not prepared.has_changed
+    :given(poll) => prepared.poll == poll and @has_agreed_to(poll.kind)
+  }
+}
+
+spec fn Witness.confirms_turn(self, turn: closing.Turn?) -> Bool {
+  prepared = @prepared else return turn is none
+  turn is some(known) and known.poll == prepared.poll and match known.timer {
+    :thinking(deadline) => prepared.answer is none and prepared.deadline == deadline
+    :saving(deadline) => prepared.answer is some(:saving) and prepared.deadline == deadline
+    :stopped(time_left) =>
+      prepared.answer is some(:agree | :ask(_)) and prepared.deadline == @now + time_left
+    :objected(reason) => prepared.answer == :object(reason)
   }
 }

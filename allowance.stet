@@ -29,10 +29,15 @@ pub fn Allowance.left(self) -> Duration {
   @total - spent * 1us
 }
 
+pub spec fn Allowance.share(self, close: CloseId) -> Int { @shares.get(close) else 0 }
+
 // Grants as much of what's wanted as is left.
 pub fn Allowance.grant(edit self, close: CloseId, wanted: Duration) -> Duration {
   claim result == min(max(wanted, 0s), (old self).left())
   claim @left() == (old self).left() - result and @total == old @total
+  claim every each: CloseId {
+    @share(each) == (old self).share(each) + if each == close { result.micros() } else { 0 }
+  }
 
   if wanted <= 0s { return 0s }
   granted = min(wanted, @left())
@@ -42,17 +47,39 @@ pub fn Allowance.grant(edit self, close: CloseId, wanted: Duration) -> Duration 
 
 // Charges these closes' shares to the close that they've been merged into.
 pub fn Allowance.merge(edit self, closes: Set<CloseId>, merged: CloseId) {
-  claim @left() == (old self).left() and @total == old @total
+  proved require not closes.has(merged)
 
-  for close in closes {
+  claim @left() == (old self).left() and @total == old @total
+  claim @has_merged(old self, closes.keys(), merged)
+
+  order = closes.keys()
+  for at, close in order {
     invariant @shares.values().sum() == (old @shares).values().sum() and @total == old @total
+    invariant @has_merged(old self, order[..at], merged)
 
     share = @shares.swap_remove(close) else continue
     @shares.get_or_insert(merged, 0) += share
   }
 }
 
+pub spec fn Allowance.has_merged(
+  self,
+  before: Allowance,
+  closes: [CloseId],
+  merged: CloseId,
+) -> Bool {
+  @share(merged) == before.share(merged) + closes.sum(close => before.share(close))
+    and every each: CloseId {
+      each == merged or @share(each) == if closes.has(each) { 0 } else { before.share(each) }
+    }
+}
+
 // Takes back the shares of the closes that have ended.
 pub fn Allowance.keep_only(edit self, open: Set<CloseId>) {
+  claim @total == old @total
+  claim every each: CloseId {
+    @share(each) == if open.has(each) { (old self).share(each) } else { 0 }
+  }
+
   @shares.retain((close, _) => open.has(close))
 }

@@ -6,7 +6,7 @@
 
 pub module
 
-part rules, steps, timing
+part rules, spending, steps, timing
 
 must only panic explicitly
 
@@ -101,6 +101,12 @@ pub type Coordinator {
   claim @allowance.total == @limits.allowance
   claim every pub method { @limits == old @limits }
   claim every pub method except [extend, next] { @allowance_left() == (old self).allowance_left() }
+  claim every pub method except [request, extend, next] { @has_same_shares(old self) }
+
+  // A close's id isn't used again.
+  claim every each: Participant {
+    if @close_of(each) is some(close) { Int(close) <= @next_number }
+  }
 
   // Only `next` puts a question on the screen or takes one off.
   claim every pub method except [next] { @shown == old @shown }
@@ -149,6 +155,11 @@ pub fn Coordinator.request(edit self, target: Participant, kind: Kind) -> ignora
   claim every each: Participant {
     @consent(each) == (old self).consent(each)
       or @consent(each) == (old self).consent(each).after_change()
+  }
+
+  claim if fails { identical(self, old self) }
+  claim if succeeds {
+    any closes: List<CloseId> { @has_merged(old self, closes, CloseId(result.number)) }
   }
 
   if not @tree.has(target) { fail Gone { participant: target } }
@@ -223,6 +234,14 @@ pub fn Coordinator.extend(edit self, poll: Poll, wanted: Duration, now: Monotoni
       0s
     }
 
+  // It's charged to the participant's own close.
+  claim every each: Participant { @close_of(each) == (old self).close_of(each) }
+  claim every close: CloseId {
+    @share(close)
+      == (old self).share(close)
+        + if @close_of(poll.participant) == close { result.micros() } else { 0 }
+  }
+
   // This participant gets just the time that was granted, and nobody else gets any.
   claim every each: Participant {
     if each == poll.participant and (old self).turn(each) is some(turn) {
@@ -267,7 +286,11 @@ pub fn Coordinator.next(edit self, now: MonotonicTime) -> Notice? {
   claim (old self).is_orderly(result)
   claim @now == max(old @now, now) and @times(result, old self)
   claim (old self).heeds_objections(result, @now)
+
+  // A close keeps all of its share until it ends, and then gives it all back.
   claim result is some(:close(_) | :cancel(_)) or @allowance_left() == (old self).allowance_left()
+  claim @keeps_open_shares(old self)
+  claim if result is some(:close(_) | :cancel(_)) { @has_only_open_shares() }
 
   // No two polls are equal, so an answer to an old one can't pass for an answer to a new one.
   claim if result is some(:prepare(poll) | :reconsult(poll)) {
@@ -333,6 +356,10 @@ pub fn Coordinator.deadline(self) -> MonotonicTime? {
 
 // Moves each close that has one of the affected participants into `merged`.
 fn Coordinator.merge_overlapping(edit self, affected: Set<Participant>, merged: CloseId) {
+  proved require Int(merged) <= @next_number
+  proved require every each: Participant { @close_of(each) != merged }
+
+  claim any closes: List<CloseId> { @has_merged(old self, closes, merged) }
   claim @has_same_consents(old self) and @allowance_left() == (old self).allowance_left()
   claim @has_same_turns(old self)
   claim every each in affected {
@@ -346,6 +373,7 @@ fn Coordinator.merge_overlapping(edit self, affected: Set<Participant>, merged: 
 
 fn Coordinator.enlist(edit self, affected: Set<Participant>, request: Request, close: CloseId) {
   proved require @tree.has(request.target) and @tree.is_subtree(affected, request.target)
+  proved require Int(close) <= @next_number
   proved require every each in affected {
     if @roster.get(each) is some(member) { member.close == close }
   }

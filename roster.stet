@@ -35,7 +35,20 @@ pub fn Roster.members_of(self, close: CloseId) -> List<Participant> {
   @members.keys().filter(participant => @members[participant].close == close)
 }
 
-pub fn Roster.closes(self) -> Set<CloseId> { @closes_where((_, _) => true) }
+pub fn Roster.closes(self) -> Set<CloseId> {
+  claim every close: CloseId { result.has(close) == @has_close(close) }
+  claim every each: Participant {
+    if @get(each) is some(member) { result.has(member.close) }
+  }
+
+  @closes_where((_, _) => true)
+}
+
+pub spec fn Roster.has_close(self, close: CloseId) -> Bool {
+  opaque
+
+  any _, member in @members { member.close == close }
+}
 
 // Returns the closes that have at least one member that passes the test.
 pub fn Roster.closes_where(self, matches: fn(Participant, Member) -> Bool) -> Set<CloseId> {

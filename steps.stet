@@ -4,7 +4,7 @@ part of closing
 // Polls the first member that's due, if any is.
 fn Coordinator.poll_next(edit self) -> Notice? {
   claim (old self).permits(result) and @reflects(result, old self)
-  claim @now == old @now and @times(result, old self)
+  claim @now == old @now and @times(result, old self) and @keeps_open_shares(old self)
 
   participant = try @roster.find(member => member.stage is :due)
   number = @new_number()
@@ -49,7 +49,7 @@ fn Coordinator.conclude(edit self, close: CloseId) -> Notice? {
 
   claim result is not none
   claim (old self).permits(result) and @reflects(result, old self)
-  claim @now == old @now and @times(result, old self)
+  claim @now == old @now and @times(result, old self) and @keeps_open_shares(old self)
 
   if @roster.find(member => member.close == close and not member.has_agreed()) is none {
     return :close(@tear_down(close))
@@ -68,6 +68,7 @@ fn Coordinator.tear_down(edit self, close: CloseId) -> Teardown {
   claim (old self).permits(:close(result)) and @reflects(:close(result), old self)
   claim (old self).is_orderly(:close(result))
   claim @now == old @now and @times(:close(result), old self)
+  claim @keeps_open_shares(old self) and @has_only_open_shares()
 
   members = @roster.members_of(close)
   steps = newest_first(members).map(each => Step { participant: each, kind: @roster.at(each).kind })
@@ -87,6 +88,7 @@ fn Coordinator.tear_down_forced(
   claim result.is_forced and @reflects(:close(result), old self)
   claim (old self).is_orderly(:close(result)) and (old self).is_exactly(result, request)
   claim @now == old @now and @times(:close(result), old self)
+  claim @keeps_open_shares(old self) and @has_only_open_shares()
 
   kind = request.kind
   steps = newest_first(affected.keys()).map(participant => Step { participant, kind })
@@ -98,6 +100,15 @@ fn Coordinator.tear_down_forced(
   match kind {
     :quit => @force_quit(affected, request.target)
     :suspend => @force_suspend(affected, request.target)
+  }
+
+  // Those that it affects are gone or have started over, and the rest are untouched.
+  prove every each: Participant {
+    if affected.has(each) {
+      @roster.get(each)?.poll is none
+    } else {
+      @roster.get(each) == (old @roster).get(each)
+    }
   }
 
   @allowance.keep_only(@roster.closes())
@@ -149,6 +160,7 @@ fn Coordinator.cancel(edit self, objector: Participant) -> Cancellation {
   claim (old self).permits(:cancel(result)) and @reflects(:cancel(result), old self)
   claim (old self).is_orderly(:cancel(result))
   claim @now == old @now and @times(:cancel(result), old self)
+  claim @keeps_open_shares(old self) and @has_only_open_shares()
 
   close = @roster.at(objector).close
   cause = @roster.at(objector).cause()

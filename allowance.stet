@@ -31,6 +31,12 @@ pub fn Allowance.left(self) -> Duration {
 
 pub spec fn Allowance.share(self, close: CloseId) -> Int { @shares.get(close) else 0 }
 
+pub spec fn Allowance.closes(self) -> [CloseId] {
+  claim result.sum(close => @share(close)) == @shares.values().sum()
+
+  @shares.keys()
+}
+
 // Grants as much of what's wanted as is left.
 pub fn Allowance.grant(edit self, close: CloseId, wanted: Duration) -> Duration {
   claim result == min(max(wanted, 0s), (old self).left())

@@ -1,6 +1,9 @@
-// The rules about one participant, proved for any series of calls. This file is only here for its
+// The rules about one participant, proved for any series of calls. This module is only here for its
 // proofs, and the package's users can't import it.
+part ledger
+
 import ./closing { Answer, Cause, Consent, Coordinator, Kind, Limits, Notice, Participant, Poll }
+import ./member { CloseId }
 
 pub type Call =
   | register(Text, Participant?)

@@ -8,6 +8,14 @@ internal spec fn Coordinator.close_of(self, participant: Participant) -> CloseId
 // The microseconds that a close has been granted.
 internal spec fn Coordinator.share(self, close: CloseId) -> Int { @allowance.share(close) }
 
+// The closes that have a share.
+internal spec fn Coordinator.charged_closes(self) -> [CloseId] {
+  claim every close: CloseId { result.has(close) or @share(close) == 0 }
+  claim result.sum(close => @share(close)) <= @limits.allowance.micros()
+
+  @allowance.closes()
+}
+
 // Whether each member is still in the same close, and each close has the same share.
 spec fn Coordinator.has_same_shares(self, before: Coordinator) -> Bool {
   identical(@allowance, before.allowance) and every each: Participant {

@@ -6,7 +6,7 @@
 
 pub module
 
-part rules, spending, steps, timing
+part rules, scope, spending, steps, timing
 
 must only panic explicitly
 
@@ -74,6 +74,16 @@ pub type Coordinator {
     }
   }
 
+  // It affects nobody else, and only quits those that a request asks it to.
+  claim every each: Participant {
+    if @roster.get(each) is some(member) {
+      asks_for(@requests, each, member.kind)
+        or (@tree.parent(each) is some(parent) and @roster.get(parent)?.kind == member.kind)
+    }
+  }
+
+  claim every pub method except [register, next] { identical(@tree, old @tree) }
+
   // A member's poll is its own, and it only waits for the user while its question is on the screen.
   claim every each: Participant {
     if @roster.get(each) is some(member) and member.poll is some(poll) {
@@ -130,6 +140,17 @@ pub fn Coordinator.new(limits: Limits = Limits {}) -> Coordinator {
 // polled too.
 pub fn Coordinator.register(edit self, take name: Text, parent: Participant? = none) -> Participant
     fails Gone {
+  claim fails == (parent is some(outer) and not (old @tree).has(outer))
+  claim if succeeds {
+    not (old @tree).has(result) and @tree.has(result) and @tree.parent(result) == parent
+  }
+
+  claim every each: Participant {
+    if (old @tree).has(each) {
+      @tree.has(each) and @tree.parent(each) == (old @tree).parent(each)
+    }
+  }
+
   added = @tree.add(name, parent)
   if parent is some(outer) and @roster.get(outer) is some(member) {
     @roster.enlist(added, Member.new(member.close, member.kind, @limits.reply_time))
@@ -168,7 +189,6 @@ pub fn Coordinator.request(edit self, target: Participant, kind: Kind) -> ignora
   affected = @tree.subtree(target)
   @merge_overlapping(affected, close)
   @enlist(affected, request, close)
-  @requests.push(request)
   request
 }
 
@@ -283,7 +303,11 @@ pub fn Coordinator.note_change(edit self, participant: Participant) fails Gone {
 // happens. Each notice is decided by this call, so act on it before you ask for another.
 pub fn Coordinator.next(edit self, now: MonotonicTime) -> Notice? {
   claim (old self).permits(result) and @reflects(result, old self)
-  claim (old self).is_orderly(result)
+  claim (old self).is_orderly(result) and @unregisters(result, old self)
+  claim if result is some(:close(teardown)) and not teardown.is_forced {
+    (old self).is_asked_for(teardown)
+  }
+
   claim @now == max(old @now, now) and @times(result, old self)
   claim (old self).heeds_objections(result, @now)
 
@@ -371,6 +395,7 @@ fn Coordinator.merge_overlapping(edit self, affected: Set<Participant>, merged: 
   @allowance.merge(overlapping, merged)
 }
 
+// Adds a request, and makes a member of each participant that it affects.
 fn Coordinator.enlist(edit self, affected: Set<Participant>, request: Request, close: CloseId) {
   proved require @tree.has(request.target) and @tree.is_subtree(affected, request.target)
   proved require Int(close) <= @next_number
@@ -380,6 +405,7 @@ fn Coordinator.enlist(edit self, affected: Set<Participant>, request: Request, c
 
   newcomer = Member.new(close, request.kind, @limits.reply_time)
   @roster.enlist_all(newest_first(affected.keys()), newcomer)
+  @requests.push(request)
 }
 
 fn Coordinator.new_number(edit self) -> Int {

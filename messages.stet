@@ -56,6 +56,10 @@ internal spec fn Teardown.has(self, participant: Participant) -> Bool {
   any step in @steps { step.participant == participant }
 }
 
+internal spec fn Teardown.closes(self, participant: Participant, kind: Kind) -> Bool {
+  any step in @steps { step.participant == participant and step.kind == kind }
+}
+
 pub data Step { participant: Participant, kind: Kind }
 
 // Tell each of `carry_on` to carry on. They're the ones that were told to prepare, parents first.

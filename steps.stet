@@ -66,7 +66,8 @@ fn Coordinator.tear_down(edit self, close: CloseId) -> Teardown {
   }
 
   claim (old self).permits(:close(result)) and @reflects(:close(result), old self)
-  claim (old self).is_orderly(:close(result))
+  claim (old self).is_orderly(:close(result)) and (old self).is_asked_for(result)
+  claim @unregisters(:close(result), old self)
   claim @now == old @now and @times(:close(result), old self)
   claim @keeps_open_shares(old self) and @has_only_open_shares()
 
@@ -75,7 +76,33 @@ fn Coordinator.tear_down(edit self, close: CloseId) -> Teardown {
   leaving = Set.of(members.filter(each => @roster.at(each).kind == :quit))
   requests = @end(close)
   @tree.remove(leaving)
-  Teardown { requests, steps, is_forced: false }
+  teardown = Teardown { requests, steps, is_forced: false }
+
+  // The steps are just the members of this close, each with its own kind.
+  prove every step in teardown.steps {
+    (old @roster).get(step.participant) is some(member)
+      and member.close == close
+      and member.kind == step.kind
+  }
+
+  prove every each: Participant {
+    if (old @roster).get(each) is some(member) and member.close == close {
+      teardown.closes(each, member.kind) and teardown.has(each)
+    }
+  }
+
+  prove every each: Participant { leaving.has(each) == teardown.closes(each, :quit) }
+  prove every request in old @requests {
+    if (old self).close_of(request.target) == close { teardown.requests.has(request) }
+  }
+
+  prove every step in teardown.steps {
+    if asks_for(old @requests, step.participant, step.kind) {
+      asks_for(teardown.requests, step.participant, step.kind)
+    }
+  }
+
+  teardown
 }
 
 fn Coordinator.tear_down_forced(
@@ -87,6 +114,7 @@ fn Coordinator.tear_down_forced(
 
   claim result.is_forced and @reflects(:close(result), old self)
   claim (old self).is_orderly(:close(result)) and (old self).is_exactly(result, request)
+  claim @unregisters(:close(result), old self)
   claim @now == old @now and @times(:close(result), old self)
   claim @keeps_open_shares(old self) and @has_only_open_shares()
 
@@ -96,7 +124,7 @@ fn Coordinator.tear_down_forced(
     affected.has(each) == any step in steps { step.participant == each }
   }
 
-  requests = @take_fulfilled(affected, kind)
+  requests = (@requests + @forced).filter(each => is_fulfilled(each, affected, kind))
   match kind {
     :quit => @force_quit(affected, request.target)
     :suspend => @force_suspend(affected, request.target)
@@ -112,42 +140,41 @@ fn Coordinator.tear_down_forced(
   }
 
   @allowance.keep_only(@roster.closes())
-  Teardown { requests, steps, is_forced: true }
-}
-
-// Removes and returns the requests that a forced close fulfills, oldest first.
-fn Coordinator.take_fulfilled(edit self, closed: Set<Participant>, kind: Kind) -> List<Request> {
-  claim @has_fulfilled(closed, kind)
-  claim every request in result { closed.has(request.target) }
-
-  fulfilled = (@requests + @forced).filter(request => is_fulfilled(request, closed, kind))
-  @requests.retain(request => not is_fulfilled(request, closed, kind))
-  @forced.retain(request => not is_fulfilled(request, closed, kind))
-  fulfilled.sorted_by(request => request.number)
-}
-
-spec fn Coordinator.has_fulfilled(self, closed: Set<Participant>, kind: Kind) -> Bool {
-  (every request in @requests { not is_fulfilled(request, closed, kind) })
-    and every request in @forced { not is_fulfilled(request, closed, kind) }
+  Teardown { requests: requests.sorted_by(each => each.number), steps, is_forced: true }
 }
 
 fn Coordinator.force_quit(edit self, affected: Set<Participant>, root: Participant) {
-  proved require @tree.is_subtree(affected, root) and @has_fulfilled(affected, :quit)
+  proved require @tree.is_subtree(affected, root)
 
+  drop_fulfilled(edit @requests, affected, :quit)
+  drop_fulfilled(edit @forced, affected, :quit)
   @roster.retain((participant, _) => not affected.has(participant))
   @tree.remove(affected)
 }
 
 fn Coordinator.force_suspend(edit self, affected: Set<Participant>, root: Participant) {
-  proved require @tree.is_subtree(affected, root) and @has_fulfilled(affected, :suspend)
+  proved require @tree.is_subtree(affected, root)
+
+  drop_fulfilled(edit @requests, affected, :suspend)
+  drop_fulfilled(edit @forced, affected, :suspend)
 
   // A member stays if a request that's left still affects it.
   has_outer_request = @tree.parent(root) is some(parent) and @roster.has(parent)
+  prove every each in affected {
+    if has_outer_request { @roster.has(each) }
+  } by {
+    (old self).is_member_inside(affected, root, each)
+  }
+
   @roster.retain((participant, member) => {
     not affected.has(participant) or has_outer_request or member.kind == :quit
   })
 
   @roster.restart(affected, @limits.reply_time)
+}
+
+fn drop_fulfilled(edit requests: List<Request>, closed: Set<Participant>, kind: Kind) {
+  requests.retain(request => not is_fulfilled(request, closed, kind))
 }
 
 fn is_fulfilled(request: Request, closed: Set<Participant>, kind: Kind) -> Bool {

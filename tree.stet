@@ -17,7 +17,8 @@ type Node { name: Text, parent: Participant? }
 
 // Participants are numbered as they register, so a parent's number is less than its children's.
 pub type Tree { nodes: Map<Participant, Node> = Map(), next_number: Int = 0 }
-  claim every participant, _ in @nodes { participant.number < @next_number }
+  claim every participant, _ in @nodes { 0 <= participant.number < @next_number }
+  claim @next_number >= 0
   claim every participant, node in @nodes {
     if node.parent is some(parent) { @nodes.has(parent) and parent.number < participant.number }
   }

@@ -6,7 +6,7 @@
 
 pub module
 
-part rules, scope, spending, steps, timing
+part requests, rules, scope, spending, steps, timing
 
 must only panic explicitly
 
@@ -60,6 +60,17 @@ pub type Coordinator {
     if @roster.has(each) { @tree.has(each) }
   }
   claim every request in @forced { @tree.has(request.target) }
+
+  // No two requests are equal, and only the caller makes one.
+  claim every request in @requests { request.number <= @next_number }
+  claim every request in @forced { request.number <= @next_number }
+  claim @requests.all_distinct(request => request.number)
+  claim @forced.all_distinct(request => request.number)
+  claim every ordinary in @requests {
+    every forced in @forced { ordinary.number != forced.number }
+  }
+  claim every pub method except [request, next] { @requests == old @requests }
+  claim every pub method except [force, next] { @forced == old @forced }
 
   // A close affects the target of each of its requests, and each child of anyone that it affects.
   claim every request in @requests {
@@ -130,7 +141,7 @@ pub fn Coordinator.new(limits: Limits = Limits {}) -> Coordinator {
   claim every each: Participant { result.consent(each) is :unprepared }
   claim every each: Participant { result.turn(each) is none }
   claim result.now == MonotonicTime.distant_past()
-  claim result.forced.is_empty() and result.shown is none
+  claim result.requests.is_empty() and result.forced.is_empty() and result.shown is none
   claim result.limits == limits and result.allowance_left() == limits.allowance
 
   Coordinator { limits, allowance: Allowance.new(limits.allowance) }
@@ -169,8 +180,10 @@ pub fn Coordinator.name(self, participant: Participant) -> Str? { @tree.name(par
 // that have been given still count, except that an agreement to suspend isn't one to quit.
 pub fn Coordinator.request(edit self, target: Participant, kind: Kind) -> ignorable Request
     fails Gone {
+  claim fails == not @tree.has(target)
+  claim if succeeds { result.target == target and result.kind == kind }
   claim if succeeds {
-    result.target == target and result.kind == kind and @requests.has(result)
+    old @next_number < result.number and @requests == old @requests + [result]
   }
 
   claim every each: Participant {
@@ -199,7 +212,9 @@ pub fn Coordinator.request(edit self, target: Participant, kind: Kind) -> ignora
 // participant that it was going to quit, that participant is told to prepare again.
 pub fn Coordinator.force(edit self, target: Participant, kind: Kind) -> ignorable Request
     fails Gone {
+  claim fails == not @tree.has(target)
   claim if succeeds { result.target == target and result.kind == kind }
+  claim if succeeds { old @next_number < result.number }
   claim @forced == if succeeds { old @forced + [result] } else { old @forced }
 
   if not @tree.has(target) { fail Gone { participant: target } }
@@ -290,6 +305,7 @@ pub fn Coordinator.allowance_left(self) -> Duration {
 // again before it's closed, even if its agreement is still on the way. This fails if the change has
 // come too late, because the participant has quit.
 pub fn Coordinator.note_change(edit self, participant: Participant) fails Gone {
+  claim fails == not @tree.has(participant)
   claim @consent(participant) == (old self).consent(participant).after_change()
   claim every each: Participant {
     each == participant or @consent(each) == (old self).consent(each)
@@ -310,6 +326,7 @@ pub fn Coordinator.next(edit self, now: MonotonicTime) -> Notice? {
 
   claim @now == max(old @now, now) and @times(result, old self)
   claim (old self).heeds_objections(result, @now)
+  claim (old self).may_settle(result) and @settles(result, old self)
 
   // A close keeps all of its share until it ends, and then gives it all back.
   claim result is some(:close(_) | :cancel(_)) or @allowance_left() == (old self).allowance_left()
@@ -357,6 +374,24 @@ pub fn Coordinator.next(edit self, now: MonotonicTime) -> Notice? {
   // Nobody is reconsulted until the rest of its close has answered. Otherwise one that changes
   // often would be polled over and over while the others make up their minds.
   if @roster.answered_close() is some(close) { return @conclude(close) }
+
+  // Each close has a member that hasn't answered. It's working, or it has a question.
+  prove every each: Participant {
+    if @roster.get(each) is some(member) and not member.has_answered() {
+      @waits_for(member) or (@shown is none and member.has_question())
+    }
+  }
+
+  prove every each: Participant {
+    if @roster.get(each) is some(member) {
+      any other: Participant {
+        @roster.get(other) is some(awaited)
+          and awaited.close == member.close
+          and not awaited.has_answered()
+      }
+    }
+  }
+
   if @shown is none { @show_next() } else { none }
 }
 
@@ -398,7 +433,8 @@ fn Coordinator.merge_overlapping(edit self, affected: Set<Participant>, merged: 
 // Adds a request, and makes a member of each participant that it affects.
 fn Coordinator.enlist(edit self, affected: Set<Participant>, request: Request, close: CloseId) {
   proved require @tree.has(request.target) and @tree.is_subtree(affected, request.target)
-  proved require Int(close) <= @next_number
+  proved require Int(close) <= @next_number and request.number == @next_number
+  proved require every other in @requests + @forced { other.number < request.number }
   proved require every each in affected {
     if @roster.get(each) is some(member) { member.close == close }
   }

@@ -24,6 +24,7 @@ fn Coordinator.show_next(edit self) -> Notice? {
 
   claim (old self).permits(result) and @reflects(result, old self)
   claim @has_same_turns(old self)
+  claim if result is none { identical(self, old self) }
 
   asker = try @roster.find(member => member.has_question())
   edit member = @roster.at(asker)
@@ -68,6 +69,7 @@ fn Coordinator.tear_down(edit self, close: CloseId) -> Teardown {
   claim (old self).permits(:close(result)) and @reflects(:close(result), old self)
   claim (old self).is_orderly(:close(result)) and (old self).is_asked_for(result)
   claim @unregisters(:close(result), old self)
+  claim (old self).may_settle(:close(result)) and @has_ended(result.requests, old self)
   claim @now == old @now and @times(:close(result), old self)
   claim @keeps_open_shares(old self) and @has_only_open_shares()
 
@@ -115,6 +117,7 @@ fn Coordinator.tear_down_forced(
   claim result.is_forced and @reflects(:close(result), old self)
   claim (old self).is_orderly(:close(result)) and (old self).is_exactly(result, request)
   claim @unregisters(:close(result), old self)
+  claim (old self).may_settle(:close(result)) and @has_ended(result.requests, old self)
   claim @now == old @now and @times(:close(result), old self)
   claim @keeps_open_shares(old self) and @has_only_open_shares()
 
@@ -186,6 +189,7 @@ fn Coordinator.cancel(edit self, objector: Participant) -> Cancellation {
 
   claim (old self).permits(:cancel(result)) and @reflects(:cancel(result), old self)
   claim (old self).is_orderly(:cancel(result))
+  claim (old self).may_settle(:cancel(result)) and @has_ended(result.requests, old self)
   claim @now == old @now and @times(:cancel(result), old self)
   claim @keeps_open_shares(old self) and @has_only_open_shares()
 

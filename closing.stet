@@ -131,6 +131,9 @@ pub type Coordinator {
 
   // Only `next` puts a question on the screen or takes one off.
   claim every pub method except [next] { @shown == old @shown }
+  claim every pub method except [answer, next] {
+    every each: Participant { @awaits_user(each) == (old self).awaits_user(each) }
+  }
 
   // Nothing is forced unless the caller forces it.
   claim every pub method except [force] {
@@ -348,6 +351,8 @@ pub fn Coordinator.next(edit self, now: MonotonicTime) -> Notice? {
     else => @shown == old @shown
   }
 
+  claim (old self).respects_question(result, @now)
+
   claim if result is some(:close(teardown)) and teardown.is_forced {
     (old self).was_told_to_force(teardown)
   }
@@ -359,12 +364,18 @@ pub fn Coordinator.next(edit self, now: MonotonicTime) -> Notice? {
 
   if @roster.find(member => member.objects(@now)) is some(objector) {
     close = @roster.at(objector).close
+
+    // The objector is the one that `is_opposed` looks for.
+    prove (old self).close_of(objector) == close
+      and (old self).turn(objector) is some(turn)
+      and turn.timer.cause(@now) is not none
     if @asker() is some(asker) and @roster.at(asker).close == close { return @dismiss() }
     return :cancel(@cancel(objector))
   }
 
   if @forced.first() is some(request) {
     affected = @tree.subtree(request.target)
+    prove every each in affected { (old self).is_forced_next(each) }
     if @asker() is some(asker) and affected.has(asker) { return @dismiss() }
     return :close(@tear_down_forced(request, affected))
   }
@@ -421,6 +432,7 @@ fn Coordinator.merge_overlapping(edit self, affected: Set<Participant>, merged: 
   claim any closes: List<CloseId> { @has_merged(old self, closes, merged) }
   claim @has_same_consents(old self) and @allowance_left() == (old self).allowance_left()
   claim @has_same_turns(old self)
+  claim every each: Participant { @awaits_user(each) == (old self).awaits_user(each) }
   claim every each in affected {
     if @roster.get(each) is some(member) { member.close == merged }
   }

@@ -121,3 +121,37 @@ spec fn Coordinator.waits_for(self, member: Member) -> Bool {
   (member.deadline() is some(deadline) and deadline > @now)
     or (member.stage is :queued(_) | :showing(_) and @shown is not none)
 }
+
+// Whether its question has been shown, and it hasn't answered since.
+spec fn Coordinator.awaits_user(self, participant: Participant) -> Bool {
+  @roster.get(participant)?.stage is some(:showing(_))
+}
+
+// Whether a notice leaves the question on the screen alone unless it has a reason, and doesn't tell
+// its participant to close or carry on while it's still up.
+spec fn Coordinator.respects_question(self, notice: Notice?, now: MonotonicTime) -> Bool {
+  asker = @shown?.participant else return true
+  match notice {
+    some(:dismiss(_)) =>
+      not @awaits_user(asker) or @is_opposed(asker, now) or @is_forced_next(asker)
+    some(:close(teardown)) => not teardown.has(asker)
+    some(:cancel(cancellation)) => not cancellation.carry_on.has(asker)
+    else => true
+  }
+}
+
+// Whether anyone in a participant's close has objected or run out of time.
+spec fn Coordinator.is_opposed(self, participant: Participant, now: MonotonicTime) -> Bool {
+  any other: Participant {
+    @close_of(other) == @close_of(participant)
+      and @turn(other) is some(turn)
+      and turn.timer.cause(now) is not none
+  }
+}
+
+// Whether the oldest forced request affects a participant.
+spec fn Coordinator.is_forced_next(self, participant: Participant) -> Bool {
+  @forced.first() is some(request) and any affected: Set<Participant> {
+    @tree.is_subtree(affected, request.target) and affected.has(participant)
+  }
+}

@@ -57,3 +57,16 @@ test "a change before the poll, or outside the close, doesn't cause another poll
   editor.agree("notes")
   expect editor.notices() == "quit notes"
 }
+
+test "reconsulting in one close doesn't hurry it in another" {
+  var editor = Editor()
+  editor.request("window", :quit)
+  editor.request("terminal", :quit)
+  editor.notices()
+  editor.agree("notes terminal")
+  editor.change("notes")
+  editor.change("terminal")
+  expect editor.notices() == "reconsult terminal to quit"
+  editor.agree("draft window")
+  expect editor.notices() == "reconsult notes to quit"
+}

@@ -90,3 +90,12 @@ test "a question is only taken down for the forced close that affects it" {
   editor.force("notes", :quit)
   expect editor.notices() == "forced: quit terminal; dismiss notes; forced: quit notes"
 }
+
+test "a forced teardown lists the requests that it fulfills, oldest first" {
+  var editor = Editor()
+  notes = editor.request("notes", :quit)
+  window = editor.force("window", :quit)
+  draft = editor.request("draft", :suspend)
+  expect editor.notices() == "forced: quit draft, quit notes, quit window"
+  expect editor.ended == [notes, window, draft]
+}

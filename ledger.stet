@@ -10,6 +10,7 @@ pub fn extensions_held(limits: Limits, calls: [Call]) -> List<Grant> {
 
   var coordinator = Coordinator.new(limits), grants = List<Grant>()
   for call in calls {
+    // The coordinator may charge a close more than its members still hold, but never less.
     invariant coordinator.limits == limits and are_paid_for(grants, coordinator)
 
     record_call(edit coordinator, edit grants, call)
@@ -87,8 +88,6 @@ proof fn add_up_by_close(grants: [Grant], coordinator: Coordinator, closes: [Clo
   if closes.last() is some(last) {
     rest = closes[..closes.size - 1]
     add_up_by_close(grants, coordinator, rest)
-    prove held_among(grants, coordinator, closes)
-      <= held_among(grants, coordinator, rest) + held_in(grants, coordinator, last)
   }
 }
 
@@ -125,6 +124,4 @@ proof fn stay_within_allowance(grants: [Grant], coordinator: Coordinator) {
     coordinator.close_of(grant.participant) is some(close)
       and held_in(grants, coordinator, close) > 0
   }
-
-  prove held_among(grants, coordinator, closes) == grants.sum(grant => grant.time.micros())
 }

@@ -38,6 +38,7 @@ pub fn rules_hold(limits: Limits, calls: [Call], participant: Participant) -> Bo
   var coordinator = Coordinator.new(limits)
   var witness = Witness { participant, reply_time: limits.reply_time }
   for call in calls {
+    // After each call, the coordinator's view of the participant is one that the witness bears out.
     invariant witness.participant == participant and witness.confirms(coordinator)
 
     if not make_call(edit coordinator, edit witness, call) { return false }

@@ -251,6 +251,11 @@ pub fn Coordinator.answer(
     }
   }
 
+  // Only its own participant can settle a question.
+  claim every each: Participant {
+    (result and each == poll.participant) or @awaits_user(each) == (old self).awaits_user(each)
+  }
+
   @now = max(@now, now)
   edit member = @roster.get(poll.participant) else return false
   if not member.may_answer(poll, @now) { return false }
@@ -321,14 +326,25 @@ pub fn Coordinator.note_change(edit self, participant: Participant) fails Gone {
 // Returns the next thing for the caller to do, or none if there's nothing until something else
 // happens. Each notice is decided by this call, so act on it before you ask for another.
 pub fn Coordinator.next(edit self, now: MonotonicTime) -> Notice? {
+  // Nobody is closed without its consent, unless it's forced, or is released without being told.
   claim (old self).permits(result) and @reflects(result, old self)
+
+  // A teardown has all that was asked for, in order, and nothing else.
   claim (old self).is_orderly(result) and @unregisters(result, old self)
   claim if result is some(:close(teardown)) and not teardown.is_forced {
     (old self).is_asked_for(teardown)
   }
 
+  claim if result is some(:close(teardown)) and teardown.is_forced {
+    (old self).was_told_to_force(teardown)
+  }
+
+  // A poll starts its participant's time, and an objection or a missed deadline is never passed
+  // over.
   claim @now == max(old @now, now) and @times(result, old self)
   claim (old self).heeds_objections(result, @now)
+
+  // A request ends when a notice lists it, and not otherwise.
   claim (old self).may_settle(result) and @settles(result, old self)
 
   // A close keeps all of its share until it ends, and then gives it all back.
@@ -351,11 +367,9 @@ pub fn Coordinator.next(edit self, now: MonotonicTime) -> Notice? {
     else => @shown == old @shown
   }
 
+  // It then stays up until there's a reason to dismiss it.
   claim (old self).respects_question(result, @now)
-
-  claim if result is some(:close(teardown)) and teardown.is_forced {
-    (old self).was_told_to_force(teardown)
-  }
+  claim if @shown is some(poll) { @awaits_user(poll.participant) }
 
   @now = max(@now, now)
   if @asker() is some(asker) and @roster.get(asker)?.stage is not some(:showing(_)) {

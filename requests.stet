@@ -29,7 +29,7 @@ spec fn Coordinator.may_settle(self, notice: Notice?) -> Bool {
   match notice {
     some(:close(teardown)) => every request in teardown.requests {
       any step in teardown.steps {
-        step.participant == request.target and step.kind.covers(request.kind)
+        step.participant == request.target and (step.kind == request.kind or step.kind == :quit)
       }
     }
     some(:cancel(cancellation)) => every request in cancellation.requests {

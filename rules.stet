@@ -127,6 +127,14 @@ spec fn Coordinator.awaits_user(self, participant: Participant) -> Bool {
   @roster.get(participant)?.stage is some(:showing(_))
 }
 
+// Whether the same question is on the screen, and is still waiting for the user if it was.
+spec fn Coordinator.keeps_question(self, before: Coordinator) -> Bool {
+  @shown == before.shown
+    and if @shown is some(poll) and before.awaits_user(poll.participant) {
+      @awaits_user(poll.participant)
+    }
+}
+
 // Whether a notice leaves the question on the screen alone unless it has a reason, and doesn't tell
 // its participant to close or carry on while it's still up.
 spec fn Coordinator.respects_question(self, notice: Notice?, now: MonotonicTime) -> Bool {

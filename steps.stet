@@ -5,6 +5,7 @@ part of closing
 fn Coordinator.poll_next(edit self) -> Notice? {
   claim (old self).permits(result) and @reflects(result, old self)
   claim @now == old @now and @times(result, old self) and @keeps_open_shares(old self)
+  claim @keeps_question(old self)
 
   participant = try @roster.find(member => member.stage is :due)
   number = @new_number()
@@ -25,6 +26,7 @@ fn Coordinator.show_next(edit self) -> Notice? {
   claim (old self).permits(result) and @reflects(result, old self)
   claim @has_same_turns(old self)
   claim if result is none { identical(self, old self) }
+  claim if @shown is some(poll) { @awaits_user(poll.participant) }
 
   asker = try @roster.find(member => member.has_question())
   edit member = @roster.at(asker)
@@ -51,6 +53,7 @@ fn Coordinator.conclude(edit self, close: CloseId) -> Notice? {
   claim result is not none
   claim (old self).permits(result) and @reflects(result, old self)
   claim @now == old @now and @times(result, old self) and @keeps_open_shares(old self)
+  claim @keeps_question(old self)
 
   if @roster.find(member => member.close == close and not member.has_agreed()) is none {
     return :close(@tear_down(close))

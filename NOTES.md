@@ -26,8 +26,8 @@ SPEC.md leaves these open. Each says what was decided.
    ran out of time.
 
 ## Other rules that a user would notice
-- A participant has one `reply_time` for a whole close, and being reconsulted doesn't renew it. The
-  time runs from its poll until it agrees or asks the user, and again while it's saving.
+- A participant gets one `reply_time` when it's told to prepare, and being reconsulted doesn't renew
+  it. The time runs from its poll until it agrees or asks the user, and again while it's saving.
 - An answer that comes at the deadline is too late, even if `next` hasn't been called yet.
 - A time that's earlier than one given before is taken to be that later time.
 - An extension is cut down to what's left of the allowance. Unused time isn't refunded.
@@ -41,7 +41,9 @@ SPEC.md leaves these open. Each says what was decided.
 - A participant that registers inside one that's being closed joins that close.
 - Where a quit and a suspend are merged, only those that a request asked to quit do so.
 - A forced suspend fulfills the requests to suspend that are inside it. Any other request that
-  affects those participants goes on, and tells them to prepare again.
+  affects those participants goes on, and tells them to prepare again. They start over with a whole
+  `reply_time`. They lose their extensions, which stay charged to the close until it ends.
 - A close lasts until `next` reports its end. So a request that's merged into one that already has an
   objection is canceled with it.
 - If several participants have objected or run out of time, the one that joined first is named.
+- A teardown or a cancellation lists its requests oldest first.

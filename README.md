@@ -79,26 +79,65 @@ Most calls take time in proportion to the number of participants. Closing 5,000 
 question, takes about 0.2 s in all, or 1.5 s as 5,000 separate requests.
 
 ## What's proved
-For any series of calls ([proved.stet](proved.stet), and the claims in [closing.stet](closing.stet)):
+These hold for any limits and any series of calls. The claims are in [closing.stet](closing.stet).
+[proved.stet](proved.stet) and [ledger.stet](ledger.stet) prove SPEC.md's rules again from outside,
+by keeping their own record of what the calls were given and what they returned.
+
+**Agreement**
 - Unless a teardown is forced, everyone in it has agreed to that kind of close, in answer to a poll
-  that was sent after its last reported change.
-- A teardown has its requests' targets and everything inside them, once each, with children before
-  their parents. A forced one is exactly the subtree that was passed to `force`.
+  that was sent after its last reported change, and hasn't taken that back.
+- An answer counts just when it's to the participant's latest poll, in a close that's still going,
+  before its deadline, and not after its own objection.
+- Once someone has objected or run out of time, `next` only dismisses and cancels until that
+  participant has been told to carry on. A cancellation names such a participant, with its cause.
 - A participant that's told to prepare stays prepared until a notice tells it to close or carry on.
   It isn't told to prepare again before that, or to carry on when it isn't prepared.
-- It isn't forgotten: when `next` returns none, each close is waiting for a deadline that's still to
-  come, or for the user while a question is on the screen. A user who never answers can hold a close
-  up forever.
-- Each extension is deducted from the allowance, which never goes below zero. Nothing is given back
-  except by a teardown or a cancellation.
+- It isn't forgotten: when `next` returns none, no forced request is left, and each close is waiting
+  for a deadline that's still to come, or for the user while a question is on the screen.
+
+**Requests and teardowns**
+- A teardown has its requests' targets and everything inside them, once each, with children before
+  their parents. It quits a target that was asked to quit.
+- An unforced one has nobody else, and only quits those that one of its requests asked to quit. A
+  forced one is exactly the subtree and the kind that were passed to `force`.
+- Those that a teardown quits are unregistered, and nobody else ever is.
+- A request is pending until a teardown or a cancellation lists it, and is never listed again. A
+  cancellation only ends requests of the objector's own close, and never a forced one.
+- `register`, `request`, `force` and `note_change` only fail for a participant that's gone.
+
+**Time**
+- A deadline is the time when the participant was told to prepare, plus the caller's `reply_time`,
+  its own extensions, and the time that it has spent waiting for others or the user. `deadline()`
+  returns the soonest of those that are running.
+- Time never runs backwards, whichever call gives it.
+- If an answer would count, `extend` grants what's wanted or what's left, whichever is less.
+  Otherwise it grants nothing. Just that much is added to the deadline and taken from the allowance.
+- The extensions of all who haven't yet been told to close or carry on never add up to more than the
+  allowance. A close keeps its share, through any merges, until all of it has ended. Then it gives
+  the whole share back.
+
+**Questions**
 - A question is only shown after the last one has been dismissed.
-- No index or sum can fail, short of a 64-bit counter running out. Five `panic` calls check at run
-  time for states that only a bug could reach.
+- It stays up until its participant answers again, someone in its close objects or runs out of time,
+  or the oldest forced request affects it.
+- It's dismissed before its participant is told to close or carry on.
+
+## Where the proofs stop
+- They're about what a coordinator is told and what it returns. You have to report each change, act
+  on each notice, and call `next` again by `deadline()`. A participant or a poll from another
+  coordinator can be mistaken for one of this one's.
+- They don't say that a close ends. A user who never answers can hold one up forever.
+- They're about calls that return. No index or sum can fail, short of a 64-bit counter running out,
+  but five `panic` calls check at run time for states that only a bug could reach.
 
 ## What's only tested
-These are checked by examples, and in random sessions against a referee that keeps its own books:
-- A close gives back just its own share of the allowance, and only when all of it has ended.
-- Deadlines fall where they should, and an extension moves one by the amount that was granted.
-- Answers that are in time count, and a close that everyone agrees to goes ahead.
-- Each request ends exactly once, and an unforced one closes nothing beyond what was asked.
-- A cancellation names a real objector, with the right cause.
+These are checked by examples, and most of them in random sessions too, against a referee that keeps
+its own books:
+- `next` runs out of notices, and a close that everyone agrees to goes ahead.
+- Requests are merged just when they overlap. A cancellation ends all of its close, and no other.
+- Nobody is reconsulted without a reason, or before the rest of its close has answered.
+- Questions and a notice's requests come in the order that [NOTES.md](NOTES.md) gives, and of
+  several objectors, the one that joined first is named.
+- Names, and the contents of a question, are passed on as they were given.
+
+[test/large.stet](test/large.stet) runs the closes of 5,000 participants that are timed above.

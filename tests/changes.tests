@@ -70,3 +70,17 @@ test "reconsulting in one close doesn't hurry it in another" {
   editor.agree("draft window")
   expect editor.notices() == "reconsult notes to quit"
 }
+
+test "one whose every save is a change doesn't hang a caller that reads the clock just once" {
+  var editor = Editor()
+  request = editor.request("notes", :quit)
+  for _ in 0..1000 {
+    if editor.notices().ends_with("notes to quit") {
+      editor.change("notes")
+      editor.agree("notes")
+    }
+  }
+
+  expect editor.ended == [request]
+  expect editor.coordinator.name(editor.id("notes")) == "notes"
+}

@@ -121,6 +121,10 @@ pub fn Referee.finish(edit self) {
     for prepared in @prepared.values() { @answer(prepared.poll, :agree) }
   }
 
+  @expect_all_ended()
+}
+
+pub fn Referee.expect_all_ended(self) {
   expect @prepared.is_empty() and @groups.is_empty() and @forced.is_empty() and @shown is none
   expect @coordinator.allowance_left() == @limits.allowance
   for participant in @participants() { expect @coordinator.name(participant) == "part" }

@@ -1,5 +1,5 @@
 // Random sessions, in which requests, answers, changes and delays interleave.
-import closing { Answer, Kind, Limits, Question }
+import closing { Answer, Kind, Limits, Participant, Question }
 import random
 import ./referee { Referee }
 
@@ -24,7 +24,7 @@ fn play(seed: u32) -> Referee {
 
 fn act(edit referee: Referee, edit rng: random.Rng) {
   participants = referee.participants()
-  participant: closing.Participant = rng.choice(participants) else return referee.register(none)
+  participant: Participant = rng.choice(participants) else return referee.register(none)
   kind: Kind = if rng.below(2) == 0 { :quit } else { :suspend }
 
   // Some of these polls are still open, and some aren't.
@@ -60,4 +60,35 @@ test "random sessions reach each kind of notice and ending" {
     "prepare", "reconsult", "show", "dismiss", "agreed", "forced", "objected", "timed out",
     "save timed out",
   ])
+}
+
+// Each participant answers at once, after a save that changes the same few participants every time.
+test "every close ends, whatever its polls set off and however little time passes" (seed: u32) {
+  var rng = random.new(seed)
+  var referee = Referee(Limits {})
+  for _ in 0..=rng.below(5) { referee.register(rng.choice(referee.participants())) }
+  participants = referee.participants()
+  var changed_by = Map<Participant, List<Participant>>()
+  for each in participants {
+    changed_by[each] = participants.filter(_ => rng.below(3) == 0)
+    if rng.below(2) == 0 {
+      referee.request(each, if rng.below(2) == 0 { :quit } else { :suspend })
+    }
+  }
+
+  tick = rng.below(3) * 1us
+  var answered = 0
+  while referee.next() {
+    poll = referee.polls.get(answered) else continue
+    answered += 1
+    expect answered <= 200 * participants.size
+    for each in changed_by[poll.participant] {
+      if referee.participants().has(each) { referee.change(each) }
+    }
+
+    referee.move_clock(tick)
+    referee.answer(poll, :agree)
+  }
+
+  referee.expect_all_ended()
 }

@@ -3,6 +3,9 @@
 ## Open questions
 SPEC.md leaves these open. Each says what was decided.
 
+- **When do we give up on a participant that keeps changing?** When its time runs out, or when it
+  changes again after 100 reconsultations, which the caller can set. That cancels the close, and
+  names it. Time alone isn't enough, since an answer may take none.
 - **Does a forced close give anyone time to save?** No. It tears down at once, and asks nobody. A
   caller that wants to offer a chance makes an ordinary request first, and forces it later.
 - **Do merged requests share one outcome?** Yes. If closing a tab is merged with quitting, and
@@ -22,8 +25,9 @@ SPEC.md leaves these open. Each says what was decided.
 3. The extra time that's handed out never adds up to more than the allowance.
 4. I never see two questions at once.
 5. Nothing is torn down before the things inside it, and nothing that I didn't ask to close is.
-6. Each of my requests ends exactly once, and a cancellation names someone who really objected or
-   ran out of time.
+6. Each of my requests ends exactly once, and a cancellation names someone who really objected, ran
+   out of time or kept changing.
+7. Participants that keep changing can't hang my program.
 
 ## Other rules that a user would notice
 - A participant gets one `reply_time` when it's told to prepare, and being reconsulted doesn't renew
@@ -42,8 +46,10 @@ SPEC.md leaves these open. Each says what was decided.
 - Where a quit and a suspend are merged, only those that a request asked to quit do so.
 - A forced suspend fulfills the requests to suspend that are inside it. Any other request that
   affects those participants goes on, and tells them to prepare again. They start over with a whole
-  `reply_time`. They lose their extensions, which stay charged to the close until it ends.
+  `reply_time` and all their `reconsults`. They lose their extensions, which stay charged to the
+  close until it ends.
 - A close lasts until `next` reports its end. So a request that's merged into one that already has an
   objection is canceled with it.
 - If several participants have objected or run out of time, the one that joined first is named.
+  The same goes for those that kept changing, who are only named once the rest have answered.
 - A teardown or a cancellation lists its requests oldest first.

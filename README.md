@@ -48,7 +48,7 @@ a background save, a change and a cancellation. Build it with `stet build demo/m
 ## Calls
 | Call | What it does |
 |-|-|
-| `Coordinator.new(limits)` | The `Limits` are optional: `reply_time` is 5s, and `allowance` is 30s. |
+| `Coordinator.new(limits)` | The `Limits` are optional: `reply_time` is 5s, `allowance` is 30s, and `reconsults` is 100. A participant that changes again after that many cancels its close. |
 | `register(name, parent)` | Adds a participant, at the top if there's no parent. |
 | `request(target, kind)` | Asks to `:quit` or `:suspend` the target and everything inside it. Requests that overlap are merged, and share one outcome. |
 | `force(target, kind)` | Closes them without asking. Use it to remove a participant that has crashed, too. |
@@ -88,8 +88,11 @@ by keeping their own record of what the calls were given and what they returned.
   that was sent after its last reported change, and hasn't taken that back.
 - An answer counts just when it's to the participant's latest poll, in a close that's still going,
   before its deadline, and not after its own objection.
+- A participant is only reconsulted because it has changed, at most `reconsults` times after it's
+  told to prepare, or once more because a suspend has become a quit.
 - Once someone has objected or run out of time, `next` only dismisses and cancels until that
-  participant has been told to carry on. A cancellation names such a participant, with its cause.
+  participant has been told to carry on. A cancellation names such a participant, with its cause, or
+  else one that has changed after using up its `reconsults`.
 - A participant that's told to prepare stays prepared until a notice tells it to close or carry on.
   It isn't told to prepare again before that, or to carry on when it isn't prepared.
 - It isn't forgotten: when `next` returns none, no forced request is left, and each close is waiting
@@ -133,9 +136,10 @@ by keeping their own record of what the calls were given and what they returned.
 ## What's only tested
 These are checked by examples, and most of them in random sessions too, against a referee that keeps
 its own books:
-- `next` runs out of notices, and a close that everyone agrees to goes ahead.
+- `next` runs out of notices, even if each poll causes a change and the clock stands still. A close
+  that everyone agrees to goes ahead.
 - Requests are merged just when they overlap. A cancellation ends all of its close, and no other.
-- Nobody is reconsulted without a reason, or before the rest of its close has answered.
+- Nobody is reconsulted before the rest of its close has answered.
 - Questions and a notice's requests come in the order that [NOTES.md](NOTES.md) gives, and of
   several objectors, the one that joined first is named.
 - Names, and the contents of a question, are passed on as they were given.

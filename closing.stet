@@ -35,7 +35,11 @@ pub data Limits {
 
   // The most that extensions may add up to, over all the closes that are in progress.
   allowance: Duration = 30s,
-} where reply_time > 0s and allowance >= 0s
+
+  // How often a participant may be reconsulted over a change, in one close. Time alone can't stop
+  // one that changes whenever it's polled, since its answers may take none.
+  reconsults: Int = 100,
+} where reply_time > 0s and allowance >= 0s and reconsults >= 0
 
 pub type Coordinator {
   pub readonly limits: Limits,
@@ -105,6 +109,17 @@ pub type Coordinator {
   // Only these four methods change where a participant stands, and each of them claims how.
   claim every pub method except [request, answer, note_change, next] {
     @has_same_consents(old self)
+  }
+
+  // Nobody is taken to have changed unless the caller says so.
+  claim every pub method except [note_change] { @has_no_new_changes(old self) }
+
+  // A member is only due for another poll while the limit allows one.
+  claim every each: Participant {
+    if @roster.get(each) is some(member) {
+      member.reconsults + (if member.stage is :due and member.needs_repeat() { 1 } else { 0 })
+        <= @limits.reconsults
+    }
   }
 
   // Everyone starts with the caller's reply time, and only the calls that take a time change that.
@@ -316,7 +331,9 @@ pub fn Coordinator.note_change(edit self, participant: Participant) fails Gone {
   claim fails == not @tree.has(participant)
   claim @consent(participant) == (old self).consent(participant).after_change()
   claim every each: Participant {
-    each == participant or @consent(each) == (old self).consent(each)
+    each == participant
+      or (@consent(each) == (old self).consent(each)
+        and @has_changed(each) == (old self).has_changed(each))
   }
 
   if not @tree.has(participant) { fail Gone { participant } }
@@ -384,7 +401,7 @@ pub fn Coordinator.next(edit self, now: MonotonicTime) -> Notice? {
       and (old self).turn(objector) is some(turn)
       and turn.timer.cause(@now) is not none
     if @asker() is some(asker) and @roster.at(asker).close == close { return @dismiss() }
-    return :cancel(@cancel(objector))
+    return :cancel(@cancel(objector, @roster.at(objector).cause()))
   }
 
   if @forced.first() is some(request) {

@@ -19,13 +19,18 @@ pub type Member {
   pub readonly stage: Stage = :due,
   pub readonly poll: Poll? = none,      // The latest one. It's none until it's told to prepare.
   pub readonly is_stale: Bool = false,  // Something has changed since that poll was sent.
+  pub readonly reconsults: Int = 0,     // How often a change has had it polled again.
 
   // What was left of its time at `since`. The time only runs down while it's working on a poll.
   pub readonly time_left: Duration,
   pub readonly since: MonotonicTime = MonotonicTime.distant_past(),
 }
   claim if @poll is some(poll) { @is_stale or (poll.kind == @kind and @stage is not :due) }
-  claim @poll is not none or @stage is :due
+  claim if @poll is some(poll) {
+    @kind.covers(poll.kind)
+  } else {
+    @stage is :due and @reconsults == 0
+  }
   claim @time_left >= 0s
 
 pub fn Member.new(close: CloseId, kind: Kind, reply_time: Duration) -> Member {
@@ -37,6 +42,14 @@ pub fn Member.new(close: CloseId, kind: Kind, reply_time: Duration) -> Member {
 pub fn Member.is_prepared(self) -> Bool { @poll is not none }
 
 pub fn Member.has_agreed(self) -> Bool { @stage is :agreed and not @is_stale }
+
+// Whether a change is all that has put its poll out of date, so that the next would repeat it.
+pub fn Member.needs_repeat(self) -> Bool { @is_stale and @poll?.kind == @kind }
+
+// Whether it has changed again after the last reconsultation that it's allowed.
+pub fn Member.keeps_changing(self, max_reconsults: Int) -> Bool {
+  @needs_repeat() and @reconsults >= max_reconsults
+}
 
 // Whether it has finished answering, though perhaps to a poll that's out of date. A question that
 // went out of date in the queue is dropped, or the user would have to answer twice.
@@ -70,10 +83,11 @@ pub fn Member.may_answer(self, poll: Poll, now: MonotonicTime) -> Bool {
   @poll == poll and not @objects(now)
 }
 
-// Its time isn't renewed, or a participant that kept changing could hold up a close forever.
+// Its time isn't renewed, so changing doesn't buy it any more.
 pub fn Member.begin_poll(edit self, poll: Poll, now: MonotonicTime) {
   proved require poll.kind == @kind
 
+  if @needs_repeat() { @reconsults += 1 }
   @since = now
   @poll = poll
   @stage = :thinking

@@ -71,7 +71,11 @@ pub data Cancellation {
   carry_on: List<Participant>,
 }
 
-pub type Cause = objected(Text) | timed_out | save_timed_out
+pub type Cause =
+  | objected(Text)
+  | timed_out
+  | save_timed_out
+  | kept_changing  // It changed again, after as many reconsultations as the Limits allow.
 
 Cancellation is Shown {
   fn text(self) -> Text {
@@ -79,6 +83,7 @@ Cancellation is Shown {
       :objected(reason) => "{@objector_name} objected: {reason}"
       :timed_out => "{@objector_name} didn't answer in time"
       :save_timed_out => "{@objector_name} didn't finish saving in time"
+      :kept_changing => "{@objector_name} kept changing"
     }
   }
 }

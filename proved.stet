@@ -18,7 +18,7 @@ pub type Call =
 // clock, and decides for itself whether an answer was in time.
 type Witness {
   participant: Participant,
-  reply_time: Duration,
+  limits: Limits,
   now: MonotonicTime = MonotonicTime.distant_past(),
   prepared: Prepared? = none,
 }
@@ -29,6 +29,7 @@ type Prepared {
   deadline: MonotonicTime,    // This is put off for as long as it waits for others or the user.
   answer: Answer? = none,     // Its latest answer to that poll that was in time.
   has_changed: Bool = false,  // Whether it has changed since that poll.
+  reconsults: Int = 0,        // How often it has been asked the same thing again.
 }
 
 // Makes the calls, and returns whether the rules held for one participant, which may be any.
@@ -36,7 +37,7 @@ pub fn rules_hold(limits: Limits, calls: [Call], participant: Participant) -> Bo
   claim result
 
   var coordinator = Coordinator.new(limits)
-  var witness = Witness { participant, reply_time: limits.reply_time }
+  var witness = Witness { participant, limits }
   for call in calls {
     // After each call, the coordinator's view of the participant is one that the witness bears out.
     invariant witness.participant == participant and witness.confirms(coordinator)
@@ -103,11 +104,16 @@ fn Witness.hear(edit self, notice: Notice?) -> Bool {
     some(:prepare(poll)) => if poll.participant == @participant {
       // It isn't told to prepare again until it has been told to close or to carry on.
       if @prepared is not none { return false }
-      @prepared = Prepared { poll, deadline: @now + @reply_time }
+      @prepared = Prepared { poll, deadline: @now + @limits.reply_time }
     }
     some(:reconsult(poll)) => if poll.participant == @participant {
-      deadline = @prepared?.deadline else return false
-      @prepared = Prepared { poll, deadline }
+      // It's only asked again for a reason, and only so often.
+      earlier = @prepared else return false
+      is_repeat = poll.kind == earlier.poll.kind
+      if is_repeat and (not earlier.has_changed or @keeps_changing()) { return false }
+      if not is_repeat and poll.kind != :quit { return false }
+      reconsults = earlier.reconsults + if is_repeat { 1 } else { 0 }
+      @prepared = Prepared { poll, deadline: earlier.deadline, reconsults }
     }
     some(:close(teardown)) => if teardown.steps.first_where(
       step => step.participant == @participant
@@ -118,7 +124,7 @@ fn Witness.hear(edit self, notice: Notice?) -> Bool {
     }
     some(:cancel(cancellation)) => {
       // It's only blamed for what it did.
-      if cancellation.objector == @participant and @objection() != cancellation.cause {
+      if cancellation.objector == @participant and not @deserves(cancellation.cause) {
         return false
       }
 
@@ -163,13 +169,26 @@ fn Witness.objection(self) -> Cause? {
   }
 }
 
+fn Witness.keeps_changing(self) -> Bool {
+  @prepared is some(prepared) and prepared.has_changed and prepared.reconsults >= @limits.reconsults
+}
+
+fn Witness.deserves(self, cause: Cause) -> Bool {
+  if @objection() is some(objection) {
+    cause == objection
+  } else {
+    cause is :kept_changing and @keeps_changing()
+  }
+}
+
 fn Prepared.is_working(self) -> Bool { @answer is none | some(:saving) }
 
 // Whether the coordinator has the same times as the witness, and credits it with no more than it
 // has said.
 spec fn Witness.confirms(self, coordinator: Coordinator) -> Bool {
   @now == coordinator.latest_time()
-    and @reply_time == coordinator.limits.reply_time
+    and @limits == coordinator.limits
+    and (not coordinator.has_changed(@participant) or @prepared?.has_changed == true)
     and @confirms_consent(coordinator.consent(@participant))
     and @confirms_turn(coordinator.turn(@participant))
 }
@@ -186,11 +205,14 @@ spec fn Witness.confirms_consent(self, consent: Consent) -> Bool {
 
 spec fn Witness.confirms_turn(self, turn: closing.Turn?) -> Bool {
   prepared = @prepared else return turn is none
-  turn is some(known) and known.poll == prepared.poll and match known.timer {
-    :thinking(deadline) => prepared.answer is none and prepared.deadline == deadline
-    :saving(deadline) => prepared.answer is some(:saving) and prepared.deadline == deadline
-    :stopped(time_left) =>
-      prepared.answer is some(:agree | :ask(_)) and prepared.deadline == @now + time_left
-    :objected(reason) => prepared.answer == :object(reason)
-  }
+  turn is some(known)
+    and known.poll == prepared.poll
+    and known.reconsults == prepared.reconsults
+    and match known.timer {
+      :thinking(deadline) => prepared.answer is none and prepared.deadline == deadline
+      :saving(deadline) => prepared.answer is some(:saving) and prepared.deadline == deadline
+      :stopped(time_left) =>
+        prepared.answer is some(:agree | :ask(_)) and prepared.deadline == @now + time_left
+      :objected(reason) => prepared.answer == :object(reason)
+    }
 }

@@ -20,6 +20,17 @@ spec fn Coordinator.has_same_consents(self, before: Coordinator) -> Bool {
   every each: Participant { @consent(each) == before.consent(each) }
 }
 
+// Whether its latest poll is out of date for no other reason than a change.
+internal spec fn Coordinator.has_changed(self, participant: Participant) -> Bool {
+  @roster.get(participant) is some(member) and member.needs_repeat()
+}
+
+spec fn Coordinator.has_no_new_changes(self, before: Coordinator) -> Bool {
+  every each: Participant {
+    if @has_changed(each) { before.has_changed(each) }
+  }
+}
+
 spec fn Consent.after_change(self) -> Consent {
   if self is :unprepared { self } else { :outdated }
 }
@@ -50,7 +61,7 @@ spec fn Coordinator.reflects(self, notice: Notice?, before: Coordinator) -> Bool
 spec fn Coordinator.permits(self, notice: Notice?) -> Bool {
   match notice {
     some(:prepare(poll)) => @consent(poll.participant) is :unprepared
-    some(:reconsult(poll)) => @consent(poll.participant) is :outdated
+    some(:reconsult(poll)) => @consent(poll.participant) is :outdated and @may_reconsult(poll)
     some(:close(teardown)) => teardown.is_forced or every step in teardown.steps {
       @consent(step.participant) is :given(poll) and poll.kind == step.kind
     }

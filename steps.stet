@@ -5,7 +5,8 @@ part of closing
 fn Coordinator.poll_next(edit self) -> Notice? {
   claim (old self).permits(result) and @reflects(result, old self)
   claim @now == old @now and @times(result, old self) and @keeps_open_shares(old self)
-  claim @keeps_question(old self)
+  claim @keeps_question(old self) and @has_no_new_changes(old self)
+  claim result is none | some(:prepare(_) | :reconsult(_))
 
   participant = try @roster.find(member => member.stage is :due)
   number = @new_number()
@@ -24,7 +25,8 @@ fn Coordinator.show_next(edit self) -> Notice? {
   proved require @shown is none
 
   claim (old self).permits(result) and @reflects(result, old self)
-  claim @has_same_turns(old self)
+  claim @has_same_turns(old self) and @has_no_new_changes(old self)
+  claim result is none | some(:show(_, _))
   claim if result is none { identical(self, old self) }
   claim if @shown is some(poll) { @awaits_user(poll.participant) }
 
@@ -43,7 +45,8 @@ fn Coordinator.dismiss(edit self) -> Notice {
   :dismiss(poll)
 }
 
-// Tears down a close whose members have all answered, or reconsults those who have changed.
+// Tears down a close whose members have all answered, or reconsults those who have changed. If one
+// of them has changed too often, it cancels the close instead.
 fn Coordinator.conclude(edit self, close: CloseId) -> Notice? {
   proved require @forced.is_empty()
   proved require every each: Participant {
@@ -51,13 +54,29 @@ fn Coordinator.conclude(edit self, close: CloseId) -> Notice? {
   }
 
   claim result is not none
+  claim @next_number >= old @next_number and @limits == old @limits and @forced.is_empty()
   claim (old self).permits(result) and @reflects(result, old self)
   claim @now == old @now and @times(result, old self) and @keeps_open_shares(old self)
-  claim @keeps_question(old self)
+  claim @keeps_question(old self) and @has_no_new_changes(old self)
+  claim (old self).is_orderly(result) and @unregisters(result, old self)
+  claim if result is some(:close(teardown)) {
+    not teardown.is_forced and (old self).is_asked_for(teardown)
+  }
+
+  claim if (old self).is_unopposed(@now) { (old self).heeds_objections(result, @now) }
+  claim (old self).may_settle(result) and @settles(result, old self)
+  claim if result is some(:close(_) | :cancel(_)) { @has_only_open_shares() }
+  claim if @shown is some(poll) and (old self).awaits_user(poll.participant) {
+    (old self).respects_question(result, @now)
+  }
 
   if @roster.find(member => member.close == close and not member.has_agreed()) is none {
     return :close(@tear_down(close))
   }
+
+  restless =
+    @roster.find(member => member.close == close and member.keeps_changing(@limits.reconsults))
+  if restless is some(objector) { return :cancel(@cancel(objector, :kept_changing)) }
 
   @roster.reopen(close)
   @poll_next()
@@ -75,6 +94,7 @@ fn Coordinator.tear_down(edit self, close: CloseId) -> Teardown {
   claim (old self).may_settle(:close(result)) and @has_ended(result.requests, old self)
   claim @now == old @now and @times(:close(result), old self)
   claim @keeps_open_shares(old self) and @has_only_open_shares()
+  claim @has_no_new_changes(old self)
 
   members = @roster.members_of(close)
   steps = newest_first(members).map(each => Step { participant: each, kind: @roster.at(each).kind })
@@ -123,6 +143,10 @@ fn Coordinator.tear_down_forced(
   claim (old self).may_settle(:close(result)) and @has_ended(result.requests, old self)
   claim @now == old @now and @times(:close(result), old self)
   claim @keeps_open_shares(old self) and @has_only_open_shares()
+  claim @has_no_new_changes(old self)
+    and @next_number == old @next_number
+    and @limits == old @limits
+  claim every each in @forced { (old @forced).has(each) }
 
   kind = request.kind
   steps = newest_first(affected.keys()).map(participant => Step { participant, kind })
@@ -187,7 +211,7 @@ fn is_fulfilled(request: Request, closed: Set<Participant>, kind: Kind) -> Bool 
   closed.has(request.target) and kind.covers(request.kind)
 }
 
-fn Coordinator.cancel(edit self, objector: Participant) -> Cancellation {
+fn Coordinator.cancel(edit self, objector: Participant, take cause: Cause) -> Cancellation {
   proved require @roster.has(objector)
 
   claim (old self).permits(:cancel(result)) and @reflects(:cancel(result), old self)
@@ -195,9 +219,9 @@ fn Coordinator.cancel(edit self, objector: Participant) -> Cancellation {
   claim (old self).may_settle(:cancel(result)) and @has_ended(result.requests, old self)
   claim @now == old @now and @times(:cancel(result), old self)
   claim @keeps_open_shares(old self) and @has_only_open_shares()
+  claim @has_no_new_changes(old self)
 
   close = @roster.at(objector).close
-  cause = @roster.at(objector).cause()
   objector_name: Text = @tree.name(objector) else panic("a member is registered")
   carry_on = oldest_first(@roster.members_of(close).filter(each => @roster.at(each).is_prepared()))
   Cancellation { requests: @end(close), objector, objector_name, cause, carry_on }

@@ -1,8 +1,9 @@
 // The terms for the claims about time, and about which answers count. None of this is compiled.
 part of closing
 
-// A prepared participant's latest poll, and how it's getting on with it.
-internal spec data Turn { poll: Poll, timer: Timer }
+// A prepared participant's latest poll, how it's getting on with it, and how often a change has had
+// it reconsulted.
+internal spec data Turn { poll: Poll, timer: Timer, reconsults: Int }
 
 internal spec type Timer =
   | thinking(MonotonicTime)  // This and the next hold its deadline.
@@ -19,7 +20,7 @@ internal spec fn Coordinator.turn(self, participant: Participant) -> Turn? {
     :objected(reason) => :objected(reason)
   }
 
-  Turn { poll: try member.poll, timer }
+  Turn { poll: try member.poll, timer, reconsults: member.reconsults }
 }
 
 internal spec fn Coordinator.latest_time(self) -> MonotonicTime { @now }
@@ -75,10 +76,14 @@ spec fn Coordinator.times(self, notice: Notice?, before: Coordinator) -> Bool {
   every each: Participant {
     match notice {
       some(:prepare(poll)) if each == poll.participant => @turn(each)
-        == Turn { poll, timer: :thinking(@now + @limits.reply_time) }
-      some(:reconsult(poll)) if each == poll.participant => before.turn(each)?.timer
-          is some(:stopped(time_left))
-        and @turn(each) == Turn { poll, timer: :thinking(@now + time_left) }
+        == Turn { poll, timer: :thinking(@now + @limits.reply_time), reconsults: 0 }
+      some(:reconsult(poll)) if each == poll.participant => before.turn(each) is some(earlier)
+        and earlier.timer is :stopped(time_left)
+        and @turn(each) == Turn {
+          poll,
+          timer: :thinking(@now + time_left),
+          reconsults: earlier.reconsults + if poll.kind == earlier.poll.kind { 1 } else { 0 },
+        }
       some(:close(teardown)) if teardown.has(each) => @turn(each) is none
       some(:cancel(cancellation)) if cancellation.carry_on.has(each) => @turn(each) is none
       else => @turn(each) == before.turn(each)
@@ -86,16 +91,36 @@ spec fn Coordinator.times(self, notice: Notice?, before: Coordinator) -> Bool {
   }
 }
 
-// Whether a cancellation names a real objector, and no other notice but a dismissal passes one
-// over.
+// Whether a cancellation names a real objector, or else one that kept changing, and no other notice
+// but a dismissal passes an objector over.
 spec fn Coordinator.heeds_objections(self, notice: Notice?, now: MonotonicTime) -> Bool {
   match notice {
     some(:cancel(cancellation)) => cancellation.carry_on.has(cancellation.objector)
       and @turn(cancellation.objector) is some(turn)
-      and turn.timer.cause(now) == cancellation.cause
+      and if cancellation.cause is :kept_changing {
+        @is_unopposed(now)
+          and @has_changed(cancellation.objector)
+          and turn.reconsults == @limits.reconsults
+      } else {
+        turn.timer.cause(now) == cancellation.cause
+      }
     some(:dismiss(_)) => true
-    else => every each: Participant {
-      if @turn(each) is some(turn) { turn.timer.cause(now) is none }
-    }
+    else => @is_unopposed(now)
   }
+}
+
+spec fn Coordinator.is_unopposed(self, now: MonotonicTime) -> Bool {
+  every each: Participant {
+    if @turn(each) is some(turn) { turn.timer.cause(now) is none }
+  }
+}
+
+// Whether a reconsultation is for a change that's within the limit, or turns a suspend into a quit.
+spec fn Coordinator.may_reconsult(self, poll: Poll) -> Bool {
+  @turn(poll.participant) is some(turn)
+    and if poll.kind == turn.poll.kind {
+      @has_changed(poll.participant) and turn.reconsults < @limits.reconsults
+    } else {
+      poll.kind == :quit
+    }
 }

@@ -59,3 +59,55 @@ test "limits that are as good as forever don't wrap around" {
   expect editor.notices() == "quit notes"
   expect editor.coordinator.allowance_left() == forever
 }
+
+test "a participant is reconsulted as often as the caller allows, and is named if it changes again" {
+  (reconsults, changes_again) = (each(0, 1, 100, 1000), each(false, true))
+  var editor = Editor(Limits { reconsults })
+  editor.request("window", :quit)
+  editor.notices()
+  editor.agree("notes draft window")
+  for _ in 0..reconsults {
+    editor.change("notes")
+    expect editor.notices() == "reconsult notes to quit"
+    editor.agree("notes")
+  }
+
+  if changes_again {
+    editor.change("notes")
+    expect editor.notices() == "notes kept changing, so carry on window notes draft"
+  } else {
+    expect editor.notices() == "quit draft, quit notes, quit window"
+  }
+}
+
+test "being asked to quit instead of suspend doesn't count as changing" {
+  var editor = Editor(Limits { reconsults: 1 })
+  editor.request("window", :suspend)
+  editor.notices()
+  editor.agree("notes draft window")
+  editor.change("notes")
+  expect editor.notices() == "reconsult notes to suspend"
+  editor.agree("notes")
+  editor.request("window", :quit)
+  expect editor.notices()
+    == "reconsult draft to quit; reconsult notes to quit; reconsult window to quit"
+  editor.agree("notes draft window")
+  editor.change("draft")
+  expect editor.notices() == "reconsult draft to quit"
+}
+
+test "a window that's changed by each of a thousand saves is only reconsulted once" {
+  var editor = Editor(Limits { reconsults: 1 })
+  for number in 0..1000 { editor.register("{number}", "window") }
+  editor.request("window", :quit)
+  editor.notices()
+  editor.agree("notes draft window")
+  for number in 0..1000 {
+    editor.change("window")
+    editor.agree("{number}")
+    expect editor.notices() == if number < 999 { "" } else { "reconsult window to quit" }
+  }
+
+  editor.agree("window")
+  expect editor.notices().ends_with("quit window")
+}

@@ -5,7 +5,13 @@ import closing {
 }
 
 // What's known of a participant that has been told to prepare.
-type Prepared { poll: Poll, answer: Answer? = none, has_changed: Bool = false, time_left: Duration }
+type Prepared {
+  poll: Poll,
+  answer: Answer? = none,
+  has_changed: Bool = false,
+  time_left: Duration,
+  reconsults: Int = 0,
+}
 
 fn Prepared.is_working(self) -> Bool { @answer is none or @answer == :saving }
 
@@ -139,10 +145,13 @@ fn Referee.receive(edit self, notice: Notice) -> Text {
       "prepare"
     }
     :reconsult(poll) => {
-      Prepared { poll: earlier, has_changed, time_left, .. } = copy @prepared[poll.participant]
-      expect has_changed or earlier.kind != poll.kind
+      earlier = copy @prepared[poll.participant]
+      is_repeat = earlier.poll.kind == poll.kind
+      reconsults = earlier.reconsults + if is_repeat { 1 } else { 0 }
+      expect earlier.has_changed or not is_repeat
+      expect reconsults <= @limits.reconsults
       @check_poll(poll)
-      @prepared[poll.participant] = Prepared { poll, time_left }
+      @prepared[poll.participant] = Prepared { poll, time_left: earlier.time_left, reconsults }
       "reconsult"
     }
     :show(poll, question) => {
@@ -217,7 +226,8 @@ fn Referee.close(edit self, teardown: Teardown) {
 fn Referee.cancel(edit self, cancellation: Cancellation) -> Text {
   requests = copy @groups[@group_of(cancellation.objector)].requests
   expect Set.of(requests) == Set.of(cancellation.requests)
-  expect @first_objector(cancellation.objector) == cancellation.objector
+  expect (@first_objector(cancellation.objector) else @first_restless(requests))
+    == cancellation.objector
   expect cancellation.carry_on == @participants().filter(each => cancellation.carry_on.has(each))
   objector = copy @prepared[cancellation.objector]
   for participant in cancellation.carry_on {
@@ -239,6 +249,10 @@ fn Referee.cancel(edit self, cancellation: Cancellation) -> Text {
     :save_timed_out => {
       expect objector.answer == :saving and objector.time_left <= 0s
       "save timed out"
+    }
+    :kept_changing => {
+      expect objector.answer is some(:agree | :ask(_)) and objector.has_changed
+      "kept changing"
     }
   }
 }
@@ -304,6 +318,16 @@ fn Referee.first_objector(self, participant: Participant) -> Participant? {
     @wanted(requests, each) is not none
       and @prepared.get(each) is some(prepared)
       and not @is_open(prepared.poll)
+  })
+}
+
+// Of those who have changed after their last allowed reconsultation, returns the first to join.
+fn Referee.first_restless(self, requests: [Request]) -> Participant? {
+  @joined.first_where(each => {
+    @prepared.get(each) is some(prepared)
+      and @wanted(requests, each) == prepared.poll.kind
+      and prepared.has_changed
+      and prepared.reconsults == @limits.reconsults
   })
 }
 

@@ -5,8 +5,12 @@ import ./referee { Referee }
 
 fn play(seed: u32) -> Referee {
   var rng = random.new(seed)
-  var referee =
-    Referee(Limits { reply_time: 1s + rng.below(9) * 1s, allowance: rng.below(25) * 1s })
+  var referee = Referee(Limits {
+    reply_time: 1s + rng.below(9) * 1s,
+    allowance: rng.below(25) * 1s,
+    reconsults: if rng.below(4) == 0 { rng.below(3) } else { 100 },
+  })
+
   for _ in 0..400 {
     act(edit referee, edit rng)
 
@@ -58,7 +62,7 @@ test "random sessions reach each kind of notice and ending" {
   for seed in 0..200 { seen.add_all(play(u32(seed)).seen) }
   expect seen == Set.of([
     "prepare", "reconsult", "show", "dismiss", "agreed", "forced", "objected", "timed out",
-    "save timed out",
+    "save timed out", "kept changing",
   ])
 }
 

@@ -18,6 +18,27 @@ SPEC.md leaves these open. Each says what was decided.
 - **What's left after a suspend?** The participants stay registered, and a later request polls them
   like any others. Waking them up is the caller's job.
 
+These can hurt a user, and need the owner's decision. Each says what happens now, and the alternative.
+
+- **Should a coordinator refuse another's polls and participants?** It can't tell them from its own.
+  A late agreement that's meant for an old coordinator can close an unsaved document in a new one.
+  Each could have an identity, which the caller would supply or the package would draw at random.
+- **Should time start again once the user has chosen?** The coordinator isn't told of the choice. A
+  participant that hangs on it has no deadline, and holds up every other question, unless the caller
+  answers `:saving` for it. A call that reports the choice could start its time.
+- **Should a forced suspend count as agreeing to suspend?** It doesn't. Forcing a hung part of a
+  larger suspend has it polled again, without its extensions. It times out, which cancels the
+  suspend and tells it to carry on. It could be left out of that close instead.
+- **Should forcing out a crashed participant come before its timeout?** If its deadline passes
+  between `force` and `next`, it still cancels its close, and is told to carry on before it's
+  removed. Its silence could be ignored instead.
+- **Should each close have an allowance of its own?** One that has used it all, and then waits an
+  hour for the user, leaves none for any other in that hour. With one each, a merged close could have
+  had more than the allowance.
+- **How many participants must it handle?** The time grows with the square of their number. 20,000
+  take 2 s in one request and 27 s in separate ones, and 50,000 can time out before they're all
+  polled. Indexes by close and by stage would mend that, at the cost of more state to prove.
+
 ## Rules that must always hold
 1. Unless I force it, nothing is torn down until everything affected has agreed since it last
    changed. Agreeing to suspend isn't agreeing to quit.
@@ -33,7 +54,8 @@ SPEC.md leaves these open. Each says what was decided.
 - A participant gets one `reply_time` when it's told to prepare, and being reconsulted doesn't renew
   it. The time runs from its poll until it agrees or asks the user, and again while it's saving.
 - An answer that comes at the deadline is too late, even if `next` hasn't been called yet.
-- A time that's earlier than one given before is taken to be that later time.
+- A time that's earlier than one given before is taken to be that later time. So after
+  `distant_future()`, every poll runs out of time at once.
 - An extension is cut down to what's left of the allowance. Unused time isn't refunded.
 - An objection is final. Any other answer can be replaced by a later one to the same poll.
 - A change that's reported while a poll is under way causes a reconsultation, even if the change is
@@ -43,6 +65,7 @@ SPEC.md leaves these open. Each says what was decided.
   request. A question is dropped if its participant changes before it's shown.
 - A question is dismissed before its participant is told to close or carry on.
 - A participant that registers inside one that's being closed joins that close.
+- Merged requests stay merged, even if a forced close fulfills the one that joined them.
 - Where a quit and a suspend are merged, only those that a request asked to quit do so.
 - A forced suspend fulfills the requests to suspend that are inside it. Any other request that
   affects those participants goes on, and tells them to prepare again. They start over with a whole

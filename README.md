@@ -75,8 +75,14 @@ Carry out a teardown before you let anything change again, since it can't be cal
 on a dialog while other answers may be arriving: only the participants that are waiting for the user
 have their time stopped.
 
+A participant's time doesn't start again when the user chooses, but when it next answers. If it might
+hang, answer `:saving` on its behalf as you pass the choice on. Otherwise its close has no deadline,
+and no other question is shown.
+
 Most calls take time in proportion to the number of participants. Closing 5,000 at once, each with a
-question, takes about 0.2 s in all, or 1.5 s as 5,000 separate requests.
+question, takes about 0.2 s in all, or 1.5 s as 5,000 separate requests. Twice as many take
+about four times as long, and that counts against `reply_time`: just polling 50,000 uses up the
+default, unless each answer is given before the next poll is taken.
 
 ## What's proved
 These hold for any limits and any series of calls. The claims are in [closing.stet](closing.stet).
@@ -128,8 +134,9 @@ by keeping their own record of what the calls were given and what they returned.
 ## Where the proofs stop
 - They're about what a coordinator is told and what it returns. You have to report each change, act
   on each notice, and call `next` again by `deadline()`. A participant or a poll from another
-  coordinator can be mistaken for one of this one's.
-- They don't say that a close ends. A user who never answers can hold one up forever.
+  coordinator can be mistaken for one of this one's, and so close something that never agreed.
+- They don't say that a close ends. A user who never answers can hold one up forever, and so can a
+  participant that goes silent after asking.
 - They're about calls that return. No index or sum can fail, short of a 64-bit counter running out,
   but five `panic` calls check at run time for states that only a bug could reach.
 

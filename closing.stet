@@ -226,8 +226,8 @@ pub fn Coordinator.request(edit self, target: Participant, kind: Kind) -> ignora
 // Closes a participant and everything inside it without asking anyone. `next` returns the Teardown.
 // This is also the way to remove a participant that has crashed.
 //
-// A close in progress carries on with whatever it still has to do. So if this only suspends a
-// participant that it was going to quit, that participant is told to prepare again.
+// A close in progress carries on with whatever it still has to do. So a participant that this only
+// suspends is told to prepare again, if it was going to quit or its parent is still being closed.
 pub fn Coordinator.force(edit self, target: Participant, kind: Kind) -> ignorable Request
     fails Gone {
   claim fails == not @tree.has(target)

@@ -93,3 +93,18 @@ test "the user's decision doesn't cover a change made while the question was up"
   editor.agree("notes")
   expect editor.notices() == "dismiss notes; reconsult notes to quit"
 }
+
+test "answering for a participant when the user chooses keeps it from hanging its close" {
+  var editor = Editor()
+  editor.request("notes", :quit)
+  editor.request("terminal", :quit)
+  editor.notices()
+  editor.ask("notes", "Save?")
+  editor.ask("terminal", "Stop the build?")
+  expect editor.notices() == "show notes: Save?"
+  editor.now += 1h
+  editor.answer("notes", :saving)
+  expect editor.notices() == "dismiss notes; show terminal: Stop the build?"
+  editor.now += 5s
+  expect editor.notices() == "notes didn't finish saving in time, so carry on notes"
+}

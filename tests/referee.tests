@@ -1,7 +1,7 @@
 // Checks the rules in NOTES.md from outside. The Referee keeps its own books, using only the calls
 // that it makes and the notices that it gets.
 import closing {
-  Answer, Cancellation, Coordinator, Kind, Limits, Notice, Participant, Poll, Request, Teardown,
+  Answer, Cancellation, Coordinator, Gone, Kind, Limits, Notice, Participant, Poll, Request, Teardown,
 }
 
 // What's known of a participant that has been told to prepare.
@@ -92,6 +92,19 @@ pub fn Referee.extend(edit self, poll: Poll, wanted: Duration) {
   @groups[@group_of(poll.participant)].granted += granted
   expect @allowance_left() >= 0s
   expect granted == wanted or @allowance_left() == 0s
+}
+
+// Gives another coordinator's poll, or its participant, to each call that takes one. The books are
+// left alone, so any effect that it has shows up in a later check.
+pub fn Referee.intrude(edit self, poll: Poll, answer: Answer) {
+  participant = poll.participant
+  expect not @coordinator.answer(poll, answer, @now)
+  expect @coordinator.extend(poll, 1s, @now) == 0s
+  expect @coordinator.request(participant, poll.kind) fails Gone { participant }
+  expect @coordinator.force(participant, poll.kind) fails Gone { participant }
+  expect @coordinator.note_change(participant) fails Gone { participant }
+  expect @coordinator.register("part", participant) fails Gone { participant }
+  expect @coordinator.name(participant) is none
 }
 
 pub fn Referee.move_clock(edit self, change: Duration) { @clock += change }

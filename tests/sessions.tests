@@ -1,10 +1,11 @@
 // Random sessions, in which requests, answers, changes and delays interleave.
-import closing { Answer, Kind, Limits, Participant, Question }
+import closing { Answer, Kind, Limits, Participant, Poll, Question }
 import random
 import ./referee { Referee }
 
-fn play(seed: u32) -> Referee {
-  var rng = random.new(seed)
+// `foreign_polls` are another coordinator's. Each is slipped in once this one has sent as many.
+fn play(seed: u32, foreign_polls: [Poll] = []) -> Referee {
+  var rng = random.new(seed), intruder_rng = random.new(seed)
   var referee = Referee(Limits {
     reply_time: 1s + rng.below(9) * 1s,
     allowance: rng.below(25) * 1s,
@@ -13,6 +14,9 @@ fn play(seed: u32) -> Referee {
 
   for _ in 0..400 {
     act(edit referee, edit rng)
+    for poll in foreign_polls.first_items(referee.polls.size).last_items(2) {
+      referee.intrude(poll, any_answer(edit intruder_rng))
+    }
 
     // A caller needn't take all of its notices before it reports something else.
     if rng.below(3) == 0 {
@@ -32,7 +36,7 @@ fn act(edit referee: Referee, edit rng: random.Rng) {
   kind: Kind = if rng.below(2) == 0 { :quit } else { :suspend }
 
   // Some of these polls are still open, and some aren't.
-  poll: closing.Poll? = rng.choice(referee.polls.last_items(8))
+  poll: Poll? = rng.choice(referee.polls.last_items(8))
   match rng.below(100) {
     0..=1 => if participants.size < 10 { referee.register(none) }
     2..=13 => if participants.size < 10 { referee.register(participant) }
@@ -56,6 +60,13 @@ fn any_answer(edit rng: random.Rng) -> Answer {
 }
 
 test "the rules hold in a random session" (seed: u32) { _ = play(seed) }
+
+test "nothing from another coordinator has any effect, even if it had the same session" (
+  seed: u32,
+) {
+  twin = play(seed)
+  expect play(seed, twin.polls).polls.size == twin.polls.size
+}
 
 test "random sessions reach each kind of notice and ending" {
   var seen = Set<Text>()

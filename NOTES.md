@@ -20,9 +20,9 @@ SPEC.md leaves these open. Each says what was decided.
 
 These can hurt a user, and need the owner's decision. Each says what happens now, and the alternative.
 
-- **Should a coordinator refuse another's polls and participants?** It can't tell them from its own.
-  A late agreement that's meant for an old coordinator can close an unsaved document in a new one.
-  Each could have an identity, which the caller would supply or the package would draw at random.
+- **Is a copy of a coordinator another coordinator?** It isn't. A copy, as in `var b = a`, has the
+  same identity and participants, so each accepts the other's polls if both go on being used. Making
+  `Coordinator` a unique type would rule that out, but would break callers that copy one.
 - **Should time start again once the user has chosen?** The coordinator isn't told of the choice. A
   participant that hangs on it has no deadline, and holds up every other question, unless the caller
   answers `:saving` for it. A call that reports the choice could start its time.
@@ -49,6 +49,8 @@ These can hurt a user, and need the owner's decision. Each says what happens now
 6. Each of my requests ends exactly once, and a cancellation names someone who really objected, ran
    out of time or kept changing.
 7. Participants that keep changing can't hang my program.
+8. Nothing that came from another coordinator counts as agreement, gets time or closes anything in
+   this one.
 
 ## Other rules that a user would notice
 - A participant gets one `reply_time` when it's told to prepare, and being reconsulted doesn't renew

@@ -3,8 +3,9 @@ A Stet package that coordinates quitting or suspending across nested participant
 editor's windows and documents. Each may object, ask the user, take more time or save its work
 before anything is torn down.
 
-It does no input or output, and never reads the clock. You tell a `Coordinator` what has happened,
-and then call `next` and act on each notice until there are none.
+You tell a `Coordinator` what has happened, and then call `next` and act on each notice until there
+are none. It draws a random identity when it's made. It does no other input or output, and never
+reads the clock.
 
 Add it with `stet add DIR local/closing`, where DIR is this folder.
 
@@ -59,7 +60,12 @@ a background save, a change and a cancellation. Build it with `stet build demo/m
 | `deadline()` | Says when to call `next` again, if nothing happens before then. |
 | `name(participant)`, `allowance_left()` | Return what they say. |
 
-A call that names a participant that has quit fails with `Gone`, apart from `name`, which returns none.
+A call that names a participant that has quit, or is another coordinator's, fails with `Gone`, apart
+from `name`, which returns none. Another coordinator's poll is treated as one that's too late. Two
+coordinators' participants, polls and requests never compare equal.
+
+`Coordinator.new` uses the `Random` port, so it can't be a field's default. Call it for each
+coordinator that you need, since a copy has the same identity as its original.
 
 ## Notices
 | Notice | What to do |
@@ -94,6 +100,8 @@ by keeping their own record of what the calls were given and what they returned.
   that was sent after its last reported change, and hasn't taken that back.
 - An answer counts just when it's to the participant's latest poll, in a close that's still going,
   before its deadline, and not after its own objection.
+- A participant with another coordinator's identity is never registered, and its poll never counts
+  or gets time.
 - A participant is only reconsulted because it has changed, at most `reconsults` times after it's
   told to prepare, or once more because a suspend has become a quit.
 - Once someone has objected or run out of time, `next` only dismisses and cancels until that
@@ -112,7 +120,7 @@ by keeping their own record of what the calls were given and what they returned.
 - Those that a teardown quits are unregistered, and nobody else ever is.
 - A request is pending until a teardown or a cancellation lists it, and is never listed again. A
   cancellation only ends requests of the objector's own close, and never a forced one.
-- `register`, `request`, `force` and `note_change` only fail for a participant that's gone.
+- `register`, `request`, `force` and `note_change` only fail for a participant that isn't registered.
 
 **Time**
 - A deadline is the time when the participant was told to prepare, plus the caller's `reply_time`,
@@ -133,8 +141,9 @@ by keeping their own record of what the calls were given and what they returned.
 
 ## Where the proofs stop
 - They're about what a coordinator is told and what it returns. You have to report each change, act
-  on each notice, and call `next` again by `deadline()`. A participant or a poll from another
-  coordinator can be mistaken for one of this one's, and so close something that never agreed.
+  on each notice, and call `next` again by `deadline()`.
+- They don't say that two coordinators have different identities. Those are random, and the chance
+  that two are the same is about 1 in 2^63.
 - They don't say that a close ends. A user who never answers can hold one up forever, and so can a
   participant that goes silent after asking.
 - They're about calls that return. No index or sum can fail, short of a 64-bit counter running out,

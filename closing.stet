@@ -1,8 +1,8 @@
 // Coordinates quitting or suspending across nested participants, which may object before anything
 // is torn down.
 //
-// A Coordinator does no input or output. Tell it what has happened, and then call `next` and act on
-// each notice, until there are none.
+// A Coordinator draws a random identity when it's made, and does no other input or output. Tell it
+// what has happened, and then call `next` and act on each notice, until there are none.
 
 pub module
 
@@ -43,7 +43,7 @@ pub data Limits {
 
 pub type Coordinator {
   pub readonly limits: Limits,
-  tree: Tree = Tree.new(),
+  tree: Tree,
   roster: Roster = Roster.new(),
 
   // The requests that haven't ended, oldest first. Each belongs to its target's close.
@@ -98,6 +98,10 @@ pub type Coordinator {
   }
 
   claim every pub method except [register, next] { identical(@tree, old @tree) }
+
+  // It keeps its identity, and the Tree only has participants that carry it. So another
+  // coordinator's are never registered here, or members of a close.
+  claim every pub method { @tree.id == old @tree.id }
 
   // A member's poll is its own, and it only waits for the user while its question is on the screen.
   claim every each: Participant {
@@ -155,14 +159,15 @@ pub type Coordinator {
     every request in @forced { (old @forced).has(request) }
   }
 
-pub fn Coordinator.new(limits: Limits = Limits {}) -> Coordinator {
+// Each coordinator that this makes has an identity of its own. A copy of one shares it.
+pub fn Coordinator.new(limits: Limits = Limits {}) -> Coordinator uses Random {
   claim every each: Participant { result.consent(each) is :unprepared }
   claim every each: Participant { result.turn(each) is none }
   claim result.now == MonotonicTime.distant_past()
   claim result.requests.is_empty() and result.forced.is_empty() and result.shown is none
   claim result.limits == limits and result.allowance_left() == limits.allowance
 
-  Coordinator { limits, allowance: Allowance.new(limits.allowance) }
+  Coordinator { limits, tree: Tree.new(), allowance: Allowance.new(limits.allowance) }
 }
 
 // Adds a participant, inside `parent` or at the top. If the parent is being closed, the newcomer is
@@ -188,7 +193,8 @@ pub fn Coordinator.register(edit self, take name: Text, parent: Participant? = n
   added
 }
 
-// Returns the name that a participant registered with, or none if it has quit.
+// Returns the name that a participant registered with, or none if it has quit or is another
+// coordinator's.
 pub fn Coordinator.name(self, participant: Participant) -> Str? { @tree.name(participant) }
 
 // Asks to close a participant and everything inside it. The request is later listed in exactly one
@@ -243,6 +249,7 @@ pub fn Coordinator.force(edit self, target: Participant, kind: Kind) -> ignorabl
 
 // Records a participant's answer, and returns whether it counted. It doesn't if the poll's close
 // has ended, there's been a newer poll, or the participant has already objected or run out of time.
+// Nor does it if the poll is another coordinator's.
 pub fn Coordinator.answer(
   edit self,
   poll: Poll,
@@ -250,6 +257,7 @@ pub fn Coordinator.answer(
   now: MonotonicTime,
 ) -> ignorable Bool {
   claim @now == max(old @now, now) and result == (old self).is_open(poll, @now)
+  claim if result { poll.participant.tree == @tree.id }
   claim every each: Participant {
     if result and each == poll.participant and (old self).turn(each) is some(turn) {
       @turn(each) == turn.after_answer(old answer, @now)
@@ -283,6 +291,7 @@ pub fn Coordinator.answer(
 // wouldn't count.
 pub fn Coordinator.extend(edit self, poll: Poll, wanted: Duration, now: MonotonicTime) -> Duration {
   claim 0s <= result <= max(wanted, 0s)
+  claim if result > 0s { poll.participant.tree == @tree.id }
   claim @allowance_left() == (old self).allowance_left() - result
   claim @now == max(old @now, now)
   claim result

@@ -17,7 +17,7 @@ spec fn Coordinator.is_asked_for(self, teardown: Teardown) -> Bool {
 
 // Whether those that the notice quits are no longer registered, and the rest are where they were.
 spec fn Coordinator.unregisters(self, notice: Notice?, before: Coordinator) -> Bool {
-  every each: Participant {
+  @tree.id == before.tree.id and every each: Participant {
     if notice is some(:close(teardown)) and teardown.closes(each, :quit) {
       not @tree.has(each)
     } else {

@@ -1,29 +1,40 @@
 // Who is registered, and inside whom.
+import clock { random_id }
 
-// Identifies a participant. Its number is never reused, but nothing ties it to one coordinator, so
-// use it only with the one that it came from.
-pub type Participant { internal number: Int }
+// Tells one coordinator's tree from another's. It's drawn at random.
+pub type TreeId = distinct Int
+
+// Identifies a participant. It never equals a later one, or one from another coordinator. A Poll
+// and a Request each hold one, so they don't equal another coordinator's either.
+pub type Participant { internal tree: TreeId, internal number: Int }
 
 pub Participant is Equal
 
-// The participant has quit, so it's no longer registered.
+// The participant isn't registered here. It has quit, or it belongs to another coordinator.
 pub data Gone { participant: Participant }
 
 Gone is Shown {
-  fn text(self) -> Text { "participant {@participant.number} has already quit" }
+  fn text(self) -> Text {
+    "the participant has quit, or belongs to another coordinator"
+  }
 }
 
 type Node { name: Text, parent: Participant? }
 
 // Participants are numbered as they register, so a parent's number is less than its children's.
-pub type Tree { nodes: Map<Participant, Node> = Map(), next_number: Int = 0 }
+pub type Tree {
+  pub readonly id: TreeId,
+  nodes: Map<Participant, Node> = Map(),
+  next_number: Int = 0,
+}
+  claim every participant, _ in @nodes { participant.tree == @id }
   claim every participant, _ in @nodes { 0 <= participant.number < @next_number }
   claim @next_number >= 0
   claim every participant, node in @nodes {
     if node.parent is some(parent) { @nodes.has(parent) and parent.number < participant.number }
   }
 
-pub fn Tree.new() -> Tree { Tree {} }
+pub fn Tree.new() -> Tree { Tree { id: TreeId(random_id(Int.max_value())) } }
 
 pub fn Tree.has(self, participant: Participant) -> Bool { @nodes.has(participant) }
 
@@ -47,7 +58,7 @@ pub fn Tree.add(edit self, take name: Text, parent: Participant?) -> Participant
   }
 
   if parent is some(participant) and not @has(participant) { fail Gone { participant } }
-  added = Participant { number: @next_number }
+  added = Participant { tree: @id, number: @next_number }
   @next_number += 1
   @nodes[added] = Node { name, parent }
   added

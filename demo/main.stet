@@ -8,7 +8,7 @@ type Part { name: Text, is_unsaved: Bool }
 type Save { poll: Poll, ends: MonotonicTime }
 
 type Editor {
-  coordinator: Coordinator = Coordinator.new(),
+  coordinator: Coordinator,
   parts: Map<Participant, Part> = Map(),
   window: Participant? = none,
   save: Save? = none,
@@ -94,7 +94,7 @@ fn Editor.say(self, participant: Participant, what: Str) {
 }
 
 fn main() {
-  var editor = Editor { now: Clock.monotonic() }
+  var editor = Editor { coordinator: Coordinator.new(), now: Clock.monotonic() }
   window = editor.open("window", none)
   editor.window = window
   _ = editor.open("notes.txt", window, is_unsaved: true)

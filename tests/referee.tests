@@ -1,7 +1,8 @@
 // Checks the rules in NOTES.md from outside. The Referee keeps its own books, using only the calls
 // that it makes and the notices that it gets.
 import closing {
-  Answer, Cancellation, Coordinator, Gone, Kind, Limits, Notice, Participant, Poll, Request, Teardown,
+  Answer, Cancellation, Coordinator, Gone, Kind, Limits, Notice, Participant, Poll, Request,
+  Teardown,
 }
 
 // What's known of a participant that has been told to prepare.

@@ -39,3 +39,8 @@ test "another coordinator's participant has no name, and can't be used" {
   expect editor.coordinator.name(stranger) is none
   expect editor.notices() == "" and editor.coordinator.name(editor.id("notes")) == "notes"
 }
+
+test "Gone doesn't tell the caller that another coordinator's participant must have quit" {
+  gone = Gone { participant: Editor().id("notes") }
+  expect "{gone}" == "the participant has quit, or belongs to another coordinator"
+}

@@ -286,6 +286,12 @@ pub fn Coordinator.answer(
   true
 }
 
+// Reports that the user has chosen. So far it only gives the time.
+pub fn Coordinator.note_choice(edit self, _poll: Poll, now: MonotonicTime) -> ignorable Bool {
+  @now = max(@now, now)
+  false
+}
+
 // Asks for more time on a participant's behalf, and returns how much was added to its deadline.
 // That's less than it wanted if the allowance has run short. It's 0s if an answer to this poll
 // wouldn't count.

@@ -49,6 +49,10 @@ pub fn Editor.answer(edit self, name: Str, answer: Answer) -> ignorable Bool {
 
 pub fn Editor.ask(edit self, name: Str, text: Str) { expect @answer(name, :ask(Question { text })) }
 
+pub fn Editor.choose(edit self, name: Str) -> ignorable Bool {
+  @coordinator.note_choice(@polls[name], @now)
+}
+
 pub fn Editor.extend(edit self, name: Str, wanted: Duration) -> Duration {
   @coordinator.extend(@polls[name], wanted, @now)
 }

@@ -15,6 +15,7 @@ test "another coordinator's poll isn't agreement, and gets no time" {
 
   editor.ask("notes", "Save?")
   expect editor.notices() == "show notes: Save?"
+  expect not editor.coordinator.note_choice(stranger, editor.now)
   editor.agree("notes")
   expect editor.notices() == "dismiss notes; quit notes"
 }

@@ -29,10 +29,10 @@ pub type Referee {
   prepared: Map<Participant, Prepared> = Map(),
   groups: List<Group> = [],
   forced: List<Request> = [],
-  shown: Poll? = none,
-  is_shown_answered: Bool = false,
+  pub readonly shown: Poll? = none,
+  is_shown_settled: Bool = false,  // Whether there's been an answer or a choice since it was shown.
   pub readonly polls: List<Poll> = [],
-  pub readonly seen: Set<Text> = Set(),  // The kinds of notice that it has had.
+  pub readonly seen: Set<Text> = Set(),  // The kinds of event that it has checked.
 }
 
 pub fn Referee.new(limits: Limits) -> Referee {
@@ -77,7 +77,20 @@ pub fn Referee.answer(edit self, poll: Poll, answer: Answer) {
   expect @coordinator.answer(poll, answer, now) == @is_open(poll)
   if not @is_open(poll) { return }
   @prepared[poll.participant].answer = answer
-  if @shown == poll { @is_shown_answered = true }
+  if @shown == poll { @is_shown_settled = true }
+}
+
+// After a choice, the participant owes an answer as though it had never given one.
+pub fn Referee.choose(edit self, poll: Poll) {
+  now = @read_clock()
+  is_awaited = @shown == poll and not @is_shown_settled
+  expect @coordinator.note_choice(poll, now) == is_awaited
+  if not is_awaited { return }
+  @prepared[poll.participant].answer = none
+  @is_shown_settled = true
+  @seen.add("chosen")
+  expect @coordinator.deadline() is some(soonest)
+    and soonest <= @now + @prepared[poll.participant].time_left
 }
 
 pub fn Referee.extend(edit self, poll: Poll, wanted: Duration) {
@@ -100,6 +113,7 @@ pub fn Referee.extend(edit self, poll: Poll, wanted: Duration) {
 pub fn Referee.intrude(edit self, poll: Poll, answer: Answer) {
   participant = poll.participant
   expect not @coordinator.answer(poll, answer, @now)
+  expect not @coordinator.note_choice(poll, @now)
   expect @coordinator.extend(poll, 1s, @now) == 0s
   expect @coordinator.request(participant, poll.kind) fails Gone { participant }
   expect @coordinator.force(participant, poll.kind) fails Gone { participant }
@@ -174,12 +188,12 @@ fn Referee.receive(edit self, notice: Notice) -> Text {
       expect not @prepared[poll.participant].has_changed
       expect @joined.first_where(each => @has_question(each)) == poll.participant
       @shown = poll
-      @is_shown_answered = false
+      @is_shown_settled = false
       "show"
     }
     :dismiss(poll) => {
       expect @shown.take() == poll
-      expect @is_shown_answered
+      expect @is_shown_settled
         or @first_objector(poll.participant) is not none
         or @wanted(@forced.first_items(1), poll.participant) is not none
       "dismiss"
@@ -303,7 +317,7 @@ fn Referee.check_nothing_is_stuck(self) {
   }
 
   if @shown is some(poll) { expect @prepared[poll.participant].answer is some(:ask(_)) }
-  expect @shown is none or not @is_shown_answered
+  expect @shown is none or not @is_shown_settled
   working = @prepared.values().filter(prepared => prepared.is_working())
   expect @coordinator.deadline() == working.map(prepared => @now + prepared.time_left).min()
 }

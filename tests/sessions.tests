@@ -1,4 +1,4 @@
-// Random sessions, in which requests, answers, changes and delays interleave.
+// Random sessions, in which requests, answers, choices, changes and delays interleave.
 import closing { Answer, Kind, Limits, Participant, Poll, Question }
 import random
 import ./referee { Referee }
@@ -46,6 +46,8 @@ fn act(edit referee: Referee, edit rng: random.Rng) {
     34..=39 => referee.move_clock(rng.below(4) * 1s)
     40..=41 => referee.move_clock(rng.below(4) * -1s)
     42..=49 => if poll is some(chosen) { referee.extend(chosen, rng.below(9) * 1s) }
+    50..=52 => if poll is some(chosen) { referee.choose(chosen) }
+    53..=56 => if referee.shown is some(shown) { referee.choose(shown) }
     else => if poll is some(chosen) { referee.answer(chosen, any_answer(edit rng)) }
   }
 }
@@ -73,7 +75,7 @@ test "random sessions reach each kind of notice and ending" {
   for seed in 0..200 { seen.add_all(play(u32(seed)).seen) }
   expect seen == Set.of([
     "prepare", "reconsult", "show", "dismiss", "agreed", "forced", "objected", "timed out",
-    "save timed out", "kept changing",
+    "save timed out", "kept changing", "chosen",
   ])
 }
 

@@ -23,9 +23,6 @@ These can hurt a user, and need the owner's decision. Each says what happens now
 - **Is a copy of a coordinator another coordinator?** It isn't. A copy, as in `var b = a`, has the
   same identity and participants, so each accepts the other's polls if both go on being used. Making
   `Coordinator` a unique type would rule that out, but would break callers that copy one.
-- **Should time start again once the user has chosen?** The coordinator isn't told of the choice. A
-  participant that hangs on it has no deadline, and holds up every other question, unless the caller
-  answers `:saving` for it. A call that reports the choice could start its time.
 - **Should a forced suspend count as agreeing to suspend?** It doesn't. Forcing a hung part of a
   larger suspend has it polled again, without its extensions. It times out, which cancels the
   suspend and tells it to carry on. It could be left out of that close instead.
@@ -51,10 +48,13 @@ These can hurt a user, and need the owner's decision. Each says what happens now
 7. Participants that keep changing can't hang my program.
 8. Nothing that came from another coordinator counts as agreement, gets time or closes anything in
    this one.
+9. Once I've reported the user's choice, that participant has a deadline again. A choice is never
+   agreement.
 
 ## Other rules that a user would notice
 - A participant gets one `reply_time` when it's told to prepare, and being reconsulted doesn't renew
-  it. The time runs from its poll until it agrees or asks the user, and again while it's saving.
+  it. The time runs from its poll until it agrees or asks the user, and again while it's saving or
+  after the user's choice is reported. If it stays silent after a choice, the cause is `:timed_out`.
 - An answer that comes at the deadline is too late, even if `next` hasn't been called yet.
 - A time that's earlier than one given before is taken to be that later time. So after
   `distant_future()`, every poll runs out of time at once.

@@ -27,8 +27,10 @@ fn main() {
         coordinator.answer(poll, :agree, Clock.monotonic())
       }
       :show(poll, question) => {
-        Console.print("{question.text} (yes)")  // A real program opens a dialog, and answers later.
-        coordinator.answer(poll, :agree, Clock.monotonic())
+        Console.print("{question.text} (yes)")  // A real program opens a dialog, and goes on later.
+        if coordinator.note_choice(poll, Clock.monotonic()) {
+          coordinator.answer(poll, :agree, Clock.monotonic())
+        }
       }
       :dismiss(_) => {}
       :close(teardown) => for step in teardown.steps {
@@ -54,6 +56,7 @@ a background save, a change and a cancellation. Build it with `stet build demo/m
 | `request(target, kind)` | Asks to `:quit` or `:suspend` the target and everything inside it. Requests that overlap are merged, and share one outcome. |
 | `force(target, kind)` | Closes them without asking. Use it to remove a participant that has crashed, too. |
 | `answer(poll, answer, now)` | Gives `:agree`, `:object(reason)`, `:ask(question)` or `:saving`. The last two need another answer later. It returns false if it's too late. |
+| `note_choice(poll, now)` | Says that the user has chosen. The question is dismissed, and the participant's time runs again, with what it had left. It still has to answer, and may ask again. It returns false, and only gives the time, unless the question was shown and hasn't since been dismissed, answered or chosen. |
 | `extend(poll, wanted, now)` | Asks for more time, and returns how much was granted. |
 | `note_change(participant)` | Says that it has something new to lose, so its agreement no longer counts. |
 | `next(now)` | Returns the next notice, if there is one. |
@@ -72,7 +75,7 @@ coordinator that you need, since a copy has the same identity as its original.
 |-|-|
 | `:prepare(poll)` | Tell the participant to prepare for `poll.kind`, and bring back its answer. |
 | `:reconsult(poll)` | Ask it again. It has changed, or a suspend has become a quit. |
-| `:show(poll, question)` | Ask the user, and pass their choice to the participant, which then answers the poll. |
+| `:show(poll, question)` | Ask the user. When they choose, call `note_choice`, and then pass the choice to the participant, which answers the poll. |
 | `:dismiss(poll)` | Take the question down, if it's still up. |
 | `:close(teardown)` | Close each of its `steps` in order: children first, and otherwise newest first. |
 | `:cancel(cancellation)` | Tell each of `carry_on` to carry on. It has the `objector` and the `cause`. |
@@ -81,8 +84,7 @@ Carry out a teardown before you let anything change again, since it can't be cal
 on a dialog while other answers may be arriving: only the participants that are waiting for the user
 have their time stopped.
 
-A participant's time doesn't start again when the user chooses, but when it next answers. If it might
-hang, answer `:saving` on its behalf as you pass the choice on. Otherwise its close has no deadline,
+A participant may answer without `note_choice`. But if it hangs instead, its close has no deadline,
 and no other question is shown.
 
 Most calls take time in proportion to the number of participants. Closing 5,000 at once, each with a
@@ -135,8 +137,10 @@ by keeping their own record of what the calls were given and what they returned.
 
 **Questions**
 - A question is only shown after the last one has been dismissed.
-- It stays up until its participant answers again, someone in its close objects or runs out of time,
-  or the oldest forced request affects it.
+- It stays up until the user's choice is reported, its participant answers again, someone in its
+  close objects or runs out of time, or the oldest forced request affects it.
+- A choice counts just when its question is on the screen, with no answer or choice since it was
+  shown. Its participant then has a deadline again, with the time that it had left. It hasn't agreed.
 - It's dismissed before its participant is told to close or carry on.
 
 ## Where the proofs stop
@@ -145,7 +149,7 @@ by keeping their own record of what the calls were given and what they returned.
 - They don't say that two coordinators have different identities. Those are random, and the chance
   that two are the same is about 1 in 2^63.
 - They don't say that a close ends. A user who never answers can hold one up forever, and so can a
-  participant that goes silent after asking.
+  participant that goes silent after asking, if you don't report the choice.
 - They're about calls that return. No index or sum can fail, short of a 64-bit counter running out,
   but five `panic` calls check at run time for states that only a bug could reach.
 

@@ -133,7 +133,7 @@ pub type Coordinator {
     }
   }
 
-  claim every pub method except [answer, extend, next] { @has_same_turns(old self) }
+  claim every pub method except [answer, note_choice, extend, next] { @has_same_turns(old self) }
 
   claim every pub method { @next_number >= old @next_number }
 
@@ -150,7 +150,7 @@ pub type Coordinator {
 
   // Only `next` puts a question on the screen or takes one off.
   claim every pub method except [next] { @shown == old @shown }
-  claim every pub method except [answer, next] {
+  claim every pub method except [answer, note_choice, next] {
     every each: Participant { @awaits_user(each) == (old self).awaits_user(each) }
   }
 
@@ -274,7 +274,7 @@ pub fn Coordinator.answer(
     }
   }
 
-  // Only its own participant can settle a question.
+  // Nobody else's answer settles a participant's question.
   claim every each: Participant {
     (result and each == poll.participant) or @awaits_user(each) == (old self).awaits_user(each)
   }
@@ -286,10 +286,33 @@ pub fn Coordinator.answer(
   true
 }
 
-// Reports that the user has chosen. So far it only gives the time.
-pub fn Coordinator.note_choice(edit self, _poll: Poll, now: MonotonicTime) -> ignorable Bool {
+// Reports that the user has chosen, and returns whether this poll's question was waiting for that:
+// it's been shown, and hasn't since been dismissed, answered or chosen. If so, `next` dismisses it,
+// and the participant's time runs again. It still has to answer, and may ask again.
+pub fn Coordinator.note_choice(edit self, poll: Poll, now: MonotonicTime) -> ignorable Bool {
+  claim @now == max(old @now, now)
+  claim result == (@shown == poll and (old self).awaits_user(poll.participant))
+  claim if result {
+    poll.participant.tree == @tree.id and (old self).is_open(poll, @now)
+  }
+
+  // This participant has a deadline again, with just the time that it had left.
+  claim every each: Participant {
+    if result and each == poll.participant {
+      (old self).turn(each) is some(turn)
+        and turn.timer is :stopped(time_left)
+        and @turn(each) == Turn { ..turn, timer: :thinking(@now + time_left) }
+        and not @awaits_user(each)
+    } else {
+      @turn(each) == (old self).turn(each) and @awaits_user(each) == (old self).awaits_user(each)
+    }
+  }
+
   @now = max(@now, now)
-  false
+  edit member = @roster.get(poll.participant) else return false
+  if member.poll != poll or member.stage is not :showing(_) { return false }
+  member.note_choice(@now)
+  true
 }
 
 // Asks for more time on a participant's behalf, and returns how much was added to its deadline.

@@ -33,6 +33,7 @@ fn record_call(edit coordinator: Coordinator, edit grants: List<Grant>, call: Ca
     }
     :force(target, kind) => _ = coordinator.force(target, kind) catch _ { return }
     :answer(poll, answer, now) => coordinator.answer(poll, answer, now)
+    :note_choice(poll, now) => coordinator.note_choice(poll, now)
     :note_change(participant) => coordinator.note_change(participant) catch _ {}
     :extend(poll, wanted, now) => {
       time = coordinator.extend(poll, wanted, now)

@@ -135,6 +135,14 @@ pub fn Member.show_question(edit self) -> Question {
   question
 }
 
+// It has the user's choice, so it's working on its poll again.
+pub fn Member.note_choice(edit self, now: MonotonicTime) {
+  proved require @stage is :showing(_)
+
+  @since = now
+  @stage = :thinking
+}
+
 pub fn Member.hide_question(edit self) {
   if @stage is :showing(question) { @stage = :queued(question) }
 }

@@ -34,7 +34,7 @@ pub type Answer =
   | agree          // Nothing would be lost.
   | object(Text)   // The close has to be canceled, for this reason.
   | saving         // It's saving its work, and will answer again. Its time keeps running.
-  | ask(Question)  // It needs the user's decision. Its time stops until it answers again.
+  | ask(Question)  // It needs the user's decision. Its time stops until the choice or an answer.
 
 // The coordinator only decides when a question is shown. It doesn't look inside.
 pub data Question { text: Text, choices: List<Text> = [] }
@@ -43,7 +43,7 @@ pub data Question { text: Text, choices: List<Text> = [] }
 pub type Notice =
   | prepare(Poll)         // Tell the participant to prepare, and bring back its answer.
   | reconsult(Poll)       // It's already prepared, but its answer is out of date. Ask it again.
-  | show(Poll, Question)  // Ask the user, and pass the choice to the poll's participant.
+  | show(Poll, Question)  // Ask the user, call `note_choice`, and pass the choice on.
   | dismiss(Poll)         // Take that question down, if it's still up. One follows each `show`.
   | close(Teardown)
   | cancel(Cancellation)

@@ -10,6 +10,7 @@ pub type Call =
   | request(Participant, Kind)
   | force(Participant, Kind)
   | answer(Poll, Answer, MonotonicTime)
+  | note_choice(Poll, MonotonicTime)
   | extend(Poll, Duration, MonotonicTime)
   | note_change(Participant)
   | next(MonotonicTime)
@@ -27,7 +28,7 @@ type Witness {
 type Prepared {
   poll: Poll,                 // The latest one that it was sent.
   deadline: MonotonicTime,    // This is put off for as long as it waits for others or the user.
-  answer: Answer? = none,     // Its latest answer to that poll that was in time.
+  answer: Answer? = none,     // Its latest answer that was in time, since that poll or a choice.
   has_changed: Bool = false,  // Whether it has changed since that poll.
   reconsults: Int = 0,        // How often it has been asked the same thing again.
 }
@@ -66,6 +67,10 @@ fn make_call(edit coordinator: Coordinator, edit witness: Witness, call: Call) -
       witness.read_clock(now)
       return witness.answer(poll, answer, coordinator.answer(poll, answer, now))
     }
+    :note_choice(poll, now) => {
+      witness.read_clock(now)
+      return witness.note_choice(poll, coordinator.note_choice(poll, now))
+    }
     :note_change(participant) => {
       witness.note_change(participant)
       coordinator.note_change(participant) catch _ {}
@@ -79,7 +84,7 @@ fn make_call(edit coordinator: Coordinator, edit witness: Witness, call: Call) -
   true
 }
 
-// This and the next two return false if the coordinator has broken a rule.
+// This and the next three return false if the coordinator has broken a rule.
 fn Witness.answer(edit self, poll: Poll, answer: Answer, counted: Bool) -> Bool {
   if poll.participant != @participant { return true }
 
@@ -87,6 +92,14 @@ fn Witness.answer(edit self, poll: Poll, answer: Answer, counted: Bool) -> Bool 
   if not @may_answer(poll) { return not counted }
   if edit @prepared is some(prepared) { prepared.answer = answer }
   counted
+}
+
+// After a choice, it owes an answer as though it had never given one.
+fn Witness.note_choice(edit self, poll: Poll, counted: Bool) -> Bool {
+  if poll.participant != @participant or not counted { return true }
+  if not @may_answer(poll) { return false }
+  if edit @prepared is some(prepared) { prepared.answer = none }
+  true
 }
 
 fn Witness.extend(edit self, poll: Poll, granted: Duration) -> Bool {

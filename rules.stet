@@ -133,7 +133,7 @@ spec fn Coordinator.waits_for(self, member: Member) -> Bool {
     or (member.stage is :queued(_) | :showing(_) and @shown is not none)
 }
 
-// Whether its question has been shown, and it hasn't answered since.
+// Whether its question has been shown, and there's been no answer or choice since.
 spec fn Coordinator.awaits_user(self, participant: Participant) -> Bool {
   @roster.get(participant)?.stage is some(:showing(_))
 }

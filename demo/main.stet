@@ -45,7 +45,7 @@ fn Editor.handle(edit self, notice: Notice, choice: Str) {
     :reconsult(poll) => @consult(poll, "has changed, and agrees again")
     :show(poll, question) => {
       Console.print("\"{question.text}\" [{question.choices.join("/")}] {choice}")
-      @decide(poll, choice)
+      if @coordinator.note_choice(poll, @now) { @decide(poll, choice) }
     }
     :dismiss(_) => {}
     :close(teardown) => for step in teardown.steps { @say(step.participant, "closes") }

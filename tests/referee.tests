@@ -27,6 +27,7 @@ pub type Referee {
   parents: Map<Participant, Participant?> = Map(),  // Oldest first.
   joined: List<Participant> = [],  // Those that a request affects, in the order that they joined.
   prepared: Map<Participant, Prepared> = Map(),
+  done: Set<Participant> = Set(),  // Those that were forced to do all that their close asks.
   groups: List<Group> = [],
   forced: List<Request> = [],
   pub readonly shown: Poll? = none,
@@ -60,6 +61,7 @@ pub fn Referee.request(edit self, target: Participant, kind: Kind) {
   }
 
   @groups = apart + [merged]
+  for each in @participants().filter(each => @is_inside(each, target)) { @done.swap_remove(each) }
   @update_joined()
 }
 
@@ -69,6 +71,7 @@ pub fn Referee.force(edit self, target: Participant, kind: Kind) {
 
 pub fn Referee.change(edit self, participant: Participant) {
   @coordinator.note_change(participant)
+  @done.swap_remove(participant)
   if edit @prepared.get(participant) is some(prepared) { prepared.has_changed = true }
 }
 
@@ -208,7 +211,7 @@ fn Referee.receive(edit self, notice: Notice) -> Text {
 }
 
 fn Referee.check_poll(edit self, poll: Poll) {
-  expect not @polls.has(poll)
+  expect not @polls.has(poll) and not @done.has(poll.participant)
   expect @wanted(@groups[@group_of(poll.participant)].requests, poll.participant) == poll.kind
   @polls.push(poll)
 }
@@ -230,7 +233,13 @@ fn Referee.check_forced(self, teardown: Teardown) {
 fn Referee.close(edit self, teardown: Teardown) {
   for participant in @participants() {
     kinds = teardown.steps.filter(step => step.participant == participant).map(step => step.kind)
-    expect kinds.size <= 1 and kinds.first() == @wanted(teardown.requests, participant)
+    wanted = @wanted(teardown.requests, participant)
+    if wanted is not none and @done.has(participant) and not teardown.is_forced {
+      expect kinds.is_empty()
+      @seen.add("left out")
+    } else {
+      expect kinds.size <= 1 and kinds.first() == wanted
+    }
   }
 
   for at, step in teardown.steps {
@@ -249,6 +258,13 @@ fn Referee.close(edit self, teardown: Teardown) {
   }
 
   @end(teardown.requests)
+  requests = @groups.flat_map(group => group.requests)
+  for step in teardown.steps {
+    if step.kind == :suspend and @wanted(requests, step.participant) == :suspend {
+      expect teardown.is_forced
+      @done.add(step.participant)
+    }
+  }
 }
 
 fn Referee.cancel(edit self, cancellation: Cancellation) -> Text {
@@ -301,6 +317,7 @@ fn Referee.update_joined(edit self) {
   requests = @groups.flat_map(group => group.requests)
   affected = @participants().filter(each => @wanted(requests, each) is not none)
   @joined.retain(each => affected.has(each))
+  @done.retain(each => affected.has(each))
   for each in reverse affected { @joined.push_unique(each) }
 }
 
@@ -308,7 +325,10 @@ fn Referee.update_joined(edit self) {
 fn Referee.check_nothing_is_stuck(self) {
   expect @forced.is_empty() and @prepared.all((_, prepared) => @is_open(prepared.poll))
   for group in @groups {
-    affected = @participants().filter(each => @wanted(group.requests, each) is not none)
+    affected = @participants().filter(each => {
+      @wanted(group.requests, each) is not none and not @done.has(each)
+    })
+
     expect affected.all(each => @prepared.has(each))
     expect affected.any(each => {
       @prepared[each].is_working()

@@ -75,7 +75,7 @@ test "random sessions reach each kind of notice and ending" {
   for seed in 0..200 { seen.add_all(play(u32(seed)).seen) }
   expect seen == Set.of([
     "prepare", "reconsult", "show", "dismiss", "agreed", "forced", "objected", "timed out",
-    "save timed out", "kept changing", "chosen",
+    "save timed out", "kept changing", "chosen", "left out",
   ])
 }
 

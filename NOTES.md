@@ -23,9 +23,6 @@ These can hurt a user, and need the owner's decision. Each says what happens now
 - **Is a copy of a coordinator another coordinator?** It isn't. A copy, as in `var b = a`, has the
   same identity and participants, so each accepts the other's polls if both go on being used. Making
   `Coordinator` a unique type would rule that out, but would break callers that copy one.
-- **Should a forced suspend count as agreeing to suspend?** It doesn't. Forcing a hung part of a
-  larger suspend has it polled again, without its extensions. It times out, which cancels the
-  suspend and tells it to carry on. It could be left out of that close instead.
 - **Should forcing out a crashed participant come before its timeout?** If its deadline passes
   between `force` and `next`, it still cancels its close, and is told to carry on before it's
   removed. Its silence could be ignored instead.
@@ -37,9 +34,10 @@ These can hurt a user, and need the owner's decision. Each says what happens now
   polled. Indexes by close and by stage would mend that, at the cost of more state to prove.
 
 ## Rules that must always hold
-1. Unless I force it, nothing is torn down until everything affected has agreed since it last
-   changed. Agreeing to suspend isn't agreeing to quit.
-2. If I'm told to prepare, I'm later told exactly once to close or to carry on.
+1. Unless I force it, nothing is torn down until everything affected has agreed, or been forced to
+   suspend, since it last changed. Agreeing to suspend isn't agreeing to quit.
+2. If I'm told to prepare, I'm later told exactly once to close or to carry on. An unforced
+   teardown only leaves me out if I've already been forced to close.
 3. The extra time that's handed out never adds up to more than the allowance.
 4. I never see two questions at once.
 5. Nothing is torn down before the things inside it, and nothing that I didn't ask to close is.
@@ -66,13 +64,14 @@ These can hurt a user, and need the owner's decision. Each says what happens now
 - Questions are shown in the order that participants joined a close, which is newest first for one
   request. A question is dropped if its participant changes before it's shown.
 - A question is dismissed before its participant is told to close or carry on.
-- A participant that registers inside one that's being closed joins that close.
+- A participant that registers inside one that's being closed joins that close. If its parent is
+  done with the close, the parent stays done.
 - Merged requests stay merged, even if a forced close fulfills the one that joined them.
 - Where a quit and a suspend are merged, only those that a request asked to quit do so.
 - A forced suspend fulfills the requests to suspend that are inside it. Any other request that
-  affects those participants goes on, and tells them to prepare again. They start over with a whole
-  `reply_time` and all their `reconsults`. They lose their extensions, which stay charged to the
-  close until it ends.
+  affects those participants goes on. Those that are then told to prepare again start over, with a
+  whole `reply_time` and all their `reconsults`, and keep their place in the order of joining. They
+  lose their extensions, which stay charged to the close until it ends.
 - A close lasts until `next` reports its end. So a request that's merged into one that already has an
   objection is canceled with it.
 - If several participants have objected or run out of time, the one that joined first is named.

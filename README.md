@@ -87,6 +87,11 @@ have their time stopped.
 A participant may answer without `note_choice`. But if it hangs instead, its close has no deadline,
 and no other question is shown.
 
+After a forced suspend, a participant that its close only asks to suspend is *done* with that close.
+It isn't polled, waited for, listed in the teardown or told to carry on. It's told to prepare again
+if, after the forced teardown, it reports a change or a new request affects it. One that's asked to
+quit prepares again at once.
+
 Most calls take time in proportion to the number of participants. Closing 5,000 at once, each with a
 question, takes about 0.2 s in all, or 1.5 s as 5,000 separate requests. Twice as many take
 about four times as long, and that counts against `reply_time`: just polling 50,000 uses up the

@@ -232,8 +232,9 @@ pub fn Coordinator.request(edit self, target: Participant, kind: Kind) -> ignora
 // Closes a participant and everything inside it without asking anyone. `next` returns the Teardown.
 // This is also the way to remove a participant that has crashed.
 //
-// A close in progress carries on with whatever it still has to do. So a participant that this only
-// suspends is told to prepare again, if it was going to quit or its parent is still being closed.
+// A close in progress carries on with whatever it still has to do. A participant that this suspends
+// is told to prepare again if it's asked to quit. Otherwise it's done with that close, unless it
+// changes after the teardown, or a later request affects it.
 pub fn Coordinator.force(edit self, target: Participant, kind: Kind) -> ignorable Request
     fails Gone {
   claim fails == not @tree.has(target)

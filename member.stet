@@ -12,6 +12,7 @@ pub type Stage =
   | showing(Question)
   | agreed
   | objected(Text)
+  | done  // It's been forced to suspend, which is all that its close asks.
 
 pub type Member {
   pub close: CloseId,
@@ -29,8 +30,9 @@ pub type Member {
   claim if @poll is some(poll) {
     @kind.covers(poll.kind)
   } else {
-    @stage is :due and @reconsults == 0
+    @stage is :due | :done and @reconsults == 0
   }
+  claim if @stage is :done { @poll is none and @kind == :suspend and not @is_stale }
   claim @time_left >= 0s
 
 pub fn Member.new(close: CloseId, kind: Kind, reply_time: Duration) -> Member {
@@ -39,9 +41,23 @@ pub fn Member.new(close: CloseId, kind: Kind, reply_time: Duration) -> Member {
   Member { close, kind, time_left: reply_time }
 }
 
+// Returns what a forced suspend leaves of it. It's done, unless it's asked to quit. Whenever it's
+// next polled, it starts over, as though it had never been told to prepare.
+pub fn Member.after_forced_suspend(self, reply_time: Duration) -> Member {
+  proved require reply_time > 0s
+
+  stage: Stage = if @kind == :quit { :due } else { :done }
+  Member { close: @close, kind: @kind, stage, time_left: reply_time }
+}
+
+pub fn Member.is_done(self) -> Bool { @stage is :done }
+
 pub fn Member.is_prepared(self) -> Bool { @poll is not none }
 
 pub fn Member.has_agreed(self) -> Bool { @stage is :agreed and not @is_stale }
+
+// Whether its close may be torn down without hearing any more from it.
+pub fn Member.is_ready(self) -> Bool { @has_agreed() or @is_done() }
 
 // Whether a change is all that has put its poll out of date, so that the next would repeat it.
 pub fn Member.needs_repeat(self) -> Bool { @is_stale and @poll?.kind == @kind }
@@ -54,7 +70,7 @@ pub fn Member.keeps_changing(self, max_reconsults: Int) -> Bool {
 // Whether it has finished answering, though perhaps to a poll that's out of date. A question that
 // went out of date in the queue is dropped, or the user would have to answer twice.
 pub fn Member.has_answered(self) -> Bool {
-  @stage is :agreed or (@stage is :queued(_) and @is_stale)
+  @stage is :agreed | :done or (@stage is :queued(_) and @is_stale)
 }
 
 pub fn Member.has_question(self) -> Bool { @stage is :queued(_) and not @is_stale }
@@ -95,10 +111,14 @@ pub fn Member.begin_poll(edit self, poll: Poll, now: MonotonicTime) {
 }
 
 // A poll that's under way is left to finish, so that an objection to it is still heard.
-pub fn Member.note_change(edit self) { @is_stale = true }
+pub fn Member.note_change(edit self) {
+  if @is_done() { @stage = :due }
+  @is_stale = true
+}
 
 // Adds another request for it. Quitting outranks suspending, and needs an agreement of its own.
 pub fn Member.add_kind(edit self, kind: Kind) {
+  if @is_done() { @stage = :due }
   if not @kind.covers(kind) {
     @kind = kind
     @is_stale = true
@@ -150,7 +170,12 @@ pub fn Member.hide_question(edit self) {
 // These say what `add_kind`, a merge and `reopen` make of a member, for the Roster's claims.
 
 pub spec fn Member.with_kind(self, kind: Kind) -> Member {
-  if @kind.covers(kind) { self } else { Member { ..self, kind, is_stale: true } }
+  stage: Stage = if @is_done() { :due } else { @stage }
+  if @kind.covers(kind) {
+    Member { ..self, stage }
+  } else {
+    Member { ..self, stage, kind, is_stale: true }
+  }
 }
 
 pub spec fn Member.with_close(self, close: CloseId) -> Member { Member { ..self, close } }

@@ -49,7 +49,8 @@ pub type Notice =
   | cancel(Cancellation)
 
 // Tell each step's participant to close, in order. Children come before their parents, and
-// otherwise the last to register comes first. `requests` are the ones that this fulfills.
+// otherwise the last to register comes first. `requests` are the ones that this fulfills. One that
+// isn't forced leaves out those who are done with its close, since they've been forced to suspend.
 pub data Teardown { requests: List<Request>, steps: List<Step>, is_forced: Bool }
 
 internal spec fn Teardown.has(self, participant: Participant) -> Bool {

@@ -88,7 +88,8 @@ pub fn Roster.deadline(self) -> MonotonicTime? {
   @members.filter_map((_, member) => member.deadline()).min()
 }
 
-// Adds a participant as `newcomer`. If it's already a member, it only takes on the newcomer's kind.
+// Adds a participant as `newcomer`. If it's already a member, it's only asked for the
+// newcomer's kind as well.
 pub fn Roster.enlist(edit self, participant: Participant, newcomer: Member) {
   @members.get_or_insert(participant, newcomer).add_kind(newcomer.kind)
 }
@@ -147,20 +148,20 @@ pub fn Roster.reopen(edit self, close: CloseId) {
   }
 }
 
-// Has each of these members start over, as though it had never been told to prepare.
-pub fn Roster.restart(edit self, participants: Set<Participant>, reply_time: Duration) {
+// Records that these members have been forced to suspend.
+pub fn Roster.force_suspend(edit self, participants: Set<Participant>, reply_time: Duration) {
   proved require reply_time > 0s
 
   claim every each: Participant {
     if (old self).get(each) is some(was) and participants.has(each) {
-      @get(each) == Member.new(was.close, was.kind, reply_time)
+      @get(each) == was.after_forced_suspend(reply_time)
     } else {
       @get(each) == (old self).get(each)
     }
   }
 
   for participant, edit member in @members {
-    if participants.has(participant) { member = Member.new(member.close, member.kind, reply_time) }
+    if participants.has(participant) { member = member.after_forced_suspend(reply_time) }
   }
 }
 

@@ -70,7 +70,7 @@ fn Coordinator.conclude(edit self, close: CloseId) -> Notice? {
     (old self).respects_question(result, @now)
   }
 
-  if @roster.find(member => member.close == close and not member.has_agreed()) is none {
+  if @roster.find(member => member.close == close and not member.is_ready()) is none {
     return :close(@tear_down(close))
   }
 
@@ -85,7 +85,7 @@ fn Coordinator.conclude(edit self, close: CloseId) -> Notice? {
 fn Coordinator.tear_down(edit self, close: CloseId) -> Teardown {
   proved require @forced.is_empty()
   proved require every each: Participant {
-    if @roster.get(each) is some(member) and member.close == close { member.has_agreed() }
+    if @roster.get(each) is some(member) and member.close == close { member.is_ready() }
   }
 
   claim (old self).permits(:close(result)) and @reflects(:close(result), old self)
@@ -96,7 +96,7 @@ fn Coordinator.tear_down(edit self, close: CloseId) -> Teardown {
   claim @keeps_open_shares(old self) and @has_only_open_shares()
   claim @has_no_new_changes(old self)
 
-  members = @roster.members_of(close)
+  members = @roster.members_of(close).filter(each => not @roster.at(each).is_done())
   steps = newest_first(members).map(each => Step { participant: each, kind: @roster.at(each).kind })
   leaving = Set.of(members.filter(each => @roster.at(each).kind == :quit))
   requests = @end(close)
@@ -160,7 +160,7 @@ fn Coordinator.tear_down_forced(
     :suspend => @force_suspend(affected, request.target)
   }
 
-  // Those that it affects are gone or have started over, and the rest are untouched.
+  // Those that it affects are gone or no longer prepared, and the rest are untouched.
   prove every each: Participant {
     if affected.has(each) {
       @roster.get(each)?.poll is none
@@ -200,7 +200,7 @@ fn Coordinator.force_suspend(edit self, affected: Set<Participant>, root: Partic
     not affected.has(participant) or has_outer_request or member.kind == :quit
   })
 
-  @roster.restart(affected, @limits.reply_time)
+  @roster.force_suspend(affected, @limits.reply_time)
 }
 
 fn drop_fulfilled(edit requests: List<Request>, closed: Set<Participant>, kind: Kind) {

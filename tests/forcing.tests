@@ -99,3 +99,78 @@ test "a forced teardown lists the requests that it fulfills, oldest first" {
   expect editor.notices() == "forced: quit draft, quit notes, quit window"
   expect editor.ended == [notes, window, draft]
 }
+
+test "a crashed participant that's being forced doesn't cancel its close by running out of time" {
+  (kind, forced_at) = (each(Kind.all), each(4s, 5s, 6s))
+  var editor = Editor()
+  start = editor.now
+  request = editor.request("window", kind)
+  editor.notices()
+  editor.agree("window notes")
+  editor.now = start + forced_at
+  expect editor.answer("draft", :saving) == (forced_at < 5s)
+  forced = editor.force("draft", kind)
+  editor.now = start + 6s
+  expect not editor.answer("draft", :agree) and editor.extend("draft", 10s) == 0s
+  expect editor.notices() == "forced: {kind.name} draft; {kind.name} notes, {kind.name} window"
+  expect editor.ended == [forced, request]
+}
+
+test "a silent participant that's forced out before its deadline lets the rest quit after it" {
+  var editor = Editor()
+  editor.request("window", :quit)
+  editor.notices()
+  editor.agree("window notes")
+  editor.now += 4s
+  editor.force("draft", :quit)
+  editor.now += 2s
+  expect editor.notices() == "forced: quit draft; quit notes, quit window"
+}
+
+test "one that isn't being forced still cancels first, by running out of time" {
+  var editor = Editor()
+  editor.request("window", :quit)
+  editor.notices()
+  editor.agree("window")
+  editor.now += 4s
+  editor.force("draft", :quit)
+  editor.now += 2s
+  expect editor.notices()
+    == "notes didn't answer in time, so carry on window notes draft; forced: quit draft"
+}
+
+test "a forced request excuses everyone inside its target, even while it waits behind another" {
+  var editor = Editor()
+  editor.register("preview", "draft")
+  editor.request("app", :quit)
+  editor.notices()
+  editor.agree("app")
+  editor.force("terminal", :quit)
+  editor.force("window", :quit)
+  editor.now += 1h
+  expect editor.notices()
+    == "forced: quit terminal; forced: quit preview, quit draft, quit notes, quit window; quit app"
+}
+
+test "one that ran out of time while being forced to suspend still has to agree to quit" {
+  var editor = Editor()
+  editor.request("notes", :quit)
+  editor.notices()
+  editor.force("notes", :suspend)
+  editor.now += 6s
+  expect editor.notices() == "forced: suspend notes; prepare notes to quit"
+  editor.now += 5s
+  expect editor.notices() == "notes didn't answer in time, so carry on notes"
+}
+
+test "a question stays up when someone who's being forced out of its close runs out of time" {
+  var editor = Editor()
+  editor.request("window", :quit)
+  editor.notices()
+  editor.agree("window")
+  editor.ask("notes", "Save?")
+  expect editor.notices() == "show notes: Save?"
+  editor.force("draft", :quit)
+  editor.now += 6s
+  expect editor.notices() == "forced: quit draft"
+}

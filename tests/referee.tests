@@ -146,6 +146,11 @@ pub fn Referee.next(edit self) -> ignorable Bool {
     return false
   }
 
+  if notice is not :dismiss(_) | :cancel(_) {
+    expect not @joined.any(each => @objects(each))
+    if @prepared.any((_, prepared) => prepared.time_left <= 0s) { @seen.add("excused") }
+  }
+
   @seen.add(@receive(notice))
   expect @coordinator.allowance_left() == @allowance_left()
   true
@@ -358,15 +363,17 @@ fn Referee.has_question(self, participant: Participant) -> Bool {
     and @wanted(@groups[@group_of(participant)].requests, participant) == prepared.poll.kind
 }
 
-// Of those in a participant's close who have objected or run out of time, returns the first to
-// join.
+// Whether it has objected, or has run out of time and isn't being forced.
+fn Referee.objects(self, participant: Participant) -> Bool {
+  prepared = @prepared.get(participant) else return false
+  prepared.answer is some(:object(_))
+    or (prepared.time_left <= 0s and @wanted(@forced, participant) is none)
+}
+
+// Of those in a participant's close who object, returns the first to join.
 fn Referee.first_objector(self, participant: Participant) -> Participant? {
   requests = @groups[@group_of(participant)].requests
-  @joined.first_where(each => {
-    @wanted(requests, each) is not none
-      and @prepared.get(each) is some(prepared)
-      and not @is_open(prepared.poll)
-  })
+  @joined.first_where(each => @wanted(requests, each) is not none and @objects(each))
 }
 
 // Of those who have changed after their last allowed reconsultation, returns the first to join.

@@ -33,7 +33,7 @@ fn play(seed: u32, foreign_polls: [Poll] = []) -> Referee {
 fn act(edit referee: Referee, edit rng: random.Rng) {
   participants = referee.participants()
   participant: Participant = rng.choice(participants) else return referee.register(none)
-  kind: Kind = if rng.below(2) == 0 { :quit } else { :suspend }
+  kind = any_kind(edit rng)
 
   // Some of these polls are still open, and some aren't.
   poll: Poll? = rng.choice(referee.polls.last_items(8))
@@ -50,6 +50,10 @@ fn act(edit referee: Referee, edit rng: random.Rng) {
     53..=56 => if referee.shown is some(shown) { referee.choose(shown) }
     else => if poll is some(chosen) { referee.answer(chosen, any_answer(edit rng)) }
   }
+}
+
+fn any_kind(edit rng: random.Rng) -> Kind {
+  if rng.below(2) == 0 { :quit } else { :suspend }
 }
 
 fn any_answer(edit rng: random.Rng) -> Answer {
@@ -75,7 +79,7 @@ test "random sessions reach each kind of notice and ending" {
   for seed in 0..200 { seen.add_all(play(u32(seed)).seen) }
   expect seen == Set.of([
     "prepare", "reconsult", "show", "dismiss", "agreed", "forced", "objected", "timed out",
-    "save timed out", "kept changing", "chosen", "left out",
+    "save timed out", "kept changing", "chosen", "left out", "excused",
   ])
 }
 
@@ -88,9 +92,7 @@ test "every close ends, whatever its polls set off and however little time passe
   var changed_by = Map<Participant, List<Participant>>()
   for each in participants {
     changed_by[each] = participants.filter(_ => rng.below(3) == 0)
-    if rng.below(2) == 0 {
-      referee.request(each, if rng.below(2) == 0 { :quit } else { :suspend })
-    }
+    if rng.below(2) == 0 { referee.request(each, any_kind(edit rng)) }
   }
 
   tick = rng.below(3) * 1us
@@ -108,4 +110,26 @@ test "every close ends, whatever its polls set off and however little time passe
   }
 
   referee.expect_all_ended()
+}
+
+test "those who are being forced never cancel a close by running out of time" (seed: u32) {
+  var rng = random.new(seed)
+  var referee = Referee(Limits {})
+  for _ in 0..=rng.below(8) { referee.register(rng.choice(referee.participants())) }
+  for each in referee.participants() {
+    if rng.below(2) == 0 { referee.request(each, any_kind(edit rng)) }
+  }
+
+  while referee.next() {}
+  for poll in copy referee.polls {
+    if rng.below(3) > 0 { referee.answer(poll, any_answer(edit rng)) }
+  }
+
+  // The deadlines pass before, between or after the forced requests.
+  for each in referee.participants() {
+    if rng.below(3) == 0 { referee.force(each, any_kind(edit rng)) }
+    referee.move_clock(rng.below(4) * 1s)
+  }
+
+  referee.finish()
 }

@@ -23,9 +23,6 @@ These can hurt a user, and need the owner's decision. Each says what happens now
 - **Is a copy of a coordinator another coordinator?** It isn't. A copy, as in `var b = a`, has the
   same identity and participants, so each accepts the other's polls if both go on being used. Making
   `Coordinator` a unique type would rule that out, but would break callers that copy one.
-- **Should forcing out a crashed participant come before its timeout?** If its deadline passes
-  between `force` and `next`, it still cancels its close, and is told to carry on before it's
-  removed. Its silence could be ignored instead.
 - **Should each close have an allowance of its own?** One that has used it all, and then waits an
   hour for the user, leaves none for any other in that hour. With one each, a merged close could have
   had more than the allowance.
@@ -72,6 +69,9 @@ These can hurt a user, and need the owner's decision. Each says what happens now
   affects those participants goes on. Those that are then told to prepare again start over, with a
   whole `reply_time` and all their `reconsults`, and keep their place in the order of joining. They
   lose their extensions, which stay charged to the close until it ends.
+- While a forced request of either kind is waiting to be carried out, nobody that it affects cancels
+  a close by running out of time, whenever the deadline passed. Its late answer is still refused. Its
+  objection still cancels first, as does the timeout of anyone who isn't being forced.
 - A close lasts until `next` reports its end. So a request that's merged into one that already has an
   objection is canceled with it.
 - If several participants have objected or run out of time, the one that joined first is named.

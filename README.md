@@ -54,7 +54,7 @@ a background save, a change and a cancellation. Build it with `stet build demo/m
 | `Coordinator.new(limits)` | The `Limits` are optional: `reply_time` is 5s, `allowance` is 30s, and `reconsults` is 100. A participant that changes again after that many cancels its close. |
 | `register(name, parent)` | Adds a participant, at the top if there's no parent. |
 | `request(target, kind)` | Asks to `:quit` or `:suspend` the target and everything inside it. Requests that overlap are merged, and share one outcome. |
-| `force(target, kind)` | Closes them without asking. Use it to remove a participant that has crashed, too. |
+| `force(target, kind)` | Closes them without asking. Use it to remove a participant that has crashed, too. Until it's carried out, none of them cancels a close by running out of time. |
 | `answer(poll, answer, now)` | Gives `:agree`, `:object(reason)`, `:ask(question)` or `:saving`. The last two need another answer later. It returns false if it's too late. |
 | `note_choice(poll, now)` | Says that the user has chosen. The question is dismissed, and the participant's time runs again, with what it had left. It still has to answer, and may ask again. It returns false, and only gives the time, unless the question was shown and hasn't since been dismissed, answered or chosen. |
 | `extend(poll, wanted, now)` | Asks for more time, and returns how much was granted. |

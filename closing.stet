@@ -230,7 +230,8 @@ pub fn Coordinator.request(edit self, target: Participant, kind: Kind) -> ignora
 }
 
 // Closes a participant and everything inside it without asking anyone. `next` returns the Teardown.
-// This is also the way to remove a participant that has crashed.
+// This is also the way to remove a participant that has crashed. Until that Teardown, none of them
+// cancels a close by running out of time.
 //
 // A close in progress carries on with whatever it still has to do. A participant that this suspends
 // is told to prepare again if it's asked to quit. Otherwise it's done with that close, unless it
@@ -432,7 +433,7 @@ pub fn Coordinator.next(edit self, now: MonotonicTime) -> Notice? {
     return @dismiss()
   }
 
-  if @roster.find(member => member.objects(@now)) is some(objector) {
+  if @objector() is some(objector) {
     close = @roster.at(objector).close
 
     // The objector is the one that `is_opposed` looks for.

@@ -80,9 +80,11 @@ pub fn Member.deadline(self) -> MonotonicTime? {
   if @stage is :thinking | :saving { @since + @time_left } else { none }
 }
 
-// Whether its close has to be canceled. Running out of time counts as an objection.
+pub fn Member.has_objected(self) -> Bool { @stage is :objected(_) }
+
+// Running out of time counts as an objection.
 pub fn Member.objects(self, now: MonotonicTime) -> Bool {
-  @stage is :objected(_) or (@deadline() is some(deadline) and deadline <= now)
+  @has_objected() or (@deadline() is some(deadline) and deadline <= now)
 }
 
 // Says why it objects, given that it does.

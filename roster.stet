@@ -15,14 +15,14 @@ pub fn Roster.at(self, participant: Participant) -> edit Member {
   @members.get(participant) else panic("only a member is looked up")
 }
 
-pub fn Roster.find(self, matches: fn(Member) -> Bool) -> Participant? {
-  claim if result is some(found) { @get(found) is some(member) and matches(member) }
+pub fn Roster.find(self, matches: fn(Participant, Member) -> Bool) -> Participant? {
+  claim if result is some(found) { @get(found) is some(member) and matches(found, member) }
   claim if result is none {
-    every _, member in @members { not matches(member) }
+    every participant, member in @members { not matches(participant, member) }
   }
 
   for participant, member in @members {
-    if matches(member) { return participant }
+    if matches(participant, member) { return participant }
   }
 
   none
@@ -81,7 +81,7 @@ pub fn Roster.answered_close(self) -> CloseId? {
   }
 
   waiting = @closes_where((_, member) => not member.has_answered())
-  @members[try @find(member => not waiting.has(member.close))].close
+  @members[try @find((_, member) => not waiting.has(member.close))].close
 }
 
 pub fn Roster.deadline(self) -> MonotonicTime? {

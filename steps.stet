@@ -1,6 +1,18 @@
 // The steps that `next` chooses among. Each makes one notice.
 part of closing
 
+// Returns the first member that has objected, or has run out of time and isn't being forced.
+fn Coordinator.objector(self) -> Participant? {
+  // Finding who's being forced takes a pass over the tree, which most calls can do without.
+  first = try @roster.find((_, member) => member.objects(@now))
+  if @forced.is_empty() { return first }
+
+  being_forced = @tree.subtrees(@forced.map(request => request.target))
+  @roster.find((participant, member) => {
+    if being_forced.has(participant) { member.has_objected() } else { member.objects(@now) }
+  })
+}
+
 // Polls the first member that's due, if any is.
 fn Coordinator.poll_next(edit self) -> Notice? {
   claim (old self).permits(result) and @reflects(result, old self)
@@ -8,7 +20,7 @@ fn Coordinator.poll_next(edit self) -> Notice? {
   claim @keeps_question(old self) and @has_no_new_changes(old self)
   claim result is none | some(:prepare(_) | :reconsult(_))
 
-  participant = try @roster.find(member => member.stage is :due)
+  participant = try @roster.find((_, member) => member.stage is :due)
   number = @new_number()
   edit member = @roster.at(participant)
   poll = Poll.new(number, participant, member.kind)
@@ -30,7 +42,7 @@ fn Coordinator.show_next(edit self) -> Notice? {
   claim if result is none { identical(self, old self) }
   claim if @shown is some(poll) { @awaits_user(poll.participant) }
 
-  asker = try @roster.find(member => member.has_question())
+  asker = try @roster.find((_, member) => member.has_question())
   edit member = @roster.at(asker)
   poll = member.poll else panic("a question is an answer to a poll")
   @shown = poll
@@ -70,12 +82,12 @@ fn Coordinator.conclude(edit self, close: CloseId) -> Notice? {
     (old self).respects_question(result, @now)
   }
 
-  if @roster.find(member => member.close == close and not member.is_ready()) is none {
+  if @roster.find((_, member) => member.close == close and not member.is_ready()) is none {
     return :close(@tear_down(close))
   }
 
   restless =
-    @roster.find(member => member.close == close and member.keeps_changing(@limits.reconsults))
+    @roster.find((_, member) => member.close == close and member.keeps_changing(@limits.reconsults))
   if restless is some(objector) { return :cancel(@cancel(objector, :kept_changing)) }
 
   @roster.reopen(close)

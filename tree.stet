@@ -70,12 +70,21 @@ pub fn Tree.subtree(self, root: Participant) -> Set<Participant> {
 
   claim @is_subtree(result, root)
 
-  var inside = Set.of([root])
+  @subtrees([root])
+}
+
+// Returns the roots and everything inside them, in one pass however many there are.
+pub fn Tree.subtrees(self, roots: [Participant]) -> Set<Participant> {
+  claim every each: Participant {
+    result.has(each) == (roots.has(each) or (@parent(each) is some(parent) and result.has(parent)))
+  }
+
+  var inside = Set.of(roots)
   order = oldest_first(@nodes.keys())
   for at, participant in order {
-    invariant inside.has(root)
+    invariant every root in roots { inside.has(root) }
     invariant every each in inside {
-      each == root or (@parent(each) is some(parent) and inside.has(parent))
+      roots.has(each) or (@parent(each) is some(parent) and inside.has(parent))
     }
 
     invariant every each in order[..at] {

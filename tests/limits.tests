@@ -80,6 +80,23 @@ test "a participant is reconsulted as often as the caller allows, and is named i
   }
 }
 
+test "by default, a participant is reconsulted 100 times, and no more" {
+  changes_again = each(false, true)
+  var editor = Editor()
+  editor.request("notes", :quit)
+  expect editor.notices() == "prepare notes to quit"
+  for _ in 0..100 {
+    editor.change("notes")
+    editor.agree("notes")
+    expect editor.notices() == "reconsult notes to quit"
+  }
+
+  if changes_again { editor.change("notes") }
+  editor.agree("notes")
+  expect editor.notices()
+    == if changes_again { "notes kept changing, so carry on notes" } else { "quit notes" }
+}
+
 test "being asked to quit instead of suspend doesn't count as changing" {
   var editor = Editor(Limits { reconsults: 1 })
   editor.request("window", :suspend)

@@ -1,34 +1,9 @@
 # Notes
 
 ## Open questions
-SPEC.md leaves these open. Each says what was decided.
-
-- **When do we give up on a participant that keeps changing?** When its time runs out, or when it
-  changes again after 100 reconsultations, which the caller can set. That cancels the close, and
-  names it. Time alone isn't enough, since an answer may take none.
-- **Does a forced close give anyone time to save?** No. It tears down at once, and asks nobody. A
-  caller that wants to offer a chance makes an ordinary request first, and forces it later.
-- **Do merged requests share one outcome?** Yes. If closing a tab is merged with quitting, and
-  another tab objects, both are canceled. A forced request is never merged, so it can't be canceled
-  and doesn't force anything outside its own subtree.
-- **What does the "overall allowance" cover?** The sum of all extensions granted in all the closes
-  that are in progress, even those that run side by side, since a later request may merge them.
-- **What does silence mean?** It's never agreement. A participant that runs out of time cancels the
-  close, and is named as the objector.
-- **What's left after a suspend?** The participants stay registered, and a later request polls them
-  like any others. Waking them up is the caller's job.
-
-These can hurt a user, and need the owner's decision. Each says what happens now, and the alternative.
-
-- **Is a copy of a coordinator another coordinator?** It isn't. A copy, as in `var b = a`, has the
-  same identity and participants, so each accepts the other's polls if both go on being used. Making
-  `Coordinator` a unique type would rule that out, but would break callers that copy one.
-- **Should each close have an allowance of its own?** One that has used it all, and then waits an
-  hour for the user, leaves none for any other in that hour. With one each, a merged close could have
-  had more than the allowance.
-- **How many participants must it handle?** The time grows with the square of their number. 20,000
-  take 2 s in one request and 27 s in separate ones, and 50,000 can time out before they're all
-  polled. Indexes by close and by stage would mend that, at the cost of more state to prove.
+- **Is a copy of a coordinator another coordinator?** For now it isn't. A copy, as in `var b = a`,
+  has the same identity and participants, so each accepts the other's polls if both go on being used.
+  Making `Coordinator` a unique type would rule that out, but would break callers that copy one.
 
 ## Rules that must always hold
 1. Unless I force it, nothing is torn down until everything affected has agreed, or been forced to
@@ -50,21 +25,35 @@ These can hurt a user, and need the owner's decision. Each says what happens now
 - A participant gets one `reply_time` when it's told to prepare, and being reconsulted doesn't renew
   it. The time runs from its poll until it agrees or asks the user, and again while it's saving or
   after the user's choice is reported. If it stays silent after a choice, the cause is `:timed_out`.
+- Silence is never agreement. A participant that runs out of time cancels its close, and is named as
+  the objector, unless it's being forced.
 - An answer that comes at the deadline is too late, even if `next` hasn't been called yet.
 - A time that's earlier than one given before is taken to be that later time. So after
   `distant_future()`, every poll runs out of time at once.
+- All the closes in progress share one allowance, which covers the sum of their extensions, even
+  those that run side by side. A close that has used it all leaves none for another until it ends.
 - An extension is cut down to what's left of the allowance. Unused time isn't refunded.
 - An objection is final. Any other answer can be replaced by a later one to the same poll.
 - A change that's reported while a poll is under way causes a reconsultation, even if the change is
   the participant's own save.
 - Those who changed are reconsulted together, once everyone else in their close has answered.
+- A participant that changes again after 100 reconsultations, which the caller can set, cancels its
+  close and is named, however little time has passed.
 - Questions are shown in the order that participants joined a close, which is newest first for one
   request. A question is dropped if its participant changes before it's shown.
 - A question is dismissed before its participant is told to close or carry on.
 - A participant that registers inside one that's being closed joins that close. If its parent is
   done with the close, the parent stays done.
+- Merged requests share one outcome. If closing a tab is merged with quitting, and another tab
+  objects, both are canceled.
 - Merged requests stay merged, even if a forced close fulfills the one that joined them.
 - Where a quit and a suspend are merged, only those that a request asked to quit do so.
+- After a suspend, the participants stay registered, and a later request polls them like any others.
+  Waking them up is the caller's job.
+- A forced close gives nobody time to save. A caller that wants to offer a chance makes an ordinary
+  request first, and forces it later.
+- A forced request is never merged, so it can't be canceled and doesn't force anything outside its
+  own subtree.
 - A forced suspend fulfills the requests to suspend that are inside it. Any other request that
   affects those participants goes on. Those that are then told to prepare again start over, with a
   whole `reply_time` and all their `reconsults`, and keep their place in the order of joining. They

@@ -107,13 +107,14 @@ by keeping their own record of what the calls were given and what they returned.
   that was sent after its last reported change, and hasn't taken that back.
 - An answer counts just when it's to the participant's latest poll, in a close that's still going,
   before its deadline, and not after its own objection.
-- A participant with another coordinator's identity is never registered, and its poll never counts
-  or gets time.
+- A participant with another coordinator's identity is never registered, and an answer or a choice
+  for its poll never counts. Nor does that poll get time.
 - A participant is only reconsulted because it has changed, at most `reconsults` times after it's
   told to prepare, or once more because a suspend has become a quit.
 - Once someone has objected or run out of time, `next` only dismisses and cancels until that
   participant has been told to carry on. A cancellation names such a participant, with its cause, or
-  else one that has changed after using up its `reconsults`.
+  else one that has changed after using up its `reconsults`. Here, and under Questions, running out
+  of time doesn't count while a forced request that affects the participant is waiting.
 - A participant that's told to prepare stays prepared until a notice tells it to close or carry on.
   It isn't told to prepare again before that, or to carry on when it isn't prepared.
 - It isn't forgotten: when `next` returns none, no forced request is left, and each close is waiting
@@ -121,7 +122,11 @@ by keeping their own record of what the calls were given and what they returned.
 
 **Requests and teardowns**
 - A teardown has its requests' targets and everything inside them, once each, with children before
-  their parents. It quits a target that was asked to quit.
+  their parents. It quits a target that was asked to quit. The only exception is that an unforced
+  one leaves out those who are done with its close.
+- A participant becomes done just when a forced teardown suspends it, and a close that goes on only
+  asks it to suspend. It's then not polled, told to carry on or listed in an unforced teardown. While
+  that close affects it, it stays done just until it changes or a new request affects it.
 - An unforced one has nobody else, and only quits those that one of its requests asked to quit. A
   forced one is exactly the subtree and the kind that were passed to `force`.
 - Those that a teardown quits are unregistered, and nobody else ever is.
@@ -155,6 +160,8 @@ by keeping their own record of what the calls were given and what they returned.
   that two are the same is about 1 in 2^63.
 - They don't say that a close ends. A user who never answers can hold one up forever, and so can a
   participant that goes silent after asking, if you don't report the choice.
+- The outside proofs don't keep their own tree. So who is done, and whose missed deadline a forced
+  request excuses, are only claimed in closing.stet.
 - They're about calls that return. No index or sum can fail, short of a 64-bit counter running out,
   but five `panic` calls check at run time for states that only a bug could reach.
 
@@ -167,6 +174,9 @@ its own books:
 - Nobody is reconsulted before the rest of its close has answered.
 - Questions and a notice's requests come in the order that [NOTES.md](NOTES.md) gives, and of
   several objectors, the one that joined first is named.
+- Two coordinators that are made and used alike refuse each other's polls and participants.
+- The default limits are the ones given above.
 - Names, and the contents of a question, are passed on as they were given.
 
-[test/large.stet](test/large.stet) runs the closes of 5,000 participants that are timed above.
+[test/large.stet](test/large.stet) runs the closes of 5,000 participants that are timed above, and
+forces 5,000 that have hung.

@@ -78,7 +78,9 @@ pub type Coordinator {
 
   // A close affects the target of each of its requests, and each child of anyone that it affects.
   claim every request in @requests {
-    @roster.get(request.target) is some(member) and member.kind.covers(request.kind)
+    @roster.get(request.target) is some(member)
+      and member.kind.covers(request.kind)
+      and not member.is_done()
   }
 
   claim every child: Participant {
@@ -117,6 +119,11 @@ pub type Coordinator {
 
   // Nobody is taken to have changed unless the caller says so.
   claim every pub method except [note_change] { @has_no_new_changes(old self) }
+
+  // Only these three methods change who's done with a close, and each of them claims how.
+  claim every pub method except [request, note_change, next] {
+    every each: Participant { @is_done(each) == (old self).is_done(each) }
+  }
 
   // A member is only due for another poll while the limit allows one.
   claim every each: Participant {
@@ -213,6 +220,13 @@ pub fn Coordinator.request(edit self, target: Participant, kind: Kind) -> ignora
   claim every each: Participant {
     @consent(each) == (old self).consent(each)
       or @consent(each) == (old self).consent(each).after_change()
+  }
+
+  // Those that it affects aren't done any more, and the rest are if they were.
+  claim if succeeds {
+    every each: Participant {
+      @is_done(each) == ((old self).is_done(each) and not @tree.is_within(each, [target]))
+    }
   }
 
   claim if fails { identical(self, old self) }
@@ -376,6 +390,10 @@ pub fn Coordinator.note_change(edit self, participant: Participant) fails Gone {
         and @has_changed(each) == (old self).has_changed(each))
   }
 
+  claim every each: Participant {
+    @is_done(each) == ((old self).is_done(each) and each != participant)
+  }
+
   if not @tree.has(participant) { fail Gone { participant } }
   if edit @roster.get(participant) is some(member) { member.note_change() }
 }
@@ -396,8 +414,11 @@ pub fn Coordinator.next(edit self, now: MonotonicTime) -> Notice? {
     (old self).was_told_to_force(teardown)
   }
 
+  // Nobody is done with a close, and so left out of it, without having been forced to suspend.
+  claim @marks_done(result, old self)
+
   // A poll starts its participant's time, and an objection or a missed deadline is never passed
-  // over.
+  // over, apart from the deadline of one that's being forced.
   claim @now == max(old @now, now) and @times(result, old self)
   claim (old self).heeds_objections(result, @now)
 
@@ -438,8 +459,7 @@ pub fn Coordinator.next(edit self, now: MonotonicTime) -> Notice? {
 
     // The objector is the one that `is_opposed` looks for.
     prove (old self).close_of(objector) == close
-      and (old self).turn(objector) is some(turn)
-      and turn.timer.cause(@now) is not none
+      and (old self).objection(objector, @now) is not none
     if @asker() is some(asker) and @roster.at(asker).close == close { return @dismiss() }
     return :cancel(@cancel(objector, @roster.at(objector).cause()))
   }
@@ -503,6 +523,7 @@ fn Coordinator.merge_overlapping(edit self, affected: Set<Participant>, merged: 
   claim any closes: List<CloseId> { @has_merged(old self, closes, merged) }
   claim @has_same_consents(old self) and @allowance_left() == (old self).allowance_left()
   claim @has_same_turns(old self)
+  claim every each: Participant { @is_done(each) == (old self).is_done(each) }
   claim every each: Participant { @awaits_user(each) == (old self).awaits_user(each) }
   claim every each in affected {
     if @roster.get(each) is some(member) { member.close == merged }

@@ -111,7 +111,11 @@ fn Witness.extend(edit self, poll: Poll, granted: Duration) -> Bool {
 
 fn Witness.hear(edit self, notice: Notice?) -> Bool {
   // Once it has objected or run out of time, nothing goes ahead until its close is canceled.
-  if @objection() is not none and notice is not some(:cancel(_) | :dismiss(_)) { return false }
+  // Only a forced teardown may pass over a missed deadline. `next` claims just when.
+  if @objection() is some(cause) and notice is not some(:cancel(_) | :dismiss(_)) {
+    is_forced = notice is some(:close(teardown)) and teardown.is_forced
+    if cause is :objected(_) or not is_forced { return false }
+  }
 
   match notice {
     some(:prepare(poll)) => if poll.participant == @participant {

@@ -30,7 +30,7 @@ pub fn Roster.find(self, matches: fn(Participant, Member) -> Bool) -> Participan
 
 pub fn Roster.members_of(self, close: CloseId) -> List<Participant> {
   claim every each: Participant { result.has(each) == (@get(each)?.close == close) }
-  claim result.all_distinct(each => each.number)
+  claim result.all_distinct(each => each)
 
   @members.keys().filter(participant => @members[participant].close == close)
 }

@@ -60,7 +60,8 @@ spec fn Coordinator.reflects(self, notice: Notice?, before: Coordinator) -> Bool
 // Whether a notice may be given in this state.
 spec fn Coordinator.permits(self, notice: Notice?) -> Bool {
   match notice {
-    some(:prepare(poll)) => @consent(poll.participant) is :unprepared
+    some(:prepare(poll)) =>
+      @consent(poll.participant) is :unprepared and not @is_done(poll.participant)
     some(:reconsult(poll)) => @consent(poll.participant) is :outdated and @may_reconsult(poll)
     some(:close(teardown)) => teardown.is_forced or every step in teardown.steps {
       @consent(step.participant) is :given(poll) and poll.kind == step.kind
@@ -94,11 +95,15 @@ spec fn is_newest_first(steps: [Step]) -> Bool {
   }
 }
 
-// Whether a teardown has its requests' targets, and each child of anyone that it has.
+// Whether a teardown has its requests' targets, and each child of anyone that it has or leaves out,
+// unless it leaves that child out too.
 spec fn Coordinator.is_covered_by(self, teardown: Teardown) -> Bool {
   (every request in teardown.requests { teardown.has(request.target) })
     and every child: Participant {
-      if @tree.parent(child) is some(parent) and teardown.has(parent) { teardown.has(child) }
+      if @tree.parent(child) is some(parent)
+          and (teardown.has(parent) or @leaves_out(teardown, parent)) {
+        teardown.has(child) or @leaves_out(teardown, child)
+      }
     }
 }
 
@@ -159,12 +164,10 @@ spec fn Coordinator.respects_question(self, notice: Notice?, now: MonotonicTime)
   }
 }
 
-// Whether anyone in a participant's close has objected or run out of time.
+// Whether anyone in a participant's close has objected, or has run out of time and isn't forced.
 spec fn Coordinator.is_opposed(self, participant: Participant, now: MonotonicTime) -> Bool {
   any other: Participant {
-    @close_of(other) == @close_of(participant)
-      and @turn(other) is some(turn)
-      and turn.timer.cause(now) is not none
+    @close_of(other) == @close_of(participant) and @objection(other, now) is not none
   }
 }
 

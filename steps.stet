@@ -3,6 +3,12 @@ part of closing
 
 // Returns the first member that has objected, or has run out of time and isn't being forced.
 fn Coordinator.objector(self) -> Participant? {
+  claim if result is some(found) {
+    @objection(found, @now) is not none
+  } else {
+    @is_unopposed(@now)
+  }
+
   // Finding who's being forced takes a pass over the tree, which most calls can do without.
   first = try @roster.find((_, member) => member.objects(@now))
   if @forced.is_empty() { return first }
@@ -18,6 +24,7 @@ fn Coordinator.poll_next(edit self) -> Notice? {
   claim (old self).permits(result) and @reflects(result, old self)
   claim @now == old @now and @times(result, old self) and @keeps_open_shares(old self)
   claim @keeps_question(old self) and @has_no_new_changes(old self)
+  claim @marks_done(result, old self)
   claim result is none | some(:prepare(_) | :reconsult(_))
 
   participant = try @roster.find((_, member) => member.stage is :due)
@@ -38,6 +45,7 @@ fn Coordinator.show_next(edit self) -> Notice? {
 
   claim (old self).permits(result) and @reflects(result, old self)
   claim @has_same_turns(old self) and @has_no_new_changes(old self)
+  claim @marks_done(result, old self)
   claim result is none | some(:show(_, _))
   claim if result is none { identical(self, old self) }
   claim if @shown is some(poll) { @awaits_user(poll.participant) }
@@ -51,6 +59,7 @@ fn Coordinator.show_next(edit self) -> Notice? {
 
 fn Coordinator.dismiss(edit self) -> Notice {
   claim result is :dismiss(_) and @has_same_consents(old self) and @has_same_turns(old self)
+  claim @marks_done(result, old self)
 
   poll = @shown.take() else panic("only a question that's shown is dismissed")
   if edit @roster.get(poll.participant) is some(member) { member.hide_question() }
@@ -70,6 +79,7 @@ fn Coordinator.conclude(edit self, close: CloseId) -> Notice? {
   claim (old self).permits(result) and @reflects(result, old self)
   claim @now == old @now and @times(result, old self) and @keeps_open_shares(old self)
   claim @keeps_question(old self) and @has_no_new_changes(old self)
+  claim @marks_done(result, old self)
   claim (old self).is_orderly(result) and @unregisters(result, old self)
   claim if result is some(:close(teardown)) {
     not teardown.is_forced and (old self).is_asked_for(teardown)
@@ -102,7 +112,7 @@ fn Coordinator.tear_down(edit self, close: CloseId) -> Teardown {
 
   claim (old self).permits(:close(result)) and @reflects(:close(result), old self)
   claim (old self).is_orderly(:close(result)) and (old self).is_asked_for(result)
-  claim @unregisters(:close(result), old self)
+  claim @unregisters(:close(result), old self) and @marks_done(:close(result), old self)
   claim (old self).may_settle(:close(result)) and @has_ended(result.requests, old self)
   claim @now == old @now and @times(:close(result), old self)
   claim @keeps_open_shares(old self) and @has_only_open_shares()
@@ -115,15 +125,16 @@ fn Coordinator.tear_down(edit self, close: CloseId) -> Teardown {
   @tree.remove(leaving)
   teardown = Teardown { requests, steps, is_forced: false }
 
-  // The steps are just the members of this close, each with its own kind.
+  // The steps are just the members of this close that aren't done, each with its own kind.
   prove every step in teardown.steps {
     (old @roster).get(step.participant) is some(member)
       and member.close == close
       and member.kind == step.kind
+      and not member.is_done()
   }
 
   prove every each: Participant {
-    if (old @roster).get(each) is some(member) and member.close == close {
+    if (old @roster).get(each) is some(member) and member.close == close and not member.is_done() {
       teardown.closes(each, member.kind) and teardown.has(each)
     }
   }
@@ -131,6 +142,13 @@ fn Coordinator.tear_down(edit self, close: CloseId) -> Teardown {
   prove every each: Participant { leaving.has(each) == teardown.closes(each, :quit) }
   prove every request in old @requests {
     if (old self).close_of(request.target) == close { teardown.requests.has(request) }
+  }
+
+  prove every each: Participant {
+    (old self).leaves_out(teardown, each)
+      == ((old self).is_done(each) and (old self).close_of(each) == close)
+  } by {
+    if (old @roster).has(each) { (old self).has_request(each) }
   }
 
   prove every step in teardown.steps {
@@ -148,10 +166,11 @@ fn Coordinator.tear_down_forced(
   affected: Set<Participant>,
 ) -> Teardown {
   proved require @tree.is_subtree(affected, request.target)
+  proved require every each in affected { @tree.has(each) }
 
   claim result.is_forced and @reflects(:close(result), old self)
   claim (old self).is_orderly(:close(result)) and (old self).is_exactly(result, request)
-  claim @unregisters(:close(result), old self)
+  claim @unregisters(:close(result), old self) and @marks_done(:close(result), old self)
   claim (old self).may_settle(:close(result)) and @has_ended(result.requests, old self)
   claim @now == old @now and @times(:close(result), old self)
   claim @keeps_open_shares(old self) and @has_only_open_shares()
@@ -166,7 +185,7 @@ fn Coordinator.tear_down_forced(
     affected.has(each) == any step in steps { step.participant == each }
   }
 
-  requests = (@requests + @forced).filter(each => is_fulfilled(each, affected, kind))
+  requests = @fulfilled(affected, kind)
   match kind {
     :quit => @force_quit(affected, request.target)
     :suspend => @force_suspend(affected, request.target)
@@ -182,7 +201,7 @@ fn Coordinator.tear_down_forced(
   }
 
   @allowance.keep_only(@roster.closes())
-  Teardown { requests: requests.sorted_by(each => each.number), steps, is_forced: true }
+  Teardown { requests, steps, is_forced: true }
 }
 
 fn Coordinator.force_quit(edit self, affected: Set<Participant>, root: Participant) {
@@ -215,7 +234,22 @@ fn Coordinator.force_suspend(edit self, affected: Set<Participant>, root: Partic
   @roster.force_suspend(affected, @limits.reply_time)
 }
 
+// Returns the requests that closing these participants fulfills, oldest first.
+fn Coordinator.fulfilled(self, closed: Set<Participant>, kind: Kind) -> List<Request> {
+  claim result.all_distinct(request => request.number)
+  claim every each: Request {
+    result.has(each) == (@is_pending(each) and is_fulfilled(each, closed, kind))
+  }
+
+  requests = (@requests + @forced).filter(each => is_fulfilled(each, closed, kind))
+  requests.sorted_by(each => each.number)
+}
+
 fn drop_fulfilled(edit requests: List<Request>, closed: Set<Participant>, kind: Kind) {
+  claim every each: Request {
+    requests.has(each) == ((old requests).has(each) and not is_fulfilled(each, closed, kind))
+  }
+
   requests.retain(request => not is_fulfilled(request, closed, kind))
 }
 
@@ -227,7 +261,7 @@ fn Coordinator.cancel(edit self, objector: Participant, take cause: Cause) -> Ca
   proved require @roster.has(objector)
 
   claim (old self).permits(:cancel(result)) and @reflects(:cancel(result), old self)
-  claim (old self).is_orderly(:cancel(result))
+  claim (old self).is_orderly(:cancel(result)) and @marks_done(:cancel(result), old self)
   claim (old self).may_settle(:cancel(result)) and @has_ended(result.requests, old self)
   claim @now == old @now and @times(:cancel(result), old self)
   claim @keeps_open_shares(old self) and @has_only_open_shares()

@@ -43,6 +43,17 @@ spec fn Timer.cause(self, now: MonotonicTime) -> Cause? {
   }
 }
 
+// Whether any forced request that's waiting affects a participant.
+spec fn Coordinator.is_being_forced(self, participant: Participant) -> Bool {
+  @tree.is_within(participant, @forced.map(request => request.target))
+}
+
+// Why a participant's close has to be canceled on its account, if it does.
+spec fn Coordinator.objection(self, participant: Participant, now: MonotonicTime) -> Cause? {
+  cause = try (try @turn(participant)).timer.cause(now)
+  if cause is :objected(_) or not @is_being_forced(participant) { cause } else { none }
+}
+
 // Whether an answer to this poll counts at this time.
 spec fn Coordinator.is_open(self, poll: Poll, now: MonotonicTime) -> Bool {
   @turn(poll.participant) is some(turn) and turn.poll == poll and turn.timer.cause(now) is none
@@ -102,7 +113,7 @@ spec fn Coordinator.heeds_objections(self, notice: Notice?, now: MonotonicTime) 
           and @has_changed(cancellation.objector)
           and turn.reconsults == @limits.reconsults
       } else {
-        turn.timer.cause(now) == cancellation.cause
+        @objection(cancellation.objector, now) == cancellation.cause
       }
     some(:dismiss(_)) => true
     else => @is_unopposed(now)
@@ -110,9 +121,7 @@ spec fn Coordinator.heeds_objections(self, notice: Notice?, now: MonotonicTime) 
 }
 
 spec fn Coordinator.is_unopposed(self, now: MonotonicTime) -> Bool {
-  every each: Participant {
-    if @turn(each) is some(turn) { turn.timer.cause(now) is none }
-  }
+  every each: Participant { @objection(each, now) is none }
 }
 
 // Whether a reconsultation is for a change that's within the limit, or turns a suspend into a quit.

@@ -69,6 +69,7 @@ pub fn Tree.subtree(self, root: Participant) -> Set<Participant> {
   require @has(root)
 
   claim @is_subtree(result, root)
+  claim every each in result { @has(each) }
 
   @subtrees([root])
 }
@@ -79,12 +80,19 @@ pub fn Tree.subtrees(self, roots: [Participant]) -> Set<Participant> {
     result.has(each) == (roots.has(each) or (@parent(each) is some(parent) and result.has(parent)))
   }
 
+  claim every each: Participant { result.has(each) == @is_within(each, roots) }
+
   var inside = Set.of(roots)
   order = oldest_first(@nodes.keys())
   for at, participant in order {
     invariant every root in roots { inside.has(root) }
     invariant every each in inside {
       roots.has(each) or (@parent(each) is some(parent) and inside.has(parent))
+    }
+
+    invariant every each in inside { @is_within(each, roots) }
+    invariant every each in order[..at] {
+      if @is_within(each, roots) { inside.has(each) }
     }
 
     invariant every each in order[..at] {
@@ -95,6 +103,15 @@ pub fn Tree.subtrees(self, roots: [Participant]) -> Set<Participant> {
   }
 
   inside
+}
+
+// Whether a participant is one of the roots, or is inside one at any depth.
+pub spec fn Tree.is_within(self, participant: Participant, roots: [Participant]) -> Bool {
+  claim if result { roots.size > 0 }
+
+  decreases participant.number
+
+  roots.has(participant) or (@parent(participant) is some(parent) and @is_within(parent, roots))
 }
 
 // Whether these are just the root, its children, their children and so on.
@@ -117,9 +134,15 @@ pub fn Tree.remove(edit self, leaving: Set<Participant>) {
   @nodes.retain((participant, _) => not leaving.has(participant))
 }
 
+// A number only tells a participant from the others in its own tree.
+spec fn are_distinct_in_one_tree(participants: [Participant]) -> Bool {
+  participants.all_distinct(each => each)
+    and every each in participants { each.tree == participants[0].tree }
+}
+
 // Puts each parent before its children.
 pub fn oldest_first(participants: [Participant]) -> List<Participant> {
-  proved require participants.all_distinct(each => each.number)
+  proved require are_distinct_in_one_tree(participants)
 
   claim every each: Participant { result.has(each) == participants.has(each) }
   claim every later in 0..result.size {
@@ -131,7 +154,7 @@ pub fn oldest_first(participants: [Participant]) -> List<Participant> {
 
 // Puts each parent after its children.
 pub fn newest_first(participants: [Participant]) -> List<Participant> {
-  proved require participants.all_distinct(each => each.number)
+  proved require are_distinct_in_one_tree(participants)
 
   claim every each: Participant { result.has(each) == participants.has(each) }
   claim every later in 0..result.size {

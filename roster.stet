@@ -97,11 +97,7 @@ pub fn Roster.enlist(edit self, participant: Participant, newcomer: Member) {
 pub fn Roster.enlist_all(edit self, participants: [Participant], newcomer: Member) {
   claim @has_enlisted(old self, participants, newcomer)
 
-  for at, participant in participants {
-    invariant @has_enlisted(old self, participants[..at], newcomer)
-
-    @enlist(participant, newcomer)
-  }
+  for participant in participants { @enlist(participant, newcomer) }
 }
 
 spec fn Roster.has_enlisted(

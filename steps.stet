@@ -151,9 +151,21 @@ fn Coordinator.tear_down(edit self, close: CloseId) -> Teardown {
     if (old @roster).has(each) { (old self).has_request(each) }
   }
 
-  prove every step in teardown.steps {
-    if asks_for(old @requests, step.participant, step.kind) {
-      asks_for(teardown.requests, step.participant, step.kind)
+  // So it reaches just the members, and has the requests that ask for them.
+  prove every each: Participant {
+    every kind: Kind {
+      (old self).reaches(teardown, each, kind)
+        == ((old @roster).get(each) is some(member)
+          and member.close == close
+          and member.kind == kind)
+    }
+  }
+
+  prove every each: Participant {
+    if (old @roster).get(each) is some(member) and member.close == close {
+      if asks_for(old @requests, each, member.kind) {
+        asks_for(teardown.requests, each, member.kind)
+      }
     }
   }
 

@@ -7,7 +7,8 @@ You tell a `Coordinator` what has happened, and then call `next` and act on each
 are none. It draws a random identity when it's made. It does no other input or output, and never
 reads the clock.
 
-Add it with `stet add DIR local/closing`, where DIR is this folder.
+Add it with `stet add DIR local/closing`, where DIR is this folder. Then put an indented
+`may use Random` below its entry in your package.stet, so that it can draw that identity.
 
 ```stet
 import local/closing { Coordinator, Question }
@@ -124,11 +125,11 @@ by keeping their own record of what the calls were given and what they returned.
 - A teardown has its requests' targets and everything inside them, once each, with children before
   their parents. It quits a target that was asked to quit. The only exception is that an unforced
   one leaves out those who are done with its close.
+- An unforced one has nobody else, and only quits those that one of its requests asked to quit. A
+  forced one is exactly the subtree and the kind that were passed to `force`.
 - A participant becomes done just when a forced teardown suspends it, and a close that goes on only
   asks it to suspend. It's then not polled, told to carry on or listed in an unforced teardown. While
   that close affects it, it stays done just until it changes or a new request affects it.
-- An unforced one has nobody else, and only quits those that one of its requests asked to quit. A
-  forced one is exactly the subtree and the kind that were passed to `force`.
 - Those that a teardown quits are unregistered, and nobody else ever is.
 - A request is pending until a teardown or a cancellation lists it, and is never listed again. A
   cancellation only ends requests of the objector's own close, and never a forced one.

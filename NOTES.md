@@ -1,15 +1,17 @@
 # Notes
 
 ## Open questions
-- **Is a copy of a coordinator another coordinator?** For now it isn't. A copy, as in `var b = a`,
-  has the same identity and participants, so each accepts the other's polls if both go on being used.
-  Making `Coordinator` a unique type would rule that out, but would break callers that copy one.
+- **Does an answer outlive being told to close or carry on?** For now it doesn't. One that agreed to
+  quit, was forced to suspend, and is made to quit before it's polled again is a holdout, as silent.
+- **Should a plainly forced request wait for a cancellation by one that kept changing?** The ticket
+  puts forced requests "after any cancellation", but they've always gone before this kind. For now
+  they still do, and only a request that I insisted on waits for it.
 
 ## Rules that must always hold
-1. Unless I force it, nothing is torn down until everything affected has agreed, or been forced to
-   suspend, since it last changed. Agreeing to suspend isn't agreeing to quit.
-2. If I'm told to prepare, I'm later told exactly once to close or to carry on. An unforced
-   teardown only leaves me out if I've already been forced to close.
+1. Unless I force it or insist on it, nothing is torn down until everything affected has agreed, or
+   been forced to suspend, since it last changed. Agreeing to suspend isn't agreeing to quit.
+2. If I'm told to prepare, I'm later told exactly once to close or to carry on. A teardown only
+   leaves me out if I've already been forced to close.
 3. The extra time that's handed out never adds up to more than the allowance.
 4. I never see two questions at once.
 5. Nothing is torn down before the things inside it, and nothing that I didn't ask to close is.
@@ -20,38 +22,64 @@
    this one.
 9. Once I've reported the user's choice, that participant has a deadline again. A choice is never
    agreement.
+10. Once I've taken all the notices at or after its cutoff, a request that I insisted on has ended
+    in a teardown.
+11. Whoever is torn down has either agreed or is named as a holdout, never both.
+12. Insisting never cuts off a save before that participant's earliest cutoff, and never closes
+    anything outside its subtree without agreement.
 
 ## Other rules that a user would notice
+A participant is *bound* while a request that I insisted on affects it.
+
+- A copy of a coordinator, as in `var b = a`, shares its identity, so each accepts the other's polls.
 - A participant gets one `reply_time` when it's told to prepare, and being reconsulted doesn't renew
   it. The time runs from its poll until it agrees or asks the user, and again while it's saving or
   after the user's choice is reported. If it stays silent after a choice, the cause is `:timed_out`.
+- A bound participant's only deadline is its earliest cutoff, even if its own had passed or it's
+  waiting for the user. An extension grants it nothing and costs nothing.
 - Silence is never agreement. A participant that runs out of time cancels its close, and is named as
-  the objector, unless it's being forced.
-- An answer that comes at the deadline is too late, even if `next` hasn't been called yet.
+  the objector, unless it's bound or being forced.
+- An answer that comes at the deadline is too late, even if `next` hasn't been called yet. So is a
+  choice that comes at the cutoff.
 - A time that's earlier than one given before is taken to be that later time. So after
   `distant_future()`, every poll runs out of time at once.
 - All the closes in progress share one allowance, which covers the sum of their extensions, even
   those that run side by side. A close that has used it all leaves none for another until it ends.
 - An extension is cut down to what's left of the allowance. Unused time isn't refunded.
 - An objection is final. Any other answer can be replaced by a later one to the same poll.
+- A bound participant's objection cancels nothing, unless it's asked to quit and I've only insisted
+  that it suspend. Then it cancels, even if what it objected to was an earlier poll to suspend.
 - A change that's reported while a poll is under way causes a reconsultation, even if the change is
   the participant's own save.
-- Those who changed are reconsulted together, once everyone else in their close has answered.
+- Those who changed are reconsulted together, once everyone else in their close has answered. One
+  that's bound is reconsulted as soon as it has answered itself.
 - A participant that changes again after 100 reconsultations, which the caller can set, cancels its
-  close and is named, however little time has passed.
+  close and is named, however little time has passed. One that's bound just isn't polled again.
 - Questions are shown in the order that participants joined a close, which is newest first for one
   request. A question is dropped if its participant changes before it's shown.
 - A question is dismissed before its participant is told to close or carry on.
 - A participant that registers inside one that's being closed joins that close. If its parent is
   done with the close, the parent stays done.
 - Merged requests share one outcome. If closing a tab is merged with quitting, and another tab
-  objects, both are canceled.
-- Merged requests stay merged, even if a forced close fulfills the one that joined them.
+  objects, both are canceled. But a request that I insisted on is never canceled.
+- A cancellation leaves bound participants their answers and questions, and they don't carry on. But
+  one that was asked to quit, and now only has to suspend, carries on if it was prepared, and starts
+  over. The close keeps its share of the allowance until its last request ends.
+- Merged requests stay merged, even if the one that joined them is fulfilled by force or canceled.
 - Where a quit and a suspend are merged, only those that a request asked to quit do so.
 - After a suspend, the participants stay registered, and a later request polls them like any others.
   Waking them up is the caller's job.
-- A forced close gives nobody time to save. A caller that wants to offer a chance makes an ordinary
-  request first, and forces it later.
+- A forced close gives nobody time to save. A caller that wants to offer a chance insists instead.
+- A request that I insisted on ends unforced if everyone in its close has agreed or is done, even
+  after its cutoff. Otherwise it's carried out like a forced one, but leaves out those who are done.
+  That's at its cutoff, or sooner once everyone it affects has agreed to its kind, objected, is done,
+  or has answered and changed with no reconsultation left. One that's saving, or whose question is
+  on the screen, hasn't answered yet.
+- Forced requests, and insisted ones that are ready to be carried out, go oldest first, after any
+  cancellation and before any poll. Forcing fulfills an insisted request as it would an ordinary one.
+- Every teardown lists those in it who hadn't agreed, in the order of its steps. To have agreed, a
+  participant's last answer to its latest poll is agreement, with no change since that poll. Agreeing
+  to quit covers suspending. One that's done, and is plainly forced again, is listed as silent.
 - A forced request is never merged, so it can't be canceled and doesn't force anything outside its
   own subtree.
 - A forced suspend fulfills the requests to suspend that are inside it. Any other request that
@@ -61,8 +89,8 @@
 - While a forced request of either kind is waiting to be carried out, nobody that it affects cancels
   a close by running out of time, whenever the deadline passed. Its late answer is still refused. Its
   objection still cancels first, as does the timeout of anyone who isn't being forced.
-- A close lasts until `next` reports its end. So a request that's merged into one that already has an
-  objection is canceled with it.
+- A close lasts until `next` reports its end. So an ordinary request that's merged into one that's
+  about to be canceled is canceled with it.
 - If several participants have objected or run out of time, the one that joined first is named.
   The same goes for those that kept changing, who are only named once the rest have answered.
 - A teardown or a cancellation lists its requests oldest first.

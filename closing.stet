@@ -128,7 +128,7 @@ pub type Coordinator {
   // A member is only due for another poll while the limit allows one.
   claim every each: Participant {
     if @roster.get(each) is some(member) {
-      member.reconsults + (if member.stage is :due and member.needs_repeat() { 1 } else { 0 })
+      member.reconsults + (if member.is_reopened and member.needs_repeat() { 1 } else { 0 })
         <= @limits.reconsults
     }
   }

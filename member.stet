@@ -5,7 +5,7 @@ import ./messages { Answer, Cause, Kind, Poll, Question }
 pub type CloseId = distinct Int
 
 pub type Stage =
-  | due  // It has to be polled.
+  | unpolled
   | thinking
   | saving
   | queued(Question)
@@ -17,22 +17,26 @@ pub type Stage =
 pub type Member {
   pub close: CloseId,
   pub readonly kind: Kind,
-  pub readonly stage: Stage = :due,
-  pub readonly poll: Poll? = none,      // The latest one. It's none until it's told to prepare.
-  pub readonly is_stale: Bool = false,  // Something has changed since that poll was sent.
-  pub readonly reconsults: Int = 0,     // How often a change has had it polled again.
+  pub readonly stage: Stage = :unpolled,
+  pub readonly poll: Poll? = none,         // The latest one. It's none until it's told to prepare.
+  pub readonly has_changed: Bool = false,  // Whether it has changed since that poll was sent.
+  pub readonly is_reopened: Bool = false,  // Whether it's about to be reconsulted.
+  pub readonly reconsults: Int = 0,        // How often a change has had it polled again.
 
   // What was left of its time at `since`. The time only runs down while it's working on a poll.
   pub readonly time_left: Duration,
   pub readonly since: MonotonicTime = MonotonicTime.distant_past(),
 }
-  claim if @poll is some(poll) { @is_stale or (poll.kind == @kind and @stage is not :due) }
+  claim (@poll is none) == (@stage is :unpolled | :done)
   claim if @poll is some(poll) {
     @kind.covers(poll.kind)
   } else {
-    @stage is :due | :done and @reconsults == 0
+    @reconsults == 0 and not @has_changed
   }
-  claim if @stage is :done { @poll is none and @kind == :suspend and not @is_stale }
+  claim if @stage is :done { @kind == :suspend }
+  claim if @is_reopened {
+    (@has_changed or @poll?.kind != @kind) and @stage is :agreed | :queued(_)
+  }
   claim @time_left >= 0s
 
 pub fn Member.new(close: CloseId, kind: Kind, reply_time: Duration) -> Member {
@@ -46,7 +50,7 @@ pub fn Member.new(close: CloseId, kind: Kind, reply_time: Duration) -> Member {
 pub fn Member.after_forced_suspend(self, reply_time: Duration) -> Member {
   proved require reply_time > 0s
 
-  stage: Stage = if @kind == :quit { :due } else { :done }
+  stage: Stage = if @kind == :quit { :unpolled } else { :done }
   Member { close: @close, kind: @kind, stage, time_left: reply_time }
 }
 
@@ -54,13 +58,21 @@ pub fn Member.is_done(self) -> Bool { @stage is :done }
 
 pub fn Member.is_prepared(self) -> Bool { @poll is not none }
 
-pub fn Member.has_agreed(self) -> Bool { @stage is :agreed and not @is_stale }
+// Whether its poll is out of date, because it has changed or a suspend has become a quit.
+pub fn Member.is_stale(self) -> Bool {
+  @has_changed or (@poll is some(poll) and poll.kind != @kind)
+}
+
+// Whether it has to be polled.
+pub fn Member.is_due(self) -> Bool { @stage is :unpolled or @is_reopened }
+
+pub fn Member.has_agreed(self) -> Bool { @stage is :agreed and not @is_stale() }
 
 // Whether its close may be torn down without hearing any more from it.
 pub fn Member.is_ready(self) -> Bool { @has_agreed() or @is_done() }
 
 // Whether a change is all that has put its poll out of date, so that the next would repeat it.
-pub fn Member.needs_repeat(self) -> Bool { @is_stale and @poll?.kind == @kind }
+pub fn Member.needs_repeat(self) -> Bool { @has_changed and @poll?.kind == @kind }
 
 // Whether it has changed again after the last reconsultation that it's allowed.
 pub fn Member.keeps_changing(self, max_reconsults: Int) -> Bool {
@@ -70,10 +82,10 @@ pub fn Member.keeps_changing(self, max_reconsults: Int) -> Bool {
 // Whether it has finished answering, though perhaps to a poll that's out of date. A question that
 // went out of date in the queue is dropped, or the user would have to answer twice.
 pub fn Member.has_answered(self) -> Bool {
-  @stage is :agreed | :done or (@stage is :queued(_) and @is_stale)
+  not @is_reopened and (@stage is :agreed | :done or (@stage is :queued(_) and @is_stale()))
 }
 
-pub fn Member.has_question(self) -> Bool { @stage is :queued(_) and not @is_stale }
+pub fn Member.has_question(self) -> Bool { @stage is :queued(_) and not @is_stale() }
 
 // Returns when its time runs out, or none if its time isn't running.
 pub fn Member.deadline(self) -> MonotonicTime? {
@@ -109,22 +121,19 @@ pub fn Member.begin_poll(edit self, poll: Poll, now: MonotonicTime) {
   @since = now
   @poll = poll
   @stage = :thinking
-  @is_stale = false
+  @has_changed = false
+  @is_reopened = false
 }
 
 // A poll that's under way is left to finish, so that an objection to it is still heard.
 pub fn Member.note_change(edit self) {
-  if @is_done() { @stage = :due }
-  @is_stale = true
+  if @is_prepared() { @has_changed = true } else { @stage = :unpolled }
 }
 
 // Adds another request for it. Quitting outranks suspending, and needs an agreement of its own.
 pub fn Member.add_kind(edit self, kind: Kind) {
-  if @is_done() { @stage = :due }
-  if not @kind.covers(kind) {
-    @kind = kind
-    @is_stale = true
-  }
+  if @is_done() { @stage = :unpolled }
+  if not @kind.covers(kind) { @kind = kind }
 }
 
 pub fn Member.extend(edit self, extension: Duration) {
@@ -135,7 +144,7 @@ pub fn Member.extend(edit self, extension: Duration) {
 
 // Makes it due for another poll, if its answer is out of date.
 pub fn Member.reopen(edit self) {
-  if @is_stale { @stage = :due }
+  if @is_stale() and @has_answered() { @is_reopened = true }
 }
 
 pub fn Member.record(edit self, take answer: Answer, now: MonotonicTime) {
@@ -143,6 +152,7 @@ pub fn Member.record(edit self, take answer: Answer, now: MonotonicTime) {
 
   if @deadline() is some(deadline) { @time_left = deadline - now }
   @since = now
+  @is_reopened = false
   @stage = match take answer {
     :agree => :agreed
     :object(reason) => :objected(reason)
@@ -152,6 +162,8 @@ pub fn Member.record(edit self, take answer: Answer, now: MonotonicTime) {
 }
 
 pub fn Member.show_question(edit self) -> Question {
+  proved require @has_question()
+
   :queued(question) = copy @stage else panic("only a queued question is shown")
   @stage = :showing(question)
   question
@@ -172,16 +184,12 @@ pub fn Member.hide_question(edit self) {
 // These say what `add_kind`, a merge and `reopen` make of a member, for the Roster's claims.
 
 pub spec fn Member.with_kind(self, kind: Kind) -> Member {
-  stage: Stage = if @is_done() { :due } else { @stage }
-  if @kind.covers(kind) {
-    Member { ..self, stage }
-  } else {
-    Member { ..self, stage, kind, is_stale: true }
-  }
+  stage: Stage = if @is_done() { :unpolled } else { @stage }
+  Member { ..self, stage, kind: if @kind.covers(kind) { @kind } else { kind } }
 }
 
 pub spec fn Member.with_close(self, close: CloseId) -> Member { Member { ..self, close } }
 
 pub spec fn Member.reopened(self) -> Member {
-  if @is_stale { Member { ..self, stage: :due } } else { self }
+  if @is_stale() and @has_answered() { Member { ..self, is_reopened: true } } else { self }
 }

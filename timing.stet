@@ -16,7 +16,7 @@ internal spec fn Coordinator.turn(self, participant: Participant) -> Turn? {
   timer: Timer = match member.stage {
     :thinking => :thinking(member.since + member.time_left)
     :saving => :saving(member.since + member.time_left)
-    :due | :queued(_) | :showing(_) | :agreed | :done => :stopped(member.time_left)
+    :unpolled | :queued(_) | :showing(_) | :agreed | :done => :stopped(member.time_left)
     :objected(reason) => :objected(reason)
   }
 

@@ -26,6 +26,8 @@ pub type Question = messages.Question
 pub type Notice = messages.Notice
 pub type Teardown = messages.Teardown
 pub type Step = messages.Step
+pub type Holdout = messages.Holdout
+pub type Reason = messages.Reason
 pub type Cancellation = messages.Cancellation
 pub type Cause = messages.Cause
 

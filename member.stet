@@ -1,5 +1,5 @@
 // One participant's part in a close that's in progress.
-import ./messages { Answer, Cause, Kind, Poll, Question }
+import ./messages { Answer, Cause, Kind, Poll, Question, Reason }
 
 // Tells the closes that are in progress apart.
 pub type CloseId = distinct Int
@@ -66,10 +66,23 @@ pub fn Member.is_stale(self) -> Bool {
 // Whether it has to be polled.
 pub fn Member.is_due(self) -> Bool { @stage is :unpolled or @is_reopened }
 
-pub fn Member.has_agreed(self) -> Bool { @stage is :agreed and not @is_stale() }
+pub fn Member.has_agreed_to(self, kind: Kind) -> Bool {
+  @stage is :agreed and not @has_changed and @poll is some(poll) and poll.kind.covers(kind)
+}
+
+// Says why it hasn't agreed to this kind of close, or returns none if it has.
+pub fn Member.holdout_reason(self, kind: Kind) -> Reason? {
+  match @stage {
+    :agreed => if @has_agreed_to(kind) { none } else { :outdated }
+    :objected(words) => :objected(words)
+    :saving => :saving
+    :queued(_) | :showing(_) => :asking
+    :unpolled | :thinking | :done => :silent
+  }
+}
 
 // Whether its close may be torn down without hearing any more from it.
-pub fn Member.is_ready(self) -> Bool { @has_agreed() or @is_done() }
+pub fn Member.is_ready(self) -> Bool { @has_agreed_to(@kind) or @is_done() }
 
 // Whether a change is all that has put its poll out of date, so that the next would repeat it.
 pub fn Member.needs_repeat(self) -> Bool { @has_changed and @poll?.kind == @kind }

@@ -51,7 +51,12 @@ pub type Notice =
 // Tell each step's participant to close, in order. Children come before their parents, and
 // otherwise the last to register comes first. `requests` are the ones that this fulfills. One that
 // isn't forced leaves out those who are done with its close, since they've been forced to suspend.
-pub data Teardown { requests: List<Request>, steps: List<Step>, is_forced: Bool }
+pub data Teardown {
+  requests: List<Request>,
+  steps: List<Step>,
+  is_forced: Bool,
+  holdouts: List<Holdout> = [],  // Those in `steps` who hadn't agreed, in the same order.
+}
 
 internal spec fn Teardown.has(self, participant: Participant) -> Bool {
   any step in @steps { step.participant == participant }
@@ -62,6 +67,16 @@ internal spec fn Teardown.closes(self, participant: Participant, kind: Kind) -> 
 }
 
 pub data Step { participant: Participant, kind: Kind }
+
+pub data Holdout { participant: Participant, name: Text, reason: Reason }
+
+// What a holdout last answered to its latest poll.
+pub type Reason =
+  | objected(Text)
+  | saving
+  | asking    // Its question may or may not have been shown.
+  | outdated  // It agreed, but has changed since that poll, or only agreed to suspend.
+  | silent    // It wasn't polled, or hasn't answered since its poll or the user's choice.
 
 // Tell each of `carry_on` to carry on. They're the ones that were told to prepare, parents first.
 pub data Cancellation {

@@ -197,6 +197,7 @@ fn Coordinator.tear_down_forced(
     affected.has(each) == any step in steps { step.participant == each }
   }
 
+  holdouts = steps.filter_map(step => @holdout(step))
   requests = @fulfilled(affected, kind)
   match kind {
     :quit => @force_quit(affected, request.target)
@@ -213,7 +214,23 @@ fn Coordinator.tear_down_forced(
   }
 
   @allowance.keep_only(@roster.closes())
-  Teardown { requests, steps, is_forced: true }
+  Teardown { requests, steps, is_forced: true, holdouts }
+}
+
+// Returns none if the step's participant has agreed to it.
+fn Coordinator.holdout(self, step: Step) -> Holdout? {
+  participant = step.participant
+  reason: Reason = if @roster.get(participant) is some(member) {
+    try member.holdout_reason(step.kind)
+  } else {
+    :silent
+  }
+
+  Holdout { participant, name: @name_of(participant), reason }
+}
+
+fn Coordinator.name_of(self, participant: Participant) -> Text {
+  @tree.name(participant) else panic("only one that's registered is named in a notice")
 }
 
 fn Coordinator.force_quit(edit self, affected: Set<Participant>, root: Participant) {
@@ -280,7 +297,7 @@ fn Coordinator.cancel(edit self, objector: Participant, take cause: Cause) -> Ca
   claim @has_no_new_changes(old self)
 
   close = @roster.at(objector).close
-  objector_name: Text = @tree.name(objector) else panic("a member is registered")
+  objector_name = @name_of(objector)
   carry_on = oldest_first(@roster.members_of(close).filter(each => @roster.at(each).is_prepared()))
   Cancellation { requests: @end(close), objector, objector_name, cause, carry_on }
 }

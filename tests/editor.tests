@@ -6,7 +6,9 @@
 //         notes
 //         draft
 //       terminal
-import closing { Answer, Coordinator, Kind, Limits, Notice, Participant, Poll, Question, Request }
+import closing {
+  Answer, Coordinator, Holdout, Kind, Limits, Notice, Participant, Poll, Question, Request,
+}
 
 pub type Editor {
   pub coordinator: Coordinator,
@@ -15,6 +17,7 @@ pub type Editor {
   names: Map<Participant, Text> = Map(),
   pub readonly polls: Map<Text, Poll> = Map(),  // Each participant's latest.
   pub readonly ended: List<Request> = [],
+  pub readonly holdouts: Text = "",  // The latest teardown's.
 }
 
 pub fn Editor.new(limits: Limits = Limits {}) -> Editor {
@@ -82,6 +85,7 @@ fn Editor.receive(edit self, notice: Notice) -> Text {
     :dismiss(poll) => "dismiss {@names[poll.participant]}"
     :close(teardown) => {
       @ended.extend(teardown.requests)
+      @holdouts = teardown.holdouts.map(holdout => @describe(holdout)).join(", ")
       steps = teardown.steps.map(step => "{step.kind.name} {@names[step.participant]}").join(", ")
       if teardown.is_forced { "forced: {steps}" } else { steps }
     }
@@ -91,6 +95,19 @@ fn Editor.receive(edit self, notice: Notice) -> Text {
       "{cancellation}, so carry on {cancellation.carry_on.map(each => @names[each]).join(" ")}"
     }
   }
+}
+
+fn Editor.describe(self, holdout: Holdout) -> Text {
+  expect @names[holdout.participant] == holdout.name
+  reason: Text = match holdout.reason {
+    :objected(words) => "objected: {words}"
+    :saving => "saving"
+    :asking => "asking"
+    :outdated => "outdated"
+    :silent => "silent"
+  }
+
+  "{holdout.name} ({reason})"
 }
 
 fn Editor.keep(edit self, poll: Poll) -> Text {

@@ -1,8 +1,8 @@
 // Checks the rules in NOTES.md from outside. The Referee keeps its own books, using only the calls
 // that it makes and the notices that it gets.
 import closing {
-  Answer, Cancellation, Coordinator, Gone, Kind, Limits, Notice, Participant, Poll, Request,
-  Teardown,
+  Answer, Cancellation, Coordinator, Gone, Holdout, Kind, Limits, Notice, Participant, Poll, Reason,
+  Request, Teardown,
 }
 
 // What's known of a participant that has been told to prepare.
@@ -208,6 +208,7 @@ fn Referee.receive(edit self, notice: Notice) -> Text {
     }
     :close(teardown) => {
       if teardown.is_forced { @check_forced(teardown) } else { @check_agreed(teardown) }
+      @check_holdouts(teardown)
       @close(teardown)
       if teardown.is_forced { "forced" } else { "agreed" }
     }
@@ -233,6 +234,24 @@ fn Referee.check_agreed(self, teardown: Teardown) {
 fn Referee.check_forced(self, teardown: Teardown) {
   expect teardown.requests.has(@forced[0])
   for step in teardown.steps { expect @wanted(@forced[..1], step.participant) == step.kind }
+}
+
+fn Referee.check_holdouts(edit self, teardown: Teardown) {
+  var holdouts = List<Holdout>()
+  for step in teardown.steps.filter(step => not @has_agreed(step.participant, step.kind)) {
+    (reason, event): (Reason, Text) = match @prepared.get(step.participant)?.answer {
+      some(:object(words)) => (:objected(words), "objecting holdout")
+      some(:saving) => (:saving, "saving holdout")
+      some(:ask(_)) => (:asking, "asking holdout")
+      some(:agree) => (:outdated, "outdated holdout")
+      none => (:silent, "silent holdout")
+    }
+
+    holdouts.push(Holdout { participant: step.participant, name: "part", reason })
+    @seen.add(event)
+  }
+
+  expect teardown.holdouts == holdouts
 }
 
 fn Referee.close(edit self, teardown: Teardown) {
@@ -354,6 +373,13 @@ fn Referee.allowance_left(self) -> Duration {
 fn Referee.is_open(self, poll: Poll) -> Bool {
   prepared = @prepared.get(poll.participant) else return false
   prepared.poll == poll and prepared.answer is not some(:object(_)) and prepared.time_left > 0s
+}
+
+fn Referee.has_agreed(self, participant: Participant, kind: Kind) -> Bool {
+  prepared = @prepared.get(participant) else return false
+  prepared.answer == :agree
+    and not prepared.has_changed
+    and (prepared.poll.kind == :quit or kind == :suspend)
 }
 
 fn Referee.has_question(self, participant: Participant) -> Bool {

@@ -79,7 +79,8 @@ test "random sessions reach each kind of notice and ending" {
   for seed in 0..200 { seen.add_all(play(u32(seed)).seen) }
   expect seen == Set.of([
     "prepare", "reconsult", "show", "dismiss", "agreed", "forced", "objected", "timed out",
-    "save timed out", "kept changing", "chosen", "left out", "excused",
+    "save timed out", "kept changing", "chosen", "left out", "excused", "saving holdout",
+    "asking holdout", "outdated holdout", "silent holdout",
   ])
 }
 

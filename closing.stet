@@ -6,11 +6,12 @@
 
 pub module
 
-part requests, rules, scope, spending, steps, timing
+part insisting, requests, rules, scope, spending, steps, timing
 
 must only panic explicitly
 
 import ./allowance { Allowance }
+import ./binding { Binding, combined }
 import ./member { CloseId, Member }
 import ./messages
 import ./roster { Roster }
@@ -180,7 +181,7 @@ pub fn Coordinator.new(limits: Limits = Limits {}) -> Coordinator uses Random {
 }
 
 // Adds a participant, inside `parent` or at the top. If the parent is being closed, the newcomer is
-// polled too.
+// polled too, and it's bound if the parent is.
 pub fn Coordinator.register(edit self, take name: Text, parent: Participant? = none) -> Participant
     fails Gone {
   claim fails == (parent is some(outer) and not (old @tree).has(outer))
@@ -196,7 +197,7 @@ pub fn Coordinator.register(edit self, take name: Text, parent: Participant? = n
 
   added = @tree.add(name, parent)
   if parent is some(outer) and @roster.get(outer) is some(member) {
-    @roster.enlist(added, Member.new(member.close, member.kind, @limits.reply_time))
+    @roster.enlist(added, Member.new(member.close, member.kind, @limits.reply_time, member.binding))
   }
 
   added
@@ -236,13 +237,25 @@ pub fn Coordinator.request(edit self, target: Participant, kind: Kind) -> ignora
     any closes: List<CloseId> { @has_merged(old self, closes, CloseId(result.number)) }
   }
 
-  if not @tree.has(target) { fail Gone { participant: target } }
-  request = Request.new(@new_number(), target, kind)
-  close = CloseId(request.number)
-  affected = @tree.subtree(target)
-  @merge_overlapping(affected, close)
-  @enlist(affected, request, close)
-  request
+  @add_request(target, kind, none)
+}
+
+// Asks to close a participant and everything inside it, as `request` does, but binds them all until
+// the request ends, which is always in a Teardown. Unless its whole close agrees first, it's
+// carried out like a forced one, at the cutoff or once there's nobody left to wait for.
+pub fn Coordinator.insist(
+  edit self,
+  target: Participant,
+  kind: Kind,
+  cutoff: MonotonicTime,
+) -> ignorable Request fails Gone {
+  @add_request(target, kind, cutoff)
+}
+
+// Returns the earliest cutoff of the insisted requests that affect a participant, or none if it
+// isn't bound by any.
+pub fn Coordinator.cutoff(self, participant: Participant) -> MonotonicTime? {
+  @roster.binding(participant)?.cutoff
 }
 
 // Closes a participant and everything inside it without asking anyone. `next` returns the Teardown.
@@ -306,7 +319,8 @@ pub fn Coordinator.answer(
 
 // Reports that the user has chosen, and returns whether this poll's question was waiting for that:
 // it's been shown, and hasn't since been dismissed, answered or chosen. If so, `next` dismisses it,
-// and the participant's time runs again. It still has to answer, and may ask again.
+// and the participant's time runs again. It still has to answer, and may ask again. A choice is too
+// late at the participant's cutoff.
 pub fn Coordinator.note_choice(edit self, poll: Poll, now: MonotonicTime) -> ignorable Bool {
   claim @now == max(old @now, now)
   claim result == (@shown == poll and (old self).awaits_user(poll.participant))
@@ -328,14 +342,14 @@ pub fn Coordinator.note_choice(edit self, poll: Poll, now: MonotonicTime) -> ign
 
   @now = max(@now, now)
   edit member = @roster.get(poll.participant) else return false
-  if member.poll != poll or member.stage is not :showing(_) { return false }
+  if not member.may_answer(poll, @now) or member.stage is not :showing(_) { return false }
   member.note_choice(@now)
   true
 }
 
 // Asks for more time on a participant's behalf, and returns how much was added to its deadline.
 // That's less than it wanted if the allowance has run short. It's 0s if an answer to this poll
-// wouldn't count.
+// wouldn't count, or the participant is bound.
 pub fn Coordinator.extend(edit self, poll: Poll, wanted: Duration, now: MonotonicTime) -> Duration {
   claim 0s <= result <= max(wanted, 0s)
   claim if result > 0s { poll.participant.tree == @tree.id }
@@ -367,7 +381,7 @@ pub fn Coordinator.extend(edit self, poll: Poll, wanted: Duration, now: Monotoni
 
   @now = max(@now, now)
   edit member = @roster.get(poll.participant) else return 0s
-  if not member.may_answer(poll, @now) { return 0s }
+  if not member.may_answer(poll, @now) or member.is_bound() { return 0s }
   granted = @allowance.grant(member.close, wanted)
   member.extend(granted)
   granted
@@ -466,7 +480,7 @@ pub fn Coordinator.next(edit self, now: MonotonicTime) -> Notice? {
     return :cancel(@cancel(objector, @roster.at(objector).cause()))
   }
 
-  if @forced.first() is some(request) {
+  if @next_to_force() is some(request) {
     affected = @tree.subtree(request.target)
     prove every each in affected { (old self).is_forced_next(each) }
     if @asker() is some(asker) and affected.has(asker) { return @dismiss() }
@@ -500,7 +514,7 @@ pub fn Coordinator.next(edit self, now: MonotonicTime) -> Notice? {
 }
 
 // Once `next` has returned none, this says when to call it again if nothing else has happened. It's
-// none if nobody's time is running.
+// none if nobody's time is running, and no cutoff is pending.
 pub fn Coordinator.deadline(self) -> MonotonicTime? {
   claim every each: Participant {
     if @turn(each) is some(turn) and turn.timer.deadline() is some(deadline) {
@@ -515,6 +529,21 @@ pub fn Coordinator.deadline(self) -> MonotonicTime? {
   }
 
   @roster.deadline()
+}
+
+fn Coordinator.add_request(
+  edit self,
+  target: Participant,
+  kind: Kind,
+  cutoff: MonotonicTime?,
+) -> Request fails Gone {
+  if not @tree.has(target) { fail Gone { participant: target } }
+  request = Request.new(@new_number(), target, kind, cutoff)
+  close = CloseId(request.number)
+  affected = @tree.subtree(target)
+  @merge_overlapping(affected, close)
+  @enlist(affected, request, close)
+  request
 }
 
 // Moves each close that has one of the affected participants into `merged`.
@@ -548,6 +577,7 @@ fn Coordinator.enlist(edit self, affected: Set<Participant>, request: Request, c
   newcomer = Member.new(close, request.kind, @limits.reply_time)
   @roster.enlist_all(newest_first(affected.keys()), newcomer)
   @requests.push(request)
+  if request.is_insisted() { rebind(edit @roster, @tree, @requests, affected) }
 }
 
 fn Coordinator.new_number(edit self) -> Int {

@@ -1,4 +1,5 @@
 // One participant's part in a close that's in progress.
+import ./binding { Binding }
 import ./messages { Answer, Cause, Kind, Poll, Question, Reason }
 
 // Tells the closes that are in progress apart.
@@ -22,8 +23,10 @@ pub type Member {
   pub readonly has_changed: Bool = false,  // Whether it has changed since that poll was sent.
   pub readonly is_reopened: Bool = false,  // Whether it's about to be reconsulted.
   pub readonly reconsults: Int = 0,        // How often a change has had it polled again.
+  pub readonly binding: Binding? = none,
 
-  // What was left of its time at `since`. The time only runs down while it's working on a poll.
+  // What was left of its time at `since`. The time only runs down while it's working on a poll, and
+  // isn't bound.
   pub readonly time_left: Duration,
   pub readonly since: MonotonicTime = MonotonicTime.distant_past(),
 }
@@ -39,10 +42,15 @@ pub type Member {
   }
   claim @time_left >= 0s
 
-pub fn Member.new(close: CloseId, kind: Kind, reply_time: Duration) -> Member {
+pub fn Member.new(
+  close: CloseId,
+  kind: Kind,
+  reply_time: Duration,
+  binding: Binding? = none,
+) -> Member {
   proved require reply_time > 0s
 
-  Member { close, kind, time_left: reply_time }
+  Member { close, kind, binding, time_left: reply_time }
 }
 
 // Returns what a forced suspend leaves of it. It's done, unless it's asked to quit. Whenever it's
@@ -53,6 +61,8 @@ pub fn Member.after_forced_suspend(self, reply_time: Duration) -> Member {
   stage: Stage = if @kind == :quit { :unpolled } else { :done }
   Member { close: @close, kind: @kind, stage, time_left: reply_time }
 }
+
+pub fn Member.is_bound(self) -> Bool { @binding is not none }
 
 pub fn Member.is_done(self) -> Bool { @stage is :done }
 
@@ -102,14 +112,19 @@ pub fn Member.has_question(self) -> Bool { @stage is :queued(_) and not @is_stal
 
 // Returns when its time runs out, or none if its time isn't running.
 pub fn Member.deadline(self) -> MonotonicTime? {
+  if @binding is some(binding) { return binding.cutoff }
   if @stage is :thinking | :saving { @since + @time_left } else { none }
 }
 
 pub fn Member.has_objected(self) -> Bool { @stage is :objected(_) }
 
-// Running out of time counts as an objection.
+pub fn Member.is_late(self, now: MonotonicTime) -> Bool {
+  @deadline() is some(deadline) and deadline <= now
+}
+
+// Running out of time counts as an objection, unless it's bound.
 pub fn Member.objects(self, now: MonotonicTime) -> Bool {
-  @has_objected() or (@deadline() is some(deadline) and deadline <= now)
+  @has_objected() or (not @is_bound() and @is_late(now))
 }
 
 // Says why it objects, given that it does.
@@ -123,7 +138,7 @@ pub fn Member.cause(self) -> Cause {
 
 // An objection is final. Until then, a later answer replaces an earlier one.
 pub fn Member.may_answer(self, poll: Poll, now: MonotonicTime) -> Bool {
-  @poll == poll and not @objects(now)
+  @poll == poll and not @has_objected() and not @is_late(now)
 }
 
 // Its time isn't renewed, so changing doesn't buy it any more.
@@ -149,6 +164,8 @@ pub fn Member.add_kind(edit self, kind: Kind) {
   if not @kind.covers(kind) { @kind = kind }
 }
 
+pub fn Member.bind(edit self, binding: Binding?) { @binding = binding }
+
 pub fn Member.extend(edit self, extension: Duration) {
   proved require extension >= 0s
 
@@ -161,9 +178,9 @@ pub fn Member.reopen(edit self) {
 }
 
 pub fn Member.record(edit self, take answer: Answer, now: MonotonicTime) {
-  proved require @is_prepared() and not @objects(now)
+  proved require @is_prepared() and not @is_late(now)
 
-  if @deadline() is some(deadline) { @time_left = deadline - now }
+  if not @is_bound() and @deadline() is some(deadline) { @time_left = deadline - now }
   @since = now
   @is_reopened = false
   @stage = match take answer {

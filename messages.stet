@@ -8,13 +8,25 @@ pub type Kind = suspend | quit
 internal fn Kind.covers(self, other: Kind) -> Bool { self == :quit or other == :suspend }
 
 // A request to close a participant and everything inside it.
-pub type Request { internal number: Int, pub readonly target: Participant, pub readonly kind: Kind }
+pub type Request {
+  internal number: Int,
+  pub readonly target: Participant,
+  pub readonly kind: Kind,
+  pub readonly cutoff: MonotonicTime?,  // It only has one if the caller insisted on it.
+}
 
 pub Request is Equal
 
-internal fn Request.new(number: Int, target: Participant, kind: Kind) -> Request {
-  Request { number, target, kind }
+internal fn Request.new(
+  number: Int,
+  target: Participant,
+  kind: Kind,
+  cutoff: MonotonicTime? = none,
+) -> Request {
+  Request { number, target, kind, cutoff }
 }
+
+internal fn Request.is_insisted(self) -> Bool { @cutoff is not none }
 
 // Asks one participant whether it may be closed. An answer has to quote its poll, so that a late
 // answer to an earlier one isn't taken for agreement.
@@ -49,8 +61,8 @@ pub type Notice =
   | cancel(Cancellation)
 
 // Tell each step's participant to close, in order. Children come before their parents, and
-// otherwise the last to register comes first. `requests` are the ones that this fulfills. One that
-// isn't forced leaves out those who are done with its close, since they've been forced to suspend.
+// otherwise the last to register comes first. `requests` are the ones that this fulfills. Unless it
+// comes of `force`, it leaves out those who are done with its close, as they're already suspended.
 pub data Teardown {
   requests: List<Request>,
   steps: List<Step>,

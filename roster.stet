@@ -1,4 +1,5 @@
 // Everyone who is affected by a close in progress. A close is just the members that share its id.
+import ./binding { Binding }
 import ./member { CloseId, Member }
 import ./tree { Participant }
 
@@ -13,6 +14,10 @@ pub fn Roster.get(self, participant: Participant) -> edit Member? { @members.get
 
 pub fn Roster.at(self, participant: Participant) -> edit Member {
   @members.get(participant) else panic("only a member is looked up")
+}
+
+pub fn Roster.binding(self, participant: Participant) -> Binding? {
+  (try @get(participant)).binding
 }
 
 pub fn Roster.find(self, matches: fn(Participant, Member) -> Bool) -> Participant? {

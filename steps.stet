@@ -192,7 +192,9 @@ fn Coordinator.tear_down_forced(
   claim every each in @forced { (old @forced).has(each) }
 
   kind = request.kind
-  steps = newest_first(affected.keys()).map(participant => Step { participant, kind })
+  closing =
+    affected.keys().filter(each => not (request.is_insisted() and @roster.at(each).is_done()))
+  steps = newest_first(closing).map(participant => Step { participant, kind })
   prove every each: Participant {
     affected.has(each) == any step in steps { step.participant == each }
   }
@@ -261,6 +263,7 @@ fn Coordinator.force_suspend(edit self, affected: Set<Participant>, root: Partic
   })
 
   @roster.force_suspend(affected, @limits.reply_time)
+  rebind(edit @roster, @tree, @requests, affected)
 }
 
 // Returns the requests that closing these participants fulfills, oldest first.

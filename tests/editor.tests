@@ -20,6 +20,9 @@ pub type Editor {
   pub readonly holdouts: Text = "",  // The latest teardown's.
 }
 
+// Returns the time that's this long after an Editor starts.
+pub fn time_at(elapsed: Duration) -> MonotonicTime { MonotonicTime.distant_past() + elapsed }
+
 pub fn Editor.new(limits: Limits = Limits {}) -> Editor {
   var editor = Editor { coordinator: Coordinator.new(limits) }
   editor.register("app", none)
@@ -41,6 +44,13 @@ pub fn Editor.register(edit self, name: Str, parent: Str?) {
 pub fn Editor.request(edit self, name: Str, kind: Kind) -> ignorable Request {
   @coordinator.request(@id(name), kind)
 }
+
+// The cutoff is measured from the start.
+pub fn Editor.insist(edit self, name: Str, kind: Kind, cutoff: Duration) -> ignorable Request {
+  @coordinator.insist(@id(name), kind, time_at(cutoff))
+}
+
+pub fn Editor.cutoff(self, name: Str) -> MonotonicTime? { @coordinator.cutoff(@id(name)) }
 
 pub fn Editor.force(edit self, name: Str, kind: Kind) -> ignorable Request {
   @coordinator.force(@id(name), kind)

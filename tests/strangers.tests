@@ -35,6 +35,8 @@ test "another coordinator's participant has no name, and can't be used" {
   stranger = Editor().id("notes")
   expect editor.coordinator.request(stranger, :quit) fails Gone { participant: stranger }
   expect editor.coordinator.force(stranger, :quit) fails Gone { participant: stranger }
+  expect editor.coordinator.insist(stranger, :quit, editor.now) fails Gone { participant: stranger }
+  expect editor.coordinator.cutoff(stranger) is none
   expect editor.coordinator.note_change(stranger) fails Gone { participant: stranger }
   expect editor.coordinator.register("preview", stranger) fails Gone { participant: stranger }
   expect editor.coordinator.name(stranger) is none

@@ -476,7 +476,7 @@ pub fn Coordinator.next(edit self, now: MonotonicTime) -> Notice? {
     // The objector is the one that `is_opposed` looks for.
     prove (old self).close_of(objector) == close
       and (old self).objection(objector, @now) is not none
-    if @asker() is some(asker) and @roster.at(asker).close == close { return @dismiss() }
+    if @asker() is some(asker) and @roster.at(asker).carries_on(close) { return @dismiss() }
     return :cancel(@cancel(objector, @roster.at(objector).cause()))
   }
 

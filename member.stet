@@ -62,7 +62,19 @@ pub fn Member.after_forced_suspend(self, reply_time: Duration) -> Member {
   Member { close: @close, kind: @kind, stage, time_left: reply_time }
 }
 
+// Returns what a cancellation leaves of it, given that it's bound. If it was asked for more than is
+// insisted on, it starts over.
+pub fn Member.after_cancellation(self, reply_time: Duration) -> Member {
+  proved require reply_time > 0s
+
+  binding = @binding else return self
+  if @is_fully_bound() { self } else { Member.new(@close, binding.kind, reply_time, binding) }
+}
+
 pub fn Member.is_bound(self) -> Bool { @binding is not none }
+
+// Whether all that its close asks of it is insisted on, so that no cancellation affects it.
+pub fn Member.is_fully_bound(self) -> Bool { @binding?.kind == @kind }
 
 pub fn Member.is_done(self) -> Bool { @stage is :done }
 
@@ -75,6 +87,11 @@ pub fn Member.is_stale(self) -> Bool {
 
 // Whether it has to be polled.
 pub fn Member.is_due(self) -> Bool { @stage is :unpolled or @is_reopened }
+
+// Whether it's told to carry on if this close is canceled.
+pub fn Member.carries_on(self, close: CloseId) -> Bool {
+  @close == close and @is_prepared() and not @is_fully_bound()
+}
 
 pub fn Member.has_agreed_to(self, kind: Kind) -> Bool {
   @stage is :agreed and not @has_changed and @poll is some(poll) and poll.kind.covers(kind)
@@ -118,13 +135,16 @@ pub fn Member.deadline(self) -> MonotonicTime? {
 
 pub fn Member.has_objected(self) -> Bool { @stage is :objected(_) }
 
+// Whether it has objected to something that can be canceled.
+pub fn Member.has_vetoed(self) -> Bool { @has_objected() and not @is_fully_bound() }
+
 pub fn Member.is_late(self, now: MonotonicTime) -> Bool {
   @deadline() is some(deadline) and deadline <= now
 }
 
 // Running out of time counts as an objection, unless it's bound.
 pub fn Member.objects(self, now: MonotonicTime) -> Bool {
-  @has_objected() or (not @is_bound() and @is_late(now))
+  @has_vetoed() or (not @is_bound() and @is_late(now))
 }
 
 // Says why it objects, given that it does.

@@ -90,7 +90,8 @@ pub type Reason =
   | outdated  // It agreed, but has changed since that poll, or only agreed to suspend.
   | silent    // It wasn't polled, or hasn't answered since its poll or the user's choice.
 
-// Tell each of `carry_on` to carry on. They're the ones that were told to prepare, parents first.
+// Tell each of `carry_on` to carry on. They're the ones that were told to prepare, parents first,
+// apart from those who are still bound to do the same. `requests` are the close's ordinary ones.
 pub data Cancellation {
   requests: List<Request>,
   objector: Participant,

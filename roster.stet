@@ -166,4 +166,14 @@ pub fn Roster.force_suspend(edit self, participants: Set<Participant>, reply_tim
   }
 }
 
+// Drops the members of a close that only its ordinary requests affect.
+pub fn Roster.cancel(edit self, close: CloseId, reply_time: Duration) {
+  proved require reply_time > 0s
+
+  @members.retain((_, member) => member.close != close or member.is_bound())
+  for _, edit member in @members {
+    if member.close == close { member = member.after_cancellation(reply_time) }
+  }
+}
+
 pub fn Roster.retain(edit self, keep: fn(Participant, Member) -> Bool) { @members.retain(keep) }

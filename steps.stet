@@ -1,7 +1,8 @@
 // The steps that `next` chooses among. Each makes one notice.
 part of closing
 
-// Returns the first member that has objected, or has run out of time and isn't being forced.
+// Returns the first member whose objection cancels its close, or that has run out of time and isn't
+// bound or being forced.
 fn Coordinator.objector(self) -> Participant? {
   claim if result is some(found) {
     @objection(found, @now) is not none
@@ -15,7 +16,7 @@ fn Coordinator.objector(self) -> Participant? {
 
   being_forced = @tree.subtrees(@forced.map(request => request.target))
   @roster.find((participant, member) => {
-    if being_forced.has(participant) { member.has_objected() } else { member.objects(@now) }
+    if being_forced.has(participant) { member.has_vetoed() } else { member.objects(@now) }
   })
 }
 
@@ -289,6 +290,7 @@ fn is_fulfilled(request: Request, closed: Set<Participant>, kind: Kind) -> Bool 
   closed.has(request.target) and kind.covers(request.kind)
 }
 
+// Ends the ordinary requests of the objector's close. The close goes on if it has any others.
 fn Coordinator.cancel(edit self, objector: Participant, take cause: Cause) -> Cancellation {
   proved require @roster.has(objector)
 
@@ -301,8 +303,17 @@ fn Coordinator.cancel(edit self, objector: Participant, take cause: Cause) -> Ca
 
   close = @roster.at(objector).close
   objector_name = @name_of(objector)
-  carry_on = oldest_first(@roster.members_of(close).filter(each => @roster.at(each).is_prepared()))
-  Cancellation { requests: @end(close), objector, objector_name, cause, carry_on }
+  carry_on =
+    oldest_first(@roster.members_of(close).filter(each => @roster.at(each).carries_on(close)))
+  requests = @requests.filter(request => is_canceled(request, @roster, close))
+  @requests.retain(request => not is_canceled(request, @roster, close))
+  @roster.cancel(close, @limits.reply_time)
+  @allowance.keep_only(@roster.closes())
+  Cancellation { requests, objector, objector_name, cause, carry_on }
+}
+
+fn is_canceled(request: Request, roster: Roster, close: CloseId) -> Bool {
+  not request.is_insisted() and roster.at(request.target).close == close
 }
 
 // Forgets a close, and returns its requests.

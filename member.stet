@@ -85,8 +85,12 @@ pub fn Member.is_stale(self) -> Bool {
   @has_changed or (@poll is some(poll) and poll.kind != @kind)
 }
 
-// Whether it has to be polled.
-pub fn Member.is_due(self) -> Bool { @stage is :unpolled or @is_reopened }
+// Whether it has to be polled. One that's bound is reconsulted without waiting to be reopened.
+pub fn Member.is_due(self, max_reconsults: Int) -> Bool {
+  @stage is :unpolled
+    or @is_reopened
+    or (@is_bound() and @has_answered() and @is_stale() and not @keeps_changing(max_reconsults))
+}
 
 // Whether it's told to carry on if this close is canceled.
 pub fn Member.carries_on(self, close: CloseId) -> Bool {

@@ -28,7 +28,7 @@ fn Coordinator.poll_next(edit self) -> Notice? {
   claim @marks_done(result, old self)
   claim result is none | some(:prepare(_) | :reconsult(_))
 
-  participant = try @roster.find((_, member) => member.is_due())
+  participant = try @roster.find((_, member) => member.is_due(@limits.reconsults))
   number = @new_number()
   edit member = @roster.at(participant)
   poll = Poll.new(number, participant, member.kind)

@@ -1,4 +1,4 @@
-// What an objection or a cancellation does to those who are bound.
+// What an objection, a cancellation or a change does to those who are bound.
 import ./editor { Editor, time_at }
 
 test "a bound participant's objection is final, but cancels nothing" {
@@ -92,4 +92,44 @@ test "insisted requests stay merged when the one that joined them is canceled" {
   expect editor.notices() == "window objected: busy, so carry on window"
   editor.agree("notes draft")
   expect editor.notices() == "quit draft, quit notes"
+}
+
+test "a bound participant that changes is reconsulted at once, but not after the cutoff" {
+  var editor = Editor()
+  editor.insist("window", :quit, 20s)
+  editor.notices()
+  editor.agree("window notes")
+  editor.ask("draft", "Save?")
+  expect editor.notices() == "show draft: Save?"
+  editor.now = time_at(3s)
+  editor.change("window")
+  expect editor.notices() == "reconsult window to quit"
+  editor.agree("window")
+  editor.now = time_at(20s)
+  editor.change("notes")
+  expect editor.notices() == "dismiss draft; forced: quit draft, quit notes, quit window"
+  expect editor.holdouts == "draft (asking), notes (outdated)"
+}
+
+test "it's only reconsulted once it has answered, and those who aren't bound still wait" {
+  var editor = Editor()
+  editor.request("window", :quit)
+  editor.insist("notes", :quit, 20s)
+  editor.notices()
+  editor.agree("window")
+  editor.answer("notes", :saving)
+  editor.change("notes")
+  editor.change("window")
+  expect editor.notices() == ""
+  editor.agree("notes")
+  expect editor.notices() == "reconsult notes to quit"
+}
+
+test "one that agreed to suspend is asked at once when the caller insists that it quit" {
+  var editor = Editor()
+  editor.request("window", :suspend)
+  editor.notices()
+  editor.agree("notes window")
+  editor.insist("notes", :quit, 20s)
+  expect editor.notices() == "reconsult notes to quit"
 }

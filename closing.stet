@@ -481,6 +481,10 @@ pub fn Coordinator.next(edit self, now: MonotonicTime) -> Notice? {
   }
 
   if @next_to_force() is some(request) {
+    if request.is_insisted() and @restless() is some(objector) {
+      return :cancel(@cancel(objector, :kept_changing))
+    }
+
     affected = @tree.subtree(request.target)
     prove every each in affected { (old self).is_forced_next(each) }
     if @asker() is some(asker) and affected.has(asker) { return @dismiss() }

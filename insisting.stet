@@ -5,11 +5,15 @@ part of closing
 fn rebind(edit roster: Roster, tree: Tree, requests: [Request], affected: Set<Participant>) {
   own = own_bindings(requests, affected)
   for participant in oldest_first(affected.keys()) {
-    outer = if tree.parent(participant) is some(parent) { roster.binding(parent) } else { none }
+    outer = outer_binding(roster, tree, participant)
     if edit roster.get(participant) is some(member) {
       member.bind(combined(own.get(participant), outer))
     }
   }
+}
+
+fn outer_binding(roster: Roster, tree: Tree, participant: Participant) -> Binding? {
+  roster.binding(try tree.parent(participant))
 }
 
 // Returns how each of these participants is bound by the requests that have it as their target.
@@ -39,8 +43,44 @@ fn Coordinator.next_to_force(self) -> Request? {
 // Returns the oldest insisted request that has nothing more to wait for. One whose whole close is
 // ready is left for `conclude` to end, unforced.
 fn Coordinator.next_insisted(self) -> Request? {
-  ripe = @requests.filter(request => request.cutoff is some(cutoff) and cutoff <= @now)
+  if not @requests.any(request => request.is_insisted()) { return none }
+  (suspends, quits) = (@held_up(:suspend), @held_up(:quit))
+  ripe = @requests.filter(request => {
+    cutoff = request.cutoff else return false
+    held = if request.kind == :quit { quits } else { suspends }
+    cutoff <= @now or not held.has(request.target)
+  })
+
   if ripe.is_empty() { return none }
   unready = @roster.closes_where((_, member) => not member.is_ready())
   ripe.first_where(request => unready.has(@roster.at(request.target).close))
+}
+
+// Returns the targets of insisted requests that have someone inside them whom a request of this
+// kind has to wait for. It goes outward from one target to the next, so the tree's depth costs
+// nothing.
+fn Coordinator.held_up(self, kind: Kind) -> Set<Participant> {
+  var held = Set<Participant>()
+  for innermost in @roster.targets_where(
+    member => not member.is_settled(kind, @limits.reconsults)
+  ) {
+    var target = innermost
+    while held.add(target) {
+      outer = outer_binding(@roster, @tree, target) else break
+      target = outer.target
+    }
+  }
+
+  held
+}
+
+// Returns the first member that isn't bound and keeps changing, in a close where all have answered.
+fn Coordinator.restless(self) -> Participant? {
+  waiting =
+    @roster.closes_where((_, member) => not member.has_answered() and not member.has_objected())
+  @roster.find((_, member) => {
+    not member.is_bound()
+      and member.keeps_changing(@limits.reconsults)
+      and not waiting.has(member.close)
+  })
 }

@@ -129,6 +129,14 @@ pub fn Member.has_answered(self) -> Bool {
   not @is_reopened and (@stage is :agreed | :done or (@stage is :queued(_) and @is_stale()))
 }
 
+// Whether an insisted request of this kind has nothing more to wait for from it.
+pub fn Member.is_settled(self, kind: Kind, max_reconsults: Int) -> Bool {
+  @has_agreed_to(kind)
+    or @has_objected()
+    or @is_done()
+    or (@has_answered() and @keeps_changing(max_reconsults))
+}
+
 pub fn Member.has_question(self) -> Bool { @stage is :queued(_) and not @is_stale() }
 
 // Returns when its time runs out, or none if its time isn't running.

@@ -89,6 +89,19 @@ pub fn Roster.answered_close(self) -> CloseId? {
   @members[try @find((_, member) => not waiting.has(member.close))].close
 }
 
+// Returns the target of each binding whose member passes the test.
+pub fn Roster.targets_where(self, matches: fn(Member) -> Bool) -> List<Participant> {
+  var targets = List<Participant>()
+  for _, member in @members {
+    // Neighbors usually have the same one, so leaving out repeats keeps the list short.
+    if member.binding is some(binding) and targets.last() != binding.target and matches(member) {
+      targets.push(binding.target)
+    }
+  }
+
+  targets
+}
+
 pub fn Roster.deadline(self) -> MonotonicTime? {
   @members.filter_map((_, member) => member.deadline()).min()
 }

@@ -30,6 +30,9 @@ pub type Referee {
   done: Set<Participant> = Set(),  // Those that were forced to do all that their close asks.
   groups: List<Group> = [],
   forced: List<Request> = [],
+  made: List<Request> = [],  // All that are pending, of any sort, oldest first.
+  // Those of the pending requests that were insisted on.
+  cutoffs: Map<Request, MonotonicTime> = Map(),
   pub readonly shown: Poll? = none,
   is_shown_settled: Bool = false,  // Whether there's been an answer or a choice since it was shown.
   pub readonly polls: List<Poll> = [],
@@ -49,7 +52,20 @@ pub fn Referee.register(edit self, parent: Participant?) {
 }
 
 pub fn Referee.request(edit self, target: Participant, kind: Kind) {
-  var merged = Group { requests: [@coordinator.request(target, kind)], granted: 0s }
+  @merge(@coordinator.request(target, kind))
+}
+
+// The cutoff is `delay` from now, and so may have passed.
+pub fn Referee.insist(edit self, target: Participant, kind: Kind, delay: Duration) {
+  request = @coordinator.insist(target, kind, @now + delay)
+  @cutoffs[request] = @now + delay
+  @merge(request)
+}
+
+fn Referee.merge(edit self, request: Request) {
+  target = request.target
+  @made.push(request)
+  var merged = Group { requests: [request], granted: 0s }
   var apart = List<Group>()
   for group in @groups {
     if group.requests.any(r => @is_inside(r.target, target) or @is_inside(target, r.target)) {
@@ -66,7 +82,9 @@ pub fn Referee.request(edit self, target: Participant, kind: Kind) {
 }
 
 pub fn Referee.force(edit self, target: Participant, kind: Kind) {
-  @forced.push(@coordinator.force(target, kind))
+  request = @coordinator.force(target, kind)
+  @forced.push(request)
+  @made.push(request)
 }
 
 pub fn Referee.change(edit self, participant: Participant) {
@@ -86,20 +104,19 @@ pub fn Referee.answer(edit self, poll: Poll, answer: Answer) {
 // After a choice, the participant owes an answer as though it had never given one.
 pub fn Referee.choose(edit self, poll: Poll) {
   now = @read_clock()
-  is_awaited = @shown == poll and not @is_shown_settled
+  is_awaited = @shown == poll and not @is_shown_settled and @is_open(poll)
   expect @coordinator.note_choice(poll, now) == is_awaited
   if not is_awaited { return }
   @prepared[poll.participant].answer = none
   @is_shown_settled = true
   @seen.add("chosen")
-  expect @coordinator.deadline() is some(soonest)
-    and soonest <= @now + @prepared[poll.participant].time_left
+  expect @coordinator.deadline() is some(soonest) and soonest <= @deadline(poll.participant)
 }
 
 pub fn Referee.extend(edit self, poll: Poll, wanted: Duration) {
   now = @read_clock()
   granted = @coordinator.extend(poll, wanted, now)
-  if not @is_open(poll) {
+  if not @is_open(poll) or @is_bound(poll.participant) {
     expect granted == 0s
     return
   }
@@ -120,6 +137,8 @@ pub fn Referee.intrude(edit self, poll: Poll, answer: Answer) {
   expect @coordinator.extend(poll, 1s, @now) == 0s
   expect @coordinator.request(participant, poll.kind) fails Gone { participant }
   expect @coordinator.force(participant, poll.kind) fails Gone { participant }
+  expect @coordinator.insist(participant, poll.kind, @now) fails Gone { participant }
+  expect @coordinator.cutoff(participant) is none
   expect @coordinator.note_change(participant) fails Gone { participant }
   expect @coordinator.register("part", participant) fails Gone { participant }
   expect @coordinator.name(participant) is none
@@ -141,6 +160,7 @@ fn Referee.read_clock(edit self) -> MonotonicTime {
 // Takes one notice, and returns false if there was none.
 pub fn Referee.next(edit self) -> ignorable Bool {
   now = @read_clock()
+  for each in @participants() { expect @coordinator.cutoff(each) == @cutoff(each) }
   notice = @coordinator.next(now) else {
     @check_nothing_is_stuck()
     return false
@@ -148,7 +168,11 @@ pub fn Referee.next(edit self) -> ignorable Bool {
 
   if notice is not :dismiss(_) | :cancel(_) {
     expect not @joined.any(each => @objects(each))
-    if @prepared.any((_, prepared) => prepared.time_left <= 0s) { @seen.add("excused") }
+    if @prepared.any((each, prepared) => prepared.time_left <= 0s and not @is_bound(each)) {
+      @seen.add("excused")
+    }
+
+    expect (@next_to_force() is not none) == (notice is :close(teardown) and teardown.is_forced)
   }
 
   @seen.add(@receive(notice))
@@ -156,9 +180,10 @@ pub fn Referee.next(edit self) -> ignorable Bool {
   true
 }
 
-// Has everyone agree, and expects that nothing is then left unfinished.
+// Has everyone agree, and expects that nothing is then left unfinished. An insisted suspend may
+// make those who have to quit start over, so each takes another round.
 pub fn Referee.finish(edit self) {
-  for _ in 0..3 {
+  for _ in 0..3 + @cutoffs.size {
     while @next() {}
     for prepared in @prepared.values() { @answer(prepared.poll, :agree) }
   }
@@ -185,7 +210,7 @@ fn Referee.receive(edit self, notice: Notice) -> Text {
       is_repeat = earlier.poll.kind == poll.kind
       reconsults = earlier.reconsults + if is_repeat { 1 } else { 0 }
       expect earlier.has_changed or not is_repeat
-      expect reconsults <= @limits.reconsults
+      expect reconsults <= @limits.reconsults and @has_answered(poll.participant)
       @check_poll(poll)
       @prepared[poll.participant] = Prepared { poll, time_left: earlier.time_left, reconsults }
       "reconsult"
@@ -202,14 +227,16 @@ fn Referee.receive(edit self, notice: Notice) -> Text {
     :dismiss(poll) => {
       expect @shown.take() == poll
       expect @is_shown_settled
-        or @first_objector(poll.participant) is not none
-        or @wanted(@forced.first_items(1), poll.participant) is not none
+        or (@first_objector(poll.participant) is not none and not @is_spared(poll.participant))
+        or (@next_to_force() is some(request) and @is_inside(poll.participant, request.target))
       "dismiss"
     }
     :close(teardown) => {
+      is_insisted =
+        teardown.is_forced and @next_to_force() is some(request) and @cutoffs.has(request)
       if teardown.is_forced { @check_forced(teardown) } else { @check_agreed(teardown) }
       @check_holdouts(teardown)
-      @close(teardown)
+      @close(teardown, leaves_out: is_insisted or not teardown.is_forced)
       if teardown.is_forced { "forced" } else { "agreed" }
     }
     :cancel(cancellation) => @cancel(cancellation)
@@ -231,9 +258,23 @@ fn Referee.check_agreed(self, teardown: Teardown) {
   }
 }
 
-fn Referee.check_forced(self, teardown: Teardown) {
-  expect teardown.requests.has(@forced[0])
-  for step in teardown.steps { expect @wanted(@forced[..1], step.participant) == step.kind }
+fn Referee.check_forced(edit self, teardown: Teardown) {
+  request = @next_to_force() else panic("nothing was to be forced")
+  expect teardown.requests == @made.filter(
+    other => @is_inside(other.target, request.target)
+      and (request.kind == :quit or other.kind == :suspend)
+  )
+  for step in teardown.steps { expect @wanted([request], step.participant) == step.kind }
+  cutoff = @cutoffs.get(request) else return
+  @seen.add(if cutoff <= @now { "cut off" } else { "settled" })
+  expect @groups.all(
+    group => not @has_all_answered(group) or @first_restless(group.requests) is none
+  )
+  for step in teardown.steps {
+    if @prepared.get(step.participant)?.answer == :saving {
+      expect @cutoff(step.participant) is some(earliest) and earliest <= @now
+    }
+  }
 }
 
 fn Referee.check_holdouts(edit self, teardown: Teardown) {
@@ -254,13 +295,13 @@ fn Referee.check_holdouts(edit self, teardown: Teardown) {
   expect teardown.holdouts == holdouts
 }
 
-fn Referee.close(edit self, teardown: Teardown) {
+fn Referee.close(edit self, teardown: Teardown, leaves_out: Bool) {
   for participant in @participants() {
     kinds = teardown.steps.filter(step => step.participant == participant).map(step => step.kind)
     wanted = @wanted(teardown.requests, participant)
-    if wanted is not none and @done.has(participant) and not teardown.is_forced {
+    if wanted is not none and @done.has(participant) and leaves_out {
       expect kinds.is_empty()
-      @seen.add("left out")
+      @seen.add(if teardown.is_forced { "left out by insisting" } else { "left out" })
     } else {
       expect kinds.size <= 1 and kinds.first() == wanted
     }
@@ -292,18 +333,23 @@ fn Referee.close(edit self, teardown: Teardown) {
 }
 
 fn Referee.cancel(edit self, cancellation: Cancellation) -> Text {
-  requests = copy @groups[@group_of(cancellation.objector)].requests
-  expect Set.of(requests) == Set.of(cancellation.requests)
+  group = copy @groups[@group_of(cancellation.objector)]
+  requests = group.requests
+  expect cancellation.requests
+    == @made.filter(each => requests.has(each) and not @cutoffs.has(each))
+  expect cancellation.cause != :kept_changing or @has_all_answered(group)
   expect (@first_objector(cancellation.objector) else @first_restless(requests))
     == cancellation.objector
   expect cancellation.carry_on == @participants().filter(each => cancellation.carry_on.has(each))
   objector = copy @prepared[cancellation.objector]
   for participant in cancellation.carry_on {
     expect @wanted(requests, participant) is not none and @shown?.participant != participant
-    expect @prepared.swap_remove(participant) is not none
+    expect @prepared.swap_remove(participant) is not none and not @is_spared(participant)
+    if @is_bound(participant) { @seen.add("started over") }
   }
 
-  expect @prepared.all((participant, _) => @wanted(requests, participant) is none)
+  expect @prepared.all((each, _) => @wanted(requests, each) is none or @is_spared(each))
+  if @prepared.any((each, _) => @wanted(requests, each) is not none) { @seen.add("spared") }
   @end(cancellation.requests)
   match cancellation.cause {
     :objected(reason) => {
@@ -329,6 +375,8 @@ fn Referee.end(edit self, requests: [Request]) {
   for request in requests {
     expect @forced.has(request) or @groups.any(group => group.requests.has(request))
     @forced.retain(other => other != request)
+    @made.retain(other => other != request)
+    @cutoffs.swap_remove(request)
     for edit group in @groups { group.requests.retain(other => other != request) }
   }
 
@@ -347,7 +395,16 @@ fn Referee.update_joined(edit self) {
 
 // When there are no notices, each close has to be waiting for a participant or for the user.
 fn Referee.check_nothing_is_stuck(self) {
-  expect @forced.is_empty() and @prepared.all((_, prepared) => @is_open(prepared.poll))
+  expect @next_to_force() is none and @cutoffs.all((_, cutoff) => cutoff > @now)
+  for each, prepared in @prepared {
+    expect @is_open(prepared.poll) or (@is_spared(each) and prepared.answer is some(:object(_)))
+
+    // Nobody that's bound is left waiting for a reconsultation.
+    if @is_bound(each) and @has_answered(each) and @is_outdated(each) {
+      expect @keeps_changing(each)
+    }
+  }
+
   for group in @groups {
     affected = @participants().filter(each => {
       @wanted(group.requests, each) is not none and not @done.has(each)
@@ -362,8 +419,83 @@ fn Referee.check_nothing_is_stuck(self) {
 
   if @shown is some(poll) { expect @prepared[poll.participant].answer is some(:ask(_)) }
   expect @shown is none or not @is_shown_settled
-  working = @prepared.values().filter(prepared => prepared.is_working())
-  expect @coordinator.deadline() == working.map(prepared => @now + prepared.time_left).min()
+  working = @prepared.keys().filter(each => @prepared[each].is_working())
+  expect @coordinator.deadline() == (working.map(each => @deadline(each)) + @cutoffs.values()).min()
+}
+
+// Returns the oldest request that's forced, or that's insisted on and is to be carried out now.
+fn Referee.next_to_force(self) -> Request? {
+  @made.first_where(request => {
+    cutoff = @cutoffs.get(request) else return @forced.has(request)
+    requests = @groups[@group_of(request.target)].requests
+    is_agreed = @joined.all(each => {
+      kind = @wanted(requests, each) else return true
+      @has_agreed(each, kind) or @done.has(each)
+    })
+
+    is_settled = @joined.filter(each => @is_inside(each, request.target)).all(each => {
+      @has_agreed(each, request.kind)
+        or @has_objected(each)
+        or @done.has(each)
+        or (@has_answered(each) and @keeps_changing(each))
+    })
+
+    not is_agreed and (cutoff <= @now or is_settled)
+  })
+}
+
+fn Referee.cutoff(self, participant: Participant) -> MonotonicTime? {
+  @cutoffs.keys().filter(r => @is_inside(participant, r.target)).map(r => @cutoffs[r]).min()
+}
+
+fn Referee.is_bound(self, participant: Participant) -> Bool { @cutoff(participant) is not none }
+
+// Whether the insisted requests ask as much of a participant as all of them do.
+fn Referee.is_spared(self, participant: Participant) -> Bool {
+  @wanted(@cutoffs.keys(), participant) == @asked_of(participant)
+}
+
+fn Referee.asked_of(self, participant: Participant) -> Kind? {
+  @wanted(@groups[@group_of(participant)].requests, participant)
+}
+
+// The deadline that a prepared participant has while it's working.
+fn Referee.deadline(self, participant: Participant) -> MonotonicTime {
+  @cutoff(participant) else (@now + @prepared[participant].time_left)
+}
+
+fn Referee.has_objected(self, participant: Participant) -> Bool {
+  @prepared.get(participant)?.answer is some(:object(_))
+}
+
+fn Referee.is_outdated(self, participant: Participant) -> Bool {
+  prepared = @prepared[participant]
+  prepared.has_changed or @asked_of(participant) != prepared.poll.kind
+}
+
+// Whether it has agreed, or has a question that's out of date and isn't on the screen.
+fn Referee.has_answered(self, participant: Participant) -> Bool {
+  prepared = @prepared.get(participant) else return false
+  is_on_screen = @shown == prepared.poll and not @is_shown_settled
+  prepared.answer == :agree
+    or (prepared.answer is some(:ask(_)) and @is_outdated(participant) and not is_on_screen)
+}
+
+fn Referee.has_all_answered(self, group: Group) -> Bool {
+  @joined.all(
+    each => @wanted(group.requests, each) is none
+      or @has_answered(each)
+      or @has_objected(each)
+      or @done.has(each)
+  )
+}
+
+// Whether it has changed after its last allowed reconsultation.
+fn Referee.keeps_changing(self, participant: Participant) -> Bool {
+  prepared = @prepared.get(participant) else return false
+  @asked_of(participant) == prepared.poll.kind
+    and prepared.has_changed
+    and prepared.reconsults == @limits.reconsults
 }
 
 fn Referee.allowance_left(self) -> Duration {
@@ -372,7 +504,9 @@ fn Referee.allowance_left(self) -> Duration {
 
 fn Referee.is_open(self, poll: Poll) -> Bool {
   prepared = @prepared.get(poll.participant) else return false
-  prepared.poll == poll and prepared.answer is not some(:object(_)) and prepared.time_left > 0s
+  prepared.poll == poll
+    and not @has_objected(poll.participant)
+    and @deadline(poll.participant) > @now
 }
 
 fn Referee.has_agreed(self, participant: Participant, kind: Kind) -> Bool {
@@ -389,11 +523,14 @@ fn Referee.has_question(self, participant: Participant) -> Bool {
     and @wanted(@groups[@group_of(participant)].requests, participant) == prepared.poll.kind
 }
 
-// Whether it has objected, or has run out of time and isn't being forced.
+// Whether it has objected to more than is insisted on, or has run out of time and isn't bound or
+// being forced.
 fn Referee.objects(self, participant: Participant) -> Bool {
   prepared = @prepared.get(participant) else return false
-  prepared.answer is some(:object(_))
-    or (prepared.time_left <= 0s and @wanted(@forced, participant) is none)
+  (@has_objected(participant) and not @is_spared(participant))
+    or (prepared.time_left <= 0s
+      and not @is_bound(participant)
+      and @wanted(@forced, participant) is none)
 }
 
 // Of those in a participant's close who object, returns the first to join.
@@ -402,13 +539,10 @@ fn Referee.first_objector(self, participant: Participant) -> Participant? {
   @joined.first_where(each => @wanted(requests, each) is not none and @objects(each))
 }
 
-// Of those who have changed after their last allowed reconsultation, returns the first to join.
+// Of those who keep changing and aren't bound, returns the first to join.
 fn Referee.first_restless(self, requests: [Request]) -> Participant? {
   @joined.first_where(each => {
-    @prepared.get(each) is some(prepared)
-      and @wanted(requests, each) == prepared.poll.kind
-      and prepared.has_changed
-      and prepared.reconsults == @limits.reconsults
+    @wanted(requests, each) is not none and @keeps_changing(each) and not @is_bound(each)
   })
 }
 

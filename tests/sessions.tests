@@ -4,7 +4,7 @@ import random
 import ./referee { Referee }
 
 // `foreign_polls` are another coordinator's. Each is slipped in once this one has sent as many.
-fn play(seed: u32, foreign_polls: [Poll] = []) -> Referee {
+fn play(seed: u32, foreign_polls: [Poll] = [], insists: Bool = false) -> Referee {
   var rng = random.new(seed), intruder_rng = random.new(seed)
   var referee = Referee(Limits {
     reply_time: 1s + rng.below(9) * 1s,
@@ -13,7 +13,12 @@ fn play(seed: u32, foreign_polls: [Poll] = []) -> Referee {
   })
 
   for _ in 0..400 {
-    act(edit referee, edit rng)
+    if insists and rng.below(12) == 0 {
+      act_insistently(edit referee, edit rng)
+    } else {
+      act(edit referee, edit rng)
+    }
+
     for poll in foreign_polls.first_items(referee.polls.size).last_items(2) {
       referee.intrude(poll, any_answer(edit intruder_rng))
     }
@@ -52,6 +57,16 @@ fn act(edit referee: Referee, edit rng: random.Rng) {
   }
 }
 
+// Objections are rare otherwise, since they end a close that isn't insisted on.
+fn act_insistently(edit referee: Referee, edit rng: random.Rng) {
+  participant: Participant = rng.choice(referee.participants()) else return
+  if rng.below(3) > 0 {
+    referee.insist(participant, any_kind(edit rng), (rng.below(12) - 1) * 1s)
+  } else if rng.choice(referee.polls.last_items(8)) is some(poll) {
+    referee.answer(poll, :object("busy"))
+  }
+}
+
 fn any_kind(edit rng: random.Rng) -> Kind {
   if rng.below(2) == 0 { :quit } else { :suspend }
 }
@@ -67,11 +82,16 @@ fn any_answer(edit rng: random.Rng) -> Answer {
 
 test "the rules hold in a random session" (seed: u32) { _ = play(seed) }
 
+test "the rules hold in a random session with insisted requests" (seed: u32) {
+  _ = play(seed, insists: true)
+}
+
 test "nothing from another coordinator has any effect, even if it had the same session" (
   seed: u32,
 ) {
-  twin = play(seed)
-  expect play(seed, twin.polls).polls.size == twin.polls.size
+  insists = each(false, true)
+  twin = play(seed, insists: insists)
+  expect play(seed, twin.polls, insists).polls.size == twin.polls.size
 }
 
 test "random sessions reach each kind of notice and ending" {
@@ -84,24 +104,42 @@ test "random sessions reach each kind of notice and ending" {
   ])
 }
 
+test "random sessions reach each way for an insisted request to go" {
+  var seen = Set<Text>()
+  for seed in 0..200 { seen.add_all(play(u32(seed), insists: true).seen) }
+  expect seen.has_all(Set.of([
+    "cut off",
+    "settled",
+    "spared",
+    "started over",
+    "left out by insisting",
+    "objecting holdout",
+    "kept changing",
+  ]))
+}
+
 // Each participant answers at once, after a save that changes the same few participants every time.
 test "every close ends, whatever its polls set off and however little time passes" (seed: u32) {
   var rng = random.new(seed)
   var referee = Referee(Limits {})
+  insists = each(false, true)
   for _ in 0..=rng.below(5) { referee.register(rng.choice(referee.participants())) }
   participants = referee.participants()
   var changed_by = Map<Participant, List<Participant>>()
   for each in participants {
     changed_by[each] = participants.filter(_ => rng.below(3) == 0)
     if rng.below(2) == 0 { referee.request(each, any_kind(edit rng)) }
+    if insists and rng.below(3) == 0 { referee.insist(each, any_kind(edit rng), 20s) }
   }
 
+  // One that's forced to suspend, or no longer has to quit, starts over with all its reconsults.
+  max_polls = 200 * participants.size * if insists { participants.size + 1 } else { 1 }
   tick = rng.below(3) * 1us
   var answered = 0
   while referee.next() {
     poll = referee.polls.get(answered) else continue
     answered += 1
-    expect answered <= 200 * participants.size
+    expect answered <= max_polls
     for each in changed_by[poll.participant] {
       if referee.participants().has(each) { referee.change(each) }
     }
@@ -130,6 +168,29 @@ test "those who are being forced never cancel a close by running out of time" (s
   for each in referee.participants() {
     if rng.below(3) == 0 { referee.force(each, any_kind(edit rng)) }
     referee.move_clock(rng.below(4) * 1s)
+  }
+
+  referee.finish()
+}
+
+test "whatever its participants do, an insisted request ends by its cutoff" (seed: u32) {
+  var rng = random.new(seed)
+  var referee = Referee(Limits { reconsults: rng.below(2) })
+  for _ in 0..=rng.below(8) { referee.register(rng.choice(referee.participants())) }
+  for each in referee.participants() {
+    if rng.below(3) == 0 { referee.request(each, any_kind(edit rng)) }
+    if rng.below(2) == 0 { referee.insist(each, any_kind(edit rng), rng.below(20) * 1s) }
+  }
+
+  // Each second, the referee checks that no cutoff that has come is still pending.
+  for _ in 0..20 {
+    while referee.next() {}
+    for poll in copy referee.polls.last_items(8) {
+      if rng.below(3) == 0 { referee.answer(poll, any_answer(edit rng)) }
+    }
+
+    if rng.choice(referee.participants()) is some(participant) { referee.change(participant) }
+    referee.move_clock(1s)
   }
 
   referee.finish()

@@ -43,17 +43,28 @@ fn Coordinator.next_to_force(self) -> Request? {
 // Returns the oldest insisted request that has nothing more to wait for. One whose whole close is
 // ready is left for `conclude` to end, unforced.
 fn Coordinator.next_insisted(self) -> Request? {
-  if not @requests.any(request => request.is_insisted()) { return none }
-  (suspends, quits) = (@held_up(:suspend), @held_up(:quit))
-  ripe = @requests.filter(request => {
-    cutoff = request.cutoff else return false
-    held = if request.kind == :quit { quits } else { suspends }
-    cutoff <= @now or not held.has(request.target)
+  // Looking inside the targets takes a pass over the members, which most calls can do without.
+  var ripe = @requests.filter(request => {
+    request.is_insisted()
+      and (request.is_cut_off(@now)
+        or @roster.at(request.target).is_settled(request.kind, @limits.reconsults))
   })
 
   if ripe.is_empty() { return none }
+  @drop_held_up(edit ripe, :suspend)
+  @drop_held_up(edit ripe, :quit)
+  if ripe.is_empty() { return none }
   unready = @roster.closes_where((_, member) => not member.is_ready())
   ripe.first_where(request => unready.has(@roster.at(request.target).close))
+}
+
+// Drops the requests of this kind that still have time, and someone to wait for.
+fn Coordinator.drop_held_up(self, edit requests: List<Request>, kind: Kind) {
+  if not requests.any(request => request.kind == kind) { return }
+  held = @held_up(kind)
+  requests.retain(
+    request => request.kind != kind or request.is_cut_off(@now) or not held.has(request.target)
+  )
 }
 
 // Returns the targets of insisted requests that have someone inside them whom a request of this

@@ -21,6 +21,7 @@ pub type Member {
   pub readonly stage: Stage = :unpolled,
   pub readonly poll: Poll? = none,         // The latest one. It's none until it's told to prepare.
   pub readonly has_changed: Bool = false,  // Whether it has changed since that poll was sent.
+  pub readonly is_stale: Bool = false,     // Whether it has, or a suspend has become a quit.
   pub readonly is_reopened: Bool = false,  // Whether it's about to be reconsulted.
   pub readonly reconsults: Int = 0,        // How often a change has had it polled again.
   pub readonly binding: Binding? = none,
@@ -37,9 +38,8 @@ pub type Member {
     @reconsults == 0 and not @has_changed
   }
   claim if @stage is :done { @kind == :suspend }
-  claim if @is_reopened {
-    (@has_changed or @poll?.kind != @kind) and @stage is :agreed | :queued(_)
-  }
+  claim @is_stale == (@has_changed or (@poll is some(poll) and poll.kind != @kind))
+  claim if @is_reopened { @is_stale and @stage is :agreed | :queued(_) }
   claim @time_left >= 0s
 
 pub fn Member.new(
@@ -80,16 +80,10 @@ pub fn Member.is_done(self) -> Bool { @stage is :done }
 
 pub fn Member.is_prepared(self) -> Bool { @poll is not none }
 
-// Whether its poll is out of date, because it has changed or a suspend has become a quit.
-pub fn Member.is_stale(self) -> Bool {
-  @has_changed or (@poll is some(poll) and poll.kind != @kind)
-}
-
 // Whether it has to be polled. One that's bound is reconsulted without waiting to be reopened.
 pub fn Member.is_due(self, max_reconsults: Int) -> Bool {
-  @stage is :unpolled
-    or @is_reopened
-    or (@is_bound() and @has_answered() and @is_stale() and not @keeps_changing(max_reconsults))
+  if not @is_stale { return @stage is :unpolled }
+  @is_reopened or (@is_bound() and @has_answered() and not @keeps_changing(max_reconsults))
 }
 
 // Whether it's told to carry on if this close is canceled.
@@ -126,7 +120,7 @@ pub fn Member.keeps_changing(self, max_reconsults: Int) -> Bool {
 // Whether it has finished answering, though perhaps to a poll that's out of date. A question that
 // went out of date in the queue is dropped, or the user would have to answer twice.
 pub fn Member.has_answered(self) -> Bool {
-  not @is_reopened and (@stage is :agreed | :done or (@stage is :queued(_) and @is_stale()))
+  not @is_reopened and (@stage is :agreed | :done or (@stage is :queued(_) and @is_stale))
 }
 
 // Whether an insisted request of this kind has nothing more to wait for from it.
@@ -137,12 +131,14 @@ pub fn Member.is_settled(self, kind: Kind, max_reconsults: Int) -> Bool {
     or (@has_answered() and @keeps_changing(max_reconsults))
 }
 
-pub fn Member.has_question(self) -> Bool { @stage is :queued(_) and not @is_stale() }
+pub fn Member.has_question(self) -> Bool { @stage is :queued(_) and not @is_stale }
+
+pub fn Member.is_working(self) -> Bool { @stage is :thinking | :saving }
 
 // Returns when its time runs out, or none if its time isn't running.
 pub fn Member.deadline(self) -> MonotonicTime? {
   if @binding is some(binding) { return binding.cutoff }
-  if @stage is :thinking | :saving { @since + @time_left } else { none }
+  if @is_working() { @since + @time_left } else { none }
 }
 
 pub fn Member.has_objected(self) -> Bool { @stage is :objected(_) }
@@ -156,7 +152,7 @@ pub fn Member.is_late(self, now: MonotonicTime) -> Bool {
 
 // Running out of time counts as an objection, unless it's bound.
 pub fn Member.objects(self, now: MonotonicTime) -> Bool {
-  @has_vetoed() or (not @is_bound() and @is_late(now))
+  @has_vetoed() or (@is_working() and not @is_bound() and @is_late(now))
 }
 
 // Says why it objects, given that it does.
@@ -182,18 +178,24 @@ pub fn Member.begin_poll(edit self, poll: Poll, now: MonotonicTime) {
   @poll = poll
   @stage = :thinking
   @has_changed = false
+  @is_stale = false
   @is_reopened = false
 }
 
 // A poll that's under way is left to finish, so that an objection to it is still heard.
 pub fn Member.note_change(edit self) {
-  if @is_prepared() { @has_changed = true } else { @stage = :unpolled }
+  if @is_done() { @stage = :unpolled }
+  @has_changed = @is_prepared()
+  @is_stale = @is_prepared()
 }
 
 // Adds another request for it. Quitting outranks suspending, and needs an agreement of its own.
 pub fn Member.add_kind(edit self, kind: Kind) {
   if @is_done() { @stage = :unpolled }
-  if not @kind.covers(kind) { @kind = kind }
+  if not @kind.covers(kind) {
+    @kind = kind
+    @is_stale = @is_prepared()
+  }
 }
 
 pub fn Member.bind(edit self, binding: Binding?) { @binding = binding }
@@ -206,7 +208,7 @@ pub fn Member.extend(edit self, extension: Duration) {
 
 // Makes it due for another poll, if its answer is out of date.
 pub fn Member.reopen(edit self) {
-  if @is_stale() and @has_answered() { @is_reopened = true }
+  if @is_stale and @has_answered() { @is_reopened = true }
 }
 
 pub fn Member.record(edit self, take answer: Answer, now: MonotonicTime) {
@@ -247,11 +249,15 @@ pub fn Member.hide_question(edit self) {
 
 pub spec fn Member.with_kind(self, kind: Kind) -> Member {
   stage: Stage = if @is_done() { :unpolled } else { @stage }
-  Member { ..self, stage, kind: if @kind.covers(kind) { @kind } else { kind } }
+  if @kind.covers(kind) {
+    Member { ..self, stage }
+  } else {
+    Member { ..self, stage, kind, is_stale: @is_prepared() }
+  }
 }
 
 pub spec fn Member.with_close(self, close: CloseId) -> Member { Member { ..self, close } }
 
 pub spec fn Member.reopened(self) -> Member {
-  if @is_stale() and @has_answered() { Member { ..self, is_reopened: true } } else { self }
+  if @is_stale and @has_answered() { Member { ..self, is_reopened: true } } else { self }
 }

@@ -28,6 +28,10 @@ internal fn Request.new(
 
 internal fn Request.is_insisted(self) -> Bool { @cutoff is not none }
 
+internal fn Request.is_cut_off(self, now: MonotonicTime) -> Bool {
+  @cutoff is some(cutoff) and cutoff <= now
+}
+
 // Asks one participant whether it may be closed. An answer has to quote its poll, so that a late
 // answer to an earlier one isn't taken for agreement.
 pub type Poll {

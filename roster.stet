@@ -65,9 +65,13 @@ pub fn Roster.closes_where(self, matches: fn(Participant, Member) -> Bool) -> Se
     any participant, member in @members { member.close == close and matches(participant, member) }
   }
 
-  var closes = Set<CloseId>()
+  var closes = Set<CloseId>(), latest: CloseId? = none
   for participant, member in @members {
-    if matches(participant, member) { closes.add(member.close) }
+    // Neighbors are usually in the same close, which needn't be added again.
+    if member.close != latest and matches(participant, member) {
+      closes.add(member.close)
+      latest = member.close
+    }
   }
 
   closes

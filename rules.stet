@@ -7,7 +7,7 @@ internal spec type Consent = unprepared | outdated | awaited(Poll) | given(Poll)
 internal spec fn Coordinator.consent(self, participant: Participant) -> Consent {
   member = @roster.get(participant) else return :unprepared
   poll = member.poll else return :unprepared
-  if member.is_stale() {
+  if member.is_stale {
     :outdated
   } else if member.stage is :agreed {
     :given(poll)

@@ -1,5 +1,5 @@
-// Closes far more participants than an editor has, in three shapes and by force, and prints how
-// long each took.
+// Closes far more participants than an editor has, in three shapes, by insisting and by force, and
+// prints how long each took.
 import closing { Coordinator, Participant, Question }
 
 const count = 5000
@@ -24,7 +24,16 @@ fn close_all(edit coordinator: Coordinator, now: MonotonicTime) -> Int {
 
 type Shape = wide | deep | separate
 
-fn requested(shape: Shape) -> Coordinator {
+// Asks a target to quit, and insists on it if there's a cutoff.
+fn ask_to_quit(edit coordinator: Coordinator, target: Participant, cutoff: MonotonicTime?) {
+  if cutoff is some(time) {
+    coordinator.insist(target, :quit, time)
+  } else {
+    coordinator.request(target, :quit)
+  }
+}
+
+fn requested(shape: Shape, cutoff: MonotonicTime?) -> Coordinator {
   var coordinator = Coordinator.new()
   root = coordinator.register("root")
   var latest = root
@@ -35,10 +44,10 @@ fn requested(shape: Shape) -> Coordinator {
       :separate => coordinator.register("another root")
     }
 
-    if shape == :separate { coordinator.request(latest, :quit) }
+    if shape == :separate { ask_to_quit(edit coordinator, latest, cutoff) }
   }
 
-  coordinator.request(root, :quit)
+  ask_to_quit(edit coordinator, root, cutoff)
   coordinator
 }
 
@@ -57,15 +66,32 @@ fn force_hung_children() -> Int {
   close_all(edit coordinator, Clock.monotonic() + 1h)
 }
 
+// Insists on a deep tree whose saves outlast the cutoff, and returns how many holdouts there were.
+fn cut_off_saves() -> Int {
+  now = Clock.monotonic()
+  var coordinator = requested(:deep, now + 20s)
+  while coordinator.next(now) is some(:prepare(poll)) { coordinator.answer(poll, :saving, now) }
+  some(:close(teardown)) = coordinator.next(now + 20s) else panic("the cutoff was missed")
+  teardown.holdouts.size
+}
+
 fn main() {
   for shape in Shape.all {
-    start = Clock.monotonic()
-    var coordinator = requested(shape)
-    if close_all(edit coordinator, start) != count { panic("someone wasn't closed") }
-    Console.print("{shape.name}: {Clock.monotonic() - start}")
+    for insists in [false, true] {
+      start = Clock.monotonic()
+      var coordinator = requested(shape, if insists { start + 20s } else { none })
+      if close_all(edit coordinator, start) != count { panic("someone wasn't closed") }
+      Console.print(
+        "{shape.name}{if insists { ", insisted" } else { "" }}: {Clock.monotonic() - start}"
+      )
+    }
   }
 
   start = Clock.monotonic()
   if force_hung_children() != count { panic("someone wasn't closed just once") }
   Console.print("forced: {Clock.monotonic() - start}")
+
+  cut_off_start = Clock.monotonic()
+  if cut_off_saves() != count { panic("someone wasn't a holdout") }
+  Console.print("cut off: {Clock.monotonic() - cut_off_start}")
 }

@@ -6,7 +6,7 @@
 
 pub module
 
-part insisting, requests, rules, scope, spending, steps, timing
+part cutoffs, insisting, requests, rules, scope, spending, steps, timing
 
 must only panic explicitly
 
@@ -66,7 +66,7 @@ pub type Coordinator {
   claim every each: Participant {
     if @roster.has(each) { @tree.has(each) }
   }
-  claim every request in @forced { @tree.has(request.target) }
+  claim every request in @forced { @tree.has(request.target) and not request.is_insisted() }
 
   // No two requests are equal, and only the caller makes one.
   claim every request in @requests { request.number <= @next_number }
@@ -76,7 +76,7 @@ pub type Coordinator {
   claim every ordinary in @requests {
     every forced in @forced { ordinary.number != forced.number }
   }
-  claim every pub method except [request, next] { @requests == old @requests }
+  claim every pub method except [request, insist, next] { @requests == old @requests }
   claim every pub method except [force, next] { @forced == old @forced }
 
   // A close affects the target of each of its requests, and each child of anyone that it affects.
@@ -102,6 +102,9 @@ pub type Coordinator {
     }
   }
 
+  // Just those that an insisted request affects are bound.
+  claim every each: Participant { is_bound_right(@roster, @tree, @requests, each) }
+
   claim every pub method except [register, next] { identical(@tree, old @tree) }
 
   // It keeps its identity, and the Tree only has participants that carry it. So another
@@ -115,16 +118,16 @@ pub type Coordinator {
     }
   }
 
-  // Only these four methods change where a participant stands, and each of them claims how.
-  claim every pub method except [request, answer, note_change, next] {
+  // Only these five methods change where a participant stands, and each of them claims how.
+  claim every pub method except [request, insist, answer, note_change, next] {
     @has_same_consents(old self)
   }
 
   // Nobody is taken to have changed unless the caller says so.
   claim every pub method except [note_change] { @has_no_new_changes(old self) }
 
-  // Only these three methods change who's done with a close, and each of them claims how.
-  claim every pub method except [request, note_change, next] {
+  // Only these four methods change who's done with a close, and each of them claims how.
+  claim every pub method except [request, insist, note_change, next] {
     every each: Participant { @is_done(each) == (old self).is_done(each) }
   }
 
@@ -137,13 +140,16 @@ pub type Coordinator {
   }
 
   // Everyone starts with the caller's reply time, and only the calls that take a time change that.
+  // Those that may change a turn each claim how.
   claim every each: Participant {
     if @roster.get(each) is some(member) and member.poll is none {
       member.time_left == @limits.reply_time
     }
   }
 
-  claim every pub method except [answer, note_choice, extend, next] { @has_same_turns(old self) }
+  claim every pub method except [insist, answer, note_choice, extend, note_change, next] {
+    @has_same_turns(old self)
+  }
 
   claim every pub method { @next_number >= old @next_number }
 
@@ -151,7 +157,7 @@ pub type Coordinator {
   claim @allowance.total == @limits.allowance
   claim every pub method { @limits == old @limits }
   claim every pub method except [extend, next] { @allowance_left() == (old self).allowance_left() }
-  claim every pub method except [request, extend, next] { @has_same_shares(old self) }
+  claim every pub method except [request, insist, extend, next] { @has_same_shares(old self) }
 
   // A close's id isn't used again.
   claim every each: Participant {
@@ -215,7 +221,10 @@ pub fn Coordinator.name(self, participant: Participant) -> Str? { @tree.name(par
 pub fn Coordinator.request(edit self, target: Participant, kind: Kind) -> ignorable Request
     fails Gone {
   claim fails == not @tree.has(target)
-  claim if succeeds { result.target == target and result.kind == kind }
+  claim if succeeds {
+    result.target == target and result.kind == kind and result.cutoff is none
+  }
+
   claim if succeeds {
     old @next_number < result.number and @requests == old @requests + [result]
   }
@@ -249,12 +258,58 @@ pub fn Coordinator.insist(
   kind: Kind,
   cutoff: MonotonicTime,
 ) -> ignorable Request fails Gone {
+  claim fails == not @tree.has(target)
+  claim if succeeds {
+    result.target == target and result.kind == kind and result.cutoff == cutoff
+  }
+
+  claim if succeeds {
+    old @next_number < result.number and @requests == old @requests + [result]
+  }
+
+  claim every each: Participant {
+    @consent(each) == (old self).consent(each)
+      or @consent(each) == (old self).consent(each).after_change()
+  }
+
+  // Those that it affects aren't done any more, and the rest are if they were.
+  claim if succeeds {
+    every each: Participant {
+      @is_done(each) == ((old self).is_done(each) and not @tree.is_within(each, [target]))
+    }
+  }
+
+  claim if fails { identical(self, old self) }
+  claim if succeeds {
+    any closes: List<CloseId> { @has_merged(old self, closes, CloseId(result.number)) }
+  }
+
+  // A cutoff takes the place of a participant's own time, and its answer still stands.
+  claim @now == old @now and every each: Participant {
+    @turn(each) == (old self).turn(each)
+      .map(turn => Turn { ..turn, timer: turn.timer.bound_by(@cutoff(each)) })
+  }
+
   @add_request(target, kind, cutoff)
 }
 
 // Returns the earliest cutoff of the insisted requests that affect a participant, or none if it
 // isn't bound by any.
 pub fn Coordinator.cutoff(self, participant: Participant) -> MonotonicTime? {
+  claim every request in @requests {
+    if @binds(request, participant) and request.cutoff is some(cutoff) {
+      result is some(earliest) and earliest <= cutoff
+    }
+  } by {
+    @is_bound_by(request, participant)
+  }
+
+  claim if result is not none {
+    any request in @requests { @binds(request, participant) and request.cutoff == result }
+  } by {
+    @has_binder(participant)
+  }
+
   @roster.binding(participant)?.cutoff
 }
 
@@ -323,17 +378,20 @@ pub fn Coordinator.answer(
 // late at the participant's cutoff.
 pub fn Coordinator.note_choice(edit self, poll: Poll, now: MonotonicTime) -> ignorable Bool {
   claim @now == max(old @now, now)
-  claim result == (@shown == poll and (old self).awaits_user(poll.participant))
+  claim result
+    == (@shown == poll
+      and (old self).awaits_user(poll.participant)
+      and if @cutoff(poll.participant) is some(cutoff) { @now < cutoff })
   claim if result {
     poll.participant.tree == @tree.id and (old self).is_open(poll, @now)
   }
 
-  // This participant has a deadline again, with just the time that it had left.
+  // This participant has a deadline again, with just the time that it had left, or its cutoff.
   claim every each: Participant {
     if result and each == poll.participant {
       (old self).turn(each) is some(turn)
-        and turn.timer is :stopped(time_left)
-        and @turn(each) == Turn { ..turn, timer: :thinking(@now + time_left) }
+        and turn.timer is :stopped(_) | :bound(_)
+        and @turn(each) == Turn { ..turn, timer: turn.timer.resumed(@now), answer: none }
         and not @awaits_user(each)
     } else {
       @turn(each) == (old self).turn(each) and @awaits_user(each) == (old self).awaits_user(each)
@@ -356,7 +414,7 @@ pub fn Coordinator.extend(edit self, poll: Poll, wanted: Duration, now: Monotoni
   claim @allowance_left() == (old self).allowance_left() - result
   claim @now == max(old @now, now)
   claim result
-    == if (old self).is_open(poll, @now) {
+    == if (old self).is_open(poll, @now) and @cutoff(poll.participant) is none {
       min(max(wanted, 0s), (old self).allowance_left())
     } else {
       0s
@@ -410,6 +468,11 @@ pub fn Coordinator.note_change(edit self, participant: Participant) fails Gone {
     @is_done(each) == ((old self).is_done(each) and each != participant)
   }
 
+  claim @now == old @now and every each: Participant {
+    @turn(each) == (old self).turn(each)
+      .map(turn => Turn { ..turn, has_changed: turn.has_changed or each == participant })
+  }
+
   if not @tree.has(participant) { fail Gone { participant } }
   if edit @roster.get(participant) is some(member) { member.note_change() }
 }
@@ -427,7 +490,19 @@ pub fn Coordinator.next(edit self, now: MonotonicTime) -> Notice? {
   }
 
   claim if result is some(:close(teardown)) and teardown.is_forced {
-    (old self).was_told_to_force(teardown)
+    (old self).was_told_to_force(teardown, @now)
+  }
+
+  // Whoever is torn down has either agreed or is named as a holdout, never both.
+  claim if result is some(:close(teardown)) { (old self).names_holdouts(teardown) }
+
+  // An insisted request is carried out as soon as it's ripe, and never outlasts its cutoff.
+  claim if result is none | some(:prepare(_) | :reconsult(_) | :show(_, _)) {
+    (old self).has_none_ripe(@now)
+  }
+
+  claim if result is none {
+    every request in @requests { not request.is_cut_off(@now) }
   }
 
   // Nobody is done with a close, and so left out of it, without having been forced to suspend.
@@ -485,35 +560,34 @@ pub fn Coordinator.next(edit self, now: MonotonicTime) -> Notice? {
       return :cancel(@cancel(objector, :kept_changing))
     }
 
+    prove @tree.has(request.target)
     affected = @tree.subtree(request.target)
-    prove every each in affected { (old self).is_forced_next(each) }
+    prove every each in affected { (old self).is_forced_next(each, @now) }
     if @asker() is some(asker) and affected.has(asker) { return @dismiss() }
     return :close(@tear_down_forced(request, affected))
   }
 
+  prove (old self).has_none_ripe(@now)
   if @poll_next() is some(notice) { return notice }
+
+  prove every each: Participant {
+    if @is_unready(each) and @roster.binding(each) is some(binding) {
+      binding.cutoff > @now and any other: Participant {
+        @roster.get(other) is some(member)
+          and member.close == @close_of(each)
+          and not member.has_answered()
+      }
+    }
+  } by {
+    @is_still_waiting(each)
+  }
 
   // Nobody is reconsulted until the rest of its close has answered. Otherwise one that changes
   // often would be polled over and over while the others make up their minds.
   if @roster.answered_close() is some(close) { return @conclude(close) }
 
-  // Each close has a member that hasn't answered. It's working, or it has a question.
-  prove every each: Participant {
-    if @roster.get(each) is some(member) and not member.has_answered() {
-      @waits_for(member) or (@shown is none and member.has_question())
-    }
-  }
-
-  prove every each: Participant {
-    if @roster.get(each) is some(member) {
-      any other: Participant {
-        @roster.get(other) is some(awaited)
-          and awaited.close == member.close
-          and not awaited.has_answered()
-      }
-    }
-  }
-
+  proof @is_before_cutoffs()
+  proof @has_only_to_wait()
   if @shown is none { @show_next() } else { none }
 }
 
@@ -526,9 +600,13 @@ pub fn Coordinator.deadline(self) -> MonotonicTime? {
     }
   }
 
+  claim every request in @requests {
+    if request.cutoff is some(cutoff) { result is some(soonest) and soonest <= cutoff }
+  }
+
   claim if result is some(soonest) {
     any each: Participant {
-      @turn(each) is some(turn) and turn.timer.deadline() == soonest
+      (@turn(each) is some(turn) and turn.timer.deadline() == soonest) or @cutoff(each) == soonest
     }
   }
 
@@ -546,7 +624,20 @@ fn Coordinator.add_request(
   close = CloseId(request.number)
   affected = @tree.subtree(target)
   @merge_overlapping(affected, close)
+  spec merged = self
   @enlist(affected, request, close)
+  prove every each: Participant { affected.has(each) == @tree.is_within(each, [target]) }
+  prove every each: Participant {
+    if merged.close_of(each) is not none { @close_of(each) == merged.close_of(each) }
+  }
+
+  prove @has_no_new_changes(merged)
+  prove every each in affected {
+    if request.is_insisted() { @cutoff(each) is not none }
+  } by {
+    @is_bound_by(request, each)
+  }
+
   request
 }
 
@@ -557,7 +648,7 @@ fn Coordinator.merge_overlapping(edit self, affected: Set<Participant>, merged: 
 
   claim any closes: List<CloseId> { @has_merged(old self, closes, merged) }
   claim @has_same_consents(old self) and @allowance_left() == (old self).allowance_left()
-  claim @has_same_turns(old self)
+  claim @has_same_turns(old self) and @has_no_new_changes(old self)
   claim every each: Participant { @is_done(each) == (old self).is_done(each) }
   claim every each: Participant { @awaits_user(each) == (old self).awaits_user(each) }
   claim every each in affected {
@@ -572,10 +663,28 @@ fn Coordinator.merge_overlapping(edit self, affected: Set<Participant>, merged: 
 // Adds a request, and makes a member of each participant that it affects.
 fn Coordinator.enlist(edit self, affected: Set<Participant>, request: Request, close: CloseId) {
   proved require @tree.has(request.target) and @tree.is_subtree(affected, request.target)
+  proved require every each in affected { @tree.has(each) }
+
   proved require Int(close) <= @next_number and request.number == @next_number
   proved require every other in @requests + @forced { other.number < request.number }
   proved require every each in affected {
     if @roster.get(each) is some(member) { member.close == close }
+  }
+
+  claim every each: Participant {
+    if affected.has(each) {
+      @roster.get(each) is some(member)
+        and member
+          == ((old @roster).get(each)
+              else Member.new(close, request.kind, @limits.reply_time)).with_kind(request.kind)
+            .with_binding(member.binding)
+    } else {
+      @roster.get(each) == (old @roster).get(each)
+    }
+  }
+
+  claim if not request.is_insisted() {
+    every each: Participant { @roster.binding(each) == (old @roster).binding(each) }
   }
 
   newcomer = Member.new(close, request.kind, @limits.reply_time)

@@ -31,6 +31,10 @@ fn record_call(edit coordinator: Coordinator, edit grants: List<Grant>, call: Ca
       request = coordinator.request(target, kind) catch _ { return }
       proof survive_merge(grants, old coordinator, coordinator, CloseId(request.number))
     }
+    :insist(target, kind, cutoff) => {
+      request = coordinator.insist(target, kind, cutoff) catch _ { return }
+      proof survive_merge(grants, old coordinator, coordinator, CloseId(request.number))
+    }
     :force(target, kind) => _ = coordinator.force(target, kind) catch _ { return }
     :answer(poll, answer, now) => coordinator.answer(poll, answer, now)
     :note_choice(poll, now) => coordinator.note_choice(poll, now)

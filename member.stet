@@ -185,16 +185,18 @@ pub fn Member.begin_poll(edit self, poll: Poll, now: MonotonicTime) {
 // A poll that's under way is left to finish, so that an objection to it is still heard.
 pub fn Member.note_change(edit self) {
   if @is_done() { @stage = :unpolled }
-  @has_changed = @is_prepared()
-  @is_stale = @is_prepared()
+  if @is_prepared() {
+    @has_changed = true
+    @is_stale = true
+  }
 }
 
 // Adds another request for it. Quitting outranks suspending, and needs an agreement of its own.
 pub fn Member.add_kind(edit self, kind: Kind) {
   if @is_done() { @stage = :unpolled }
   if not @kind.covers(kind) {
+    @is_stale = @poll is not none
     @kind = kind
-    @is_stale = @is_prepared()
   }
 }
 
@@ -245,7 +247,8 @@ pub fn Member.hide_question(edit self) {
   if @stage is :showing(question) { @stage = :queued(question) }
 }
 
-// These say what `add_kind`, a merge and `reopen` make of a member, for the Roster's claims.
+// These say what `add_kind`, a merge, `bind` and `reopen` make of a member, for the Roster's
+// claims.
 
 pub spec fn Member.with_kind(self, kind: Kind) -> Member {
   stage: Stage = if @is_done() { :unpolled } else { @stage }
@@ -257,6 +260,8 @@ pub spec fn Member.with_kind(self, kind: Kind) -> Member {
 }
 
 pub spec fn Member.with_close(self, close: CloseId) -> Member { Member { ..self, close } }
+
+pub spec fn Member.with_binding(self, binding: Binding?) -> Member { Member { ..self, binding } }
 
 pub spec fn Member.reopened(self) -> Member {
   if @is_stale and @has_answered() { Member { ..self, is_reopened: true } } else { self }

@@ -2,12 +2,15 @@
 // proofs, and the package's users can't import it.
 part ledger
 
-import ./closing { Answer, Cause, Consent, Coordinator, Kind, Limits, Notice, Participant, Poll }
+import ./closing {
+  Answer, Cause, Consent, Coordinator, Kind, Limits, Notice, Participant, Poll, Reason,
+}
 import ./member { CloseId }
 
 pub type Call =
   | register(Text, Participant?)
   | request(Participant, Kind)
+  | insist(Participant, Kind, MonotonicTime)
   | force(Participant, Kind)
   | answer(Poll, Answer, MonotonicTime)
   | note_choice(Poll, MonotonicTime)
@@ -16,7 +19,8 @@ pub type Call =
   | next(MonotonicTime)
 
 // What one participant knows, from what it has been told and what it has said. It keeps its own
-// clock, and decides for itself whether an answer was in time.
+// clock, and decides for itself whether an answer was in time. It keeps no tree, so it looks up its
+// cutoff.
 type Witness {
   participant: Participant,
   limits: Limits,
@@ -31,6 +35,7 @@ type Prepared {
   answer: Answer? = none,     // Its latest answer that was in time, since that poll or a choice.
   has_changed: Bool = false,  // Whether it has changed since that poll.
   reconsults: Int = 0,        // How often it has been asked the same thing again.
+  cutoff: MonotonicTime?,     // If it's bound, this takes the place of its deadline.
 }
 
 // Makes the calls, and returns whether the rules held for one participant, which may be any.
@@ -58,6 +63,10 @@ fn make_call(edit coordinator: Coordinator, edit witness: Witness, call: Call) -
   match call {
     :register(name, parent) => _ = coordinator.register(name, parent) catch _ { return true }
     :request(target, kind) => _ = coordinator.request(target, kind) catch _ { return true }
+    :insist(target, kind, cutoff) => {
+      _ = coordinator.insist(target, kind, cutoff) catch _ { return true }
+      witness.bind(coordinator.cutoff(witness.participant))
+    }
     :force(target, kind) => _ = coordinator.force(target, kind) catch _ { return true }
     :extend(poll, wanted, now) => {
       witness.read_clock(now)
@@ -75,13 +84,39 @@ fn make_call(edit coordinator: Coordinator, edit witness: Witness, call: Call) -
       witness.note_change(participant)
       coordinator.note_change(participant) catch _ {}
     }
-    :next(now) => {
-      witness.read_clock(now)
-      return witness.hear(coordinator.next(now))
-    }
+    :next(now) => return take_notice(edit coordinator, edit witness, now)
   }
 
   true
+}
+
+fn take_notice(edit coordinator: Coordinator, edit witness: Witness, now: MonotonicTime) -> Bool {
+  proved require witness.confirms(coordinator)
+
+  claim result and witness.participant == old witness.participant
+  claim witness.confirms(coordinator)
+
+  participant = witness.participant
+  witness.read_clock(now)
+  notice = coordinator.next(now)
+  prove if notice is some(:close(teardown)) {
+    every step in teardown.steps {
+      if step.participant == participant {
+        (old coordinator).reason(step) == witness.reason(step.kind)
+      }
+    }
+  }
+
+  prove if notice is some(:close(teardown)) {
+    every step in teardown.steps {
+      if step.participant == participant {
+        teardown.holdouts.first_where(holdout => holdout.participant == participant)?.reason
+          == (old coordinator).reason(step)
+      }
+    }
+  }
+
+  witness.hear(notice, coordinator.cutoff(participant))
 }
 
 // This and the next three return false if the coordinator has broken a rule.
@@ -104,15 +139,18 @@ fn Witness.note_choice(edit self, poll: Poll, counted: Bool) -> Bool {
 
 fn Witness.extend(edit self, poll: Poll, granted: Duration) -> Bool {
   if poll.participant != @participant { return true }
-  if not @may_answer(poll) { return granted == 0s }
+  if not @may_answer(poll) or @is_bound() { return granted == 0s }
   if edit @prepared is some(prepared) { prepared.deadline += granted }
   true
 }
 
-fn Witness.hear(edit self, notice: Notice?) -> Bool {
+fn Witness.hear(edit self, notice: Notice?, cutoff: MonotonicTime?) -> Bool {
   // Once it has objected or run out of time, nothing goes ahead until its close is canceled.
-  // Only a forced teardown may pass over a missed deadline. `next` claims just when.
-  if @objection() is some(cause) and notice is not some(:cancel(_) | :dismiss(_)) {
+  // Only a forced teardown may pass over a missed deadline. `next` claims just when, and which
+  // objections count from one that's bound.
+  if not @is_bound()
+      and @objection() is some(cause)
+      and notice is not some(:cancel(_) | :dismiss(_)) {
     is_forced = notice is some(:close(teardown)) and teardown.is_forced
     if cause is :objected(_) or not is_forced { return false }
   }
@@ -121,7 +159,7 @@ fn Witness.hear(edit self, notice: Notice?) -> Bool {
     some(:prepare(poll)) => if poll.participant == @participant {
       // It isn't told to prepare again until it has been told to close or to carry on.
       if @prepared is not none { return false }
-      @prepared = Prepared { poll, deadline: @now + @limits.reply_time }
+      @prepared = Prepared { poll, deadline: @now + @limits.reply_time, cutoff }
     }
     some(:reconsult(poll)) => if poll.participant == @participant {
       // It's only asked again for a reason, and only so often.
@@ -130,13 +168,20 @@ fn Witness.hear(edit self, notice: Notice?) -> Bool {
       if is_repeat and (not earlier.has_changed or @keeps_changing()) { return false }
       if not is_repeat and poll.kind != :quit { return false }
       reconsults = earlier.reconsults + if is_repeat { 1 } else { 0 }
-      @prepared = Prepared { poll, deadline: earlier.deadline, reconsults }
+      @prepared = Prepared { poll, deadline: earlier.deadline, reconsults, cutoff: earlier.cutoff }
     }
     some(:close(teardown)) => if teardown.steps.first_where(
       step => step.participant == @participant
     ) is some(step) {
       // It's only closed in the way that it has agreed to since its last change.
       if not teardown.is_forced and not @has_agreed_to(step.kind) { return false }
+
+      // It's named as a holdout just if it hasn't agreed, and for what it last said.
+      if teardown.holdouts.first_where(holdout => holdout.participant == @participant)?.reason
+          != @reason(step.kind) {
+        return false
+      }
+
       @prepared = none
     }
     some(:cancel(cancellation)) => {
@@ -153,6 +198,12 @@ fn Witness.hear(edit self, notice: Notice?) -> Bool {
 
   true
 }
+
+fn Witness.bind(edit self, cutoff: MonotonicTime?) {
+  if cutoff is not none and edit @prepared is some(prepared) { prepared.cutoff = cutoff }
+}
+
+fn Witness.is_bound(self) -> Bool { @prepared is some(prepared) and prepared.cutoff is not none }
 
 fn Witness.note_change(edit self, participant: Participant) {
   if participant == @participant and edit @prepared is some(prepared) {
@@ -174,12 +225,27 @@ fn Witness.has_agreed_to(self, kind: Kind) -> Bool {
   prepared.answer is some(:agree) and not prepared.has_changed and prepared.poll.kind == kind
 }
 
-fn Witness.may_answer(self, poll: Poll) -> Bool { @prepared?.poll == poll and @objection() is none }
+fn Witness.reason(self, kind: Kind) -> Reason? {
+  match @prepared?.answer {
+    some(:agree) => if @has_agreed_to(kind) or @has_agreed_to(:quit) { none } else { :outdated }
+    some(:object(words)) => :objected(words)
+    some(:saving) => :saving
+    some(:ask(_)) => :asking
+    none => :silent
+  }
+}
+
+fn Witness.may_answer(self, poll: Poll) -> Bool {
+  prepared = @prepared else return false
+  if prepared.cutoff is some(cutoff) and cutoff <= @now { return false }
+  prepared.poll == poll and @objection() is none
+}
 
 fn Witness.objection(self) -> Cause? {
   prepared = try @prepared
   match prepared.answer {
     some(:object(reason)) => :objected(reason)
+    _ if @is_bound() => none
     some(:saving) if prepared.deadline <= @now => :save_timed_out
     none if prepared.deadline <= @now => :timed_out
     else => none
@@ -194,7 +260,7 @@ fn Witness.deserves(self, cause: Cause) -> Bool {
   if @objection() is some(objection) {
     cause == objection
   } else {
-    cause is :kept_changing and @keeps_changing()
+    cause is :kept_changing and @keeps_changing() and not @is_bound()
   }
 }
 
@@ -205,7 +271,6 @@ fn Prepared.is_working(self) -> Bool { @answer is none | some(:saving) }
 spec fn Witness.confirms(self, coordinator: Coordinator) -> Bool {
   @now == coordinator.latest_time()
     and @limits == coordinator.limits
-    and (not coordinator.has_changed(@participant) or @prepared?.has_changed == true)
     and @confirms_consent(coordinator.consent(@participant))
     and @confirms_turn(coordinator.turn(@participant))
 }
@@ -225,7 +290,11 @@ spec fn Witness.confirms_turn(self, turn: closing.Turn?) -> Bool {
   turn is some(known)
     and known.poll == prepared.poll
     and known.reconsults == prepared.reconsults
+    and known.answer == prepared.answer
+    and known.has_changed == prepared.has_changed
+    and (known.timer is :bound(_)) == @is_bound()
     and match known.timer {
+      :bound(cutoff) => prepared.cutoff == cutoff
       :thinking(deadline) => prepared.answer is none and prepared.deadline == deadline
       :saving(deadline) => prepared.answer is some(:saving) and prepared.deadline == deadline
       :stopped(time_left) =>

@@ -28,12 +28,15 @@ spec fn Coordinator.has_ended(self, ended: [Request], before: Coordinator) -> Bo
 spec fn Coordinator.may_settle(self, notice: Notice?) -> Bool {
   match notice {
     some(:close(teardown)) => every request in teardown.requests {
-      any step in teardown.steps {
-        step.participant == request.target and (step.kind == request.kind or step.kind == :quit)
-      }
+      (request.kind == :suspend and @skips(teardown, request.target))
+        or any step in teardown.steps {
+          step.participant == request.target and (step.kind == request.kind or step.kind == :quit)
+        }
     }
     some(:cancel(cancellation)) => every request in cancellation.requests {
-      @requests.has(request) and @close_of(request.target) == @close_of(cancellation.objector)
+      @requests.has(request)
+        and not request.is_insisted()
+        and @close_of(request.target) == @close_of(cancellation.objector)
     }
     else => true
   }

@@ -55,6 +55,17 @@ pub spec fn Roster.has_close(self, close: CloseId) -> Bool {
   any _, member in @members { member.close == close }
 }
 
+// Returns the closes that can't be torn down without hearing more from someone.
+pub fn Roster.unready_closes(self) -> Set<CloseId> {
+  claim every close: CloseId { result.has(close) == @is_unready(close) }
+
+  @closes_where((_, member) => not member.is_ready())
+}
+
+pub spec fn Roster.is_unready(self, close: CloseId) -> Bool {
+  any _, member in @members { member.close == close and not member.is_ready() }
+}
+
 // Returns the closes that have at least one member that passes the test.
 pub fn Roster.closes_where(self, matches: fn(Participant, Member) -> Bool) -> Set<CloseId> {
   claim every participant, member in @members {
@@ -67,6 +78,8 @@ pub fn Roster.closes_where(self, matches: fn(Participant, Member) -> Bool) -> Se
 
   var closes = Set<CloseId>(), latest: CloseId? = none
   for participant, member in @members {
+    invariant if latest is some(close) { closes.has(close) }
+
     // Neighbors are usually in the same close, which needn't be added again.
     if member.close != latest and matches(participant, member) {
       closes.add(member.close)
@@ -83,20 +96,38 @@ pub fn Roster.answered_close(self) -> CloseId? {
     every _, member in @members { member.close != close or member.has_answered() }
   }
 
-  claim if result is none {
-    every _, member in @members {
-      any _, other in @members { other.close == member.close and not other.has_answered() }
-    }
-  }
+  claim if result is none { @has_no_answered_close() }
 
   waiting = @closes_where((_, member) => not member.has_answered())
   @members[try @find((_, member) => not waiting.has(member.close))].close
 }
 
+pub spec fn Roster.has_no_answered_close(self) -> Bool {
+  every _, member in @members {
+    any _, other in @members { other.close == member.close and not other.has_answered() }
+  }
+}
+
 // Returns the target of each binding whose member passes the test.
 pub fn Roster.targets_where(self, matches: fn(Member) -> Bool) -> List<Participant> {
+  claim every each: Participant {
+    if @get(each) is some(member) and member.binding is some(binding) and matches(member) {
+      result.has(binding.target)
+    }
+  }
+
+  claim every target in result {
+    any _, member in @members { member.binding?.target == target and matches(member) }
+  }
+
   var targets = List<Participant>()
   for _, member in @members {
+    invariant every each, earlier in @members {
+      if not _rest.has(each) and earlier.binding is some(binding) and matches(earlier) {
+        targets.has(binding.target)
+      }
+    }
+
     // Neighbors usually have the same one, so leaving out repeats keeps the list short.
     if member.binding is some(binding) and targets.last() != binding.target and matches(member) {
       targets.push(binding.target)
@@ -186,6 +217,14 @@ pub fn Roster.force_suspend(edit self, participants: Set<Participant>, reply_tim
 // Drops the members of a close that only its ordinary requests affect.
 pub fn Roster.cancel(edit self, close: CloseId, reply_time: Duration) {
   proved require reply_time > 0s
+
+  claim every each: Participant {
+    if (old self).get(each) is some(was) and was.close == close {
+      @get(each) == if was.is_bound() { was.after_cancellation(reply_time) } else { none }
+    } else {
+      @get(each) == (old self).get(each)
+    }
+  }
 
   @members.retain((_, member) => member.close != close or member.is_bound())
   for _, edit member in @members {

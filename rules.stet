@@ -67,7 +67,7 @@ spec fn Coordinator.permits(self, notice: Notice?) -> Bool {
       @consent(step.participant) is :given(poll) and poll.kind == step.kind
     }
     some(:cancel(cancellation)) => every each in cancellation.carry_on {
-      @consent(each) is not :unprepared
+      @consent(each) is not :unprepared and not @is_spared(each)
     }
     some(:show(_, _)) | some(:dismiss(_)) | none => true
   }
@@ -98,25 +98,33 @@ spec fn is_newest_first(steps: [Step]) -> Bool {
 // Whether a teardown has its requests' targets, and each child of anyone that it has or leaves out,
 // unless it leaves that child out too.
 spec fn Coordinator.is_covered_by(self, teardown: Teardown) -> Bool {
-  (every request in teardown.requests { teardown.has(request.target) })
+  (every request in teardown.requests {
+    teardown.has(request.target) or @skips(teardown, request.target)
+  })
     and every child: Participant {
       if @tree.parent(child) is some(parent)
-          and (teardown.has(parent) or @leaves_out(teardown, parent)) {
-        teardown.has(child) or @leaves_out(teardown, child)
+          and (teardown.has(parent) or @leaves_out(teardown, parent) or @skips(teardown, parent)) {
+        teardown.has(child) or @leaves_out(teardown, child) or @skips(teardown, child)
       }
     }
 }
 
-// Whether a teardown is of exactly what the oldest forced request asks for.
-spec fn Coordinator.was_told_to_force(self, teardown: Teardown) -> Bool {
-  @forced.first() is some(request) and @is_exactly(teardown, request)
+// Whether a teardown is of exactly what the oldest forced request asks for, or else an insisted one
+// that's ripe. That one can't cut a save short.
+spec fn Coordinator.was_told_to_force(self, teardown: Teardown, now: MonotonicTime) -> Bool {
+  (@forced.first() is some(request) and @is_exactly(teardown, request))
+    or (@spares_saves(teardown.steps, now)
+      and any request in @requests { @is_ripe(request, now) and @is_exactly(teardown, request) })
 }
 
 spec fn Coordinator.is_exactly(self, teardown: Teardown, request: Request) -> Bool {
-  (every step in teardown.steps { step.kind == request.kind }) and every each: Participant {
-    teardown.has(each)
-      == (each == request.target or (@tree.parent(each) is some(parent) and teardown.has(parent)))
-  }
+  teardown.requests.has(request)
+    and (every step in teardown.steps { step.kind == request.kind })
+    and every each: Participant {
+      teardown.has(each)
+        == (@tree.is_within(each, [request.target])
+          and not (request.is_insisted() and @is_done(each)))
+    }
 }
 
 // Whether all that's left is to wait. Each close has to be waiting for a member whose deadline is
@@ -156,8 +164,9 @@ spec fn Coordinator.keeps_question(self, before: Coordinator) -> Bool {
 spec fn Coordinator.respects_question(self, notice: Notice?, now: MonotonicTime) -> Bool {
   asker = @shown?.participant else return true
   match notice {
-    some(:dismiss(_)) =>
-      not @awaits_user(asker) or @is_opposed(asker, now) or @is_forced_next(asker)
+    some(:dismiss(_)) => not @awaits_user(asker)
+      or (@is_opposed(asker, now) and not @is_spared(asker))
+      or @is_forced_next(asker, now)
     some(:close(teardown)) => not teardown.has(asker)
     some(:cancel(cancellation)) => not cancellation.carry_on.has(asker)
     else => true
@@ -171,9 +180,43 @@ spec fn Coordinator.is_opposed(self, participant: Participant, now: MonotonicTim
   }
 }
 
-// Whether the oldest forced request affects a participant.
-spec fn Coordinator.is_forced_next(self, participant: Participant) -> Bool {
-  @forced.first() is some(request) and any affected: Set<Participant> {
-    @tree.is_subtree(affected, request.target) and affected.has(participant)
+// Whether the oldest forced request affects a participant, or an insisted one that's ripe does.
+spec fn Coordinator.is_forced_next(self, participant: Participant, now: MonotonicTime) -> Bool {
+  (@forced.first() is some(request) and @tree.is_within(participant, [request.target]))
+    or any request in @requests { @is_ripe(request, now) and @binds(request, participant) }
+}
+
+// If `next` has found nothing else to do, then all that's left is to show a question, or to wait.
+proof fn Coordinator.has_only_to_wait(self) {
+  require @forced.is_empty() and @is_unopposed(@now) and @has_none_ripe(@now)
+  require @roster.has_no_answered_close() and @has_none_due()
+
+  claim @is_waiting()
+    or (@shown is none
+      and any each: Participant { @roster.get(each) is some(member) and member.has_question() })
+
+  prove every each: Participant {
+    if @roster.get(each) is some(member) and not member.has_answered() {
+      @waits_for(member) or (@shown is none and member.has_question())
+    }
+  } by {
+    prove @is_unready(each) and @objection(each, @now) is none
+    @is_still_waiting(each)
+  }
+
+  prove every each: Participant {
+    if @roster.get(each) is some(member) {
+      any other: Participant {
+        @roster.get(other) is some(awaited)
+          and awaited.close == member.close
+          and not awaited.has_answered()
+      }
+    }
+  }
+}
+
+spec fn Coordinator.has_none_due(self) -> Bool {
+  every each: Participant {
+    if @roster.get(each) is some(member) { not member.is_due(@limits.reconsults) }
   }
 }

@@ -18,6 +18,13 @@ spec fn Coordinator.leaves_out(self, teardown: Teardown, participant: Participan
     and any request in teardown.requests { @close_of(request.target) == @close_of(participant) }
 }
 
+// Whether this is the forced teardown of an insisted request that the participant is done with.
+spec fn Coordinator.skips(self, teardown: Teardown, participant: Participant) -> Bool {
+  teardown.is_forced
+    and @is_done(participant)
+    and any request in teardown.requests { @binds(request, participant) }
+}
+
 // Whether a teardown closes a participant in this way, or would have but for its being done.
 spec fn Coordinator.reaches(
   self,

@@ -5,7 +5,9 @@ part of closing
 // bound or being forced.
 fn Coordinator.objector(self) -> Participant? {
   claim if result is some(found) {
-    @objection(found, @now) is not none
+    @roster.get(found) is some(member)
+      and member.carries_on(member.close)
+      and @objection(found, @now) == member.cause()
   } else {
     @is_unopposed(@now)
   }
@@ -27,6 +29,7 @@ fn Coordinator.poll_next(edit self) -> Notice? {
   claim @keeps_question(old self) and @has_no_new_changes(old self)
   claim @marks_done(result, old self)
   claim result is none | some(:prepare(_) | :reconsult(_))
+  claim if result is none { identical(self, old self) and @has_none_due() }
 
   participant = try @roster.find((_, member) => member.is_due(@limits.reconsults))
   number = @new_number()
@@ -61,6 +64,7 @@ fn Coordinator.show_next(edit self) -> Notice? {
 fn Coordinator.dismiss(edit self) -> Notice {
   claim result is :dismiss(_) and @has_same_consents(old self) and @has_same_turns(old self)
   claim @marks_done(result, old self)
+  claim result is :dismiss(poll) and old @shown == poll and @shown is none
 
   poll = @shown.take() else panic("only a question that's shown is dismissed")
   if edit @roster.get(poll.participant) is some(member) { member.hide_question() }
@@ -75,15 +79,26 @@ fn Coordinator.conclude(edit self, close: CloseId) -> Notice? {
     if @roster.get(each) is some(member) and member.close == close { member.has_answered() }
   }
 
+  // Otherwise an insisted request would have been carried out.
+  proved require every each: Participant {
+    if @close_of(each) == close and @is_unready(each) { @cutoff(each) is none }
+  }
+
   claim result is not none
   claim @next_number >= old @next_number and @limits == old @limits and @forced.is_empty()
+  claim if result is some(:prepare(poll) | :reconsult(poll)) {
+    old @next_number < poll.number <= @next_number
+  }
+
   claim (old self).permits(result) and @reflects(result, old self)
   claim @now == old @now and @times(result, old self) and @keeps_open_shares(old self)
   claim @keeps_question(old self) and @has_no_new_changes(old self)
   claim @marks_done(result, old self)
   claim (old self).is_orderly(result) and @unregisters(result, old self)
   claim if result is some(:close(teardown)) {
-    not teardown.is_forced and (old self).is_asked_for(teardown)
+    not teardown.is_forced
+      and (old self).is_asked_for(teardown)
+      and (old self).names_holdouts(teardown)
   }
 
   claim if (old self).is_unopposed(@now) { (old self).heeds_objections(result, @now) }
@@ -113,6 +128,7 @@ fn Coordinator.tear_down(edit self, close: CloseId) -> Teardown {
 
   claim (old self).permits(:close(result)) and @reflects(:close(result), old self)
   claim (old self).is_orderly(:close(result)) and (old self).is_asked_for(result)
+  claim (old self).names_holdouts(result)
   claim @unregisters(:close(result), old self) and @marks_done(:close(result), old self)
   claim (old self).may_settle(:close(result)) and @has_ended(result.requests, old self)
   claim @now == old @now and @times(:close(result), old self)
@@ -180,7 +196,14 @@ fn Coordinator.tear_down_forced(
 ) -> Teardown {
   proved require @tree.is_subtree(affected, request.target)
   proved require every each in affected { @tree.has(each) }
+  proved require every each: Participant {
+    affected.has(each) == @tree.is_within(each, [request.target])
+  }
 
+  proved require @is_pending(request)
+
+  claim (old self).names_holdouts(result)
+  claim if (old self).is_ripe(request, @now) { (old self).spares_saves(result.steps, @now) }
   claim result.is_forced and @reflects(:close(result), old self)
   claim (old self).is_orderly(:close(result)) and (old self).is_exactly(result, request)
   claim @unregisters(:close(result), old self) and @marks_done(:close(result), old self)
@@ -191,16 +214,13 @@ fn Coordinator.tear_down_forced(
     and @next_number == old @next_number
     and @limits == old @limits
   claim every each in @forced { (old @forced).has(each) }
-
-  kind = request.kind
-  closing =
-    affected.keys().filter(each => not (request.is_insisted() and @roster.at(each).is_done()))
-  steps = newest_first(closing).map(participant => Step { participant, kind })
-  prove every each: Participant {
-    affected.has(each) == any step in steps { step.participant == each }
+  claim every each: Participant {
+    if not affected.has(each) { @awaits_user(each) == (old self).awaits_user(each) }
   }
 
-  holdouts = steps.filter_map(step => @holdout(step))
+  kind = request.kind
+  steps = @forced_steps(request, affected)
+  holdouts = @holdouts(steps)
   requests = @fulfilled(affected, kind)
   match kind {
     :quit => @force_quit(affected, request.target)
@@ -217,19 +237,97 @@ fn Coordinator.tear_down_forced(
   }
 
   @allowance.keep_only(@roster.closes())
-  Teardown { requests, steps, is_forced: true, holdouts }
-}
-
-// Returns none if the step's participant has agreed to it.
-fn Coordinator.holdout(self, step: Step) -> Holdout? {
-  participant = step.participant
-  reason: Reason = if @roster.get(participant) is some(member) {
-    try member.holdout_reason(step.kind)
-  } else {
-    :silent
+  teardown = Teardown { requests, steps, is_forced: true, holdouts }
+  prove teardown.requests.has(request)
+  prove every each: Participant {
+    teardown.has(each)
+      == (affected.has(each) and not (request.is_insisted() and (old self).is_done(each)))
   }
 
-  Holdout { participant, name: @name_of(participant), reason }
+  prove every each in affected {
+    if @roster.get(each) is some(member) {
+      member.is_done() == (member.kind == :suspend) and (teardown.has(each) or member.is_done())
+    }
+  }
+
+  prove every each: Participant {
+    if affected.has(each) {
+      @turn(each) is none
+    } else {
+      @turn(each) == (old self).turn(each) and @is_done(each) == (old self).is_done(each)
+    }
+  }
+
+  prove every each in affected { teardown.has(each) or (old self).skips(teardown, each) }
+  prove every each: Participant {
+    if (old self).skips(teardown, each) { affected.has(each) }
+  } by {
+    prove every other in teardown.requests {
+      if (old self).binds(other, each) { affected.has(each) }
+    } by {
+      (old @tree).nests(each, other.target, request.target)
+    }
+  }
+
+  teardown
+}
+
+// Returns a step for each that a request affects. An insisted one leaves out those who are done.
+fn Coordinator.forced_steps(self, request: Request, affected: Set<Participant>) -> List<Step> {
+  proved require every each: Participant {
+    affected.has(each) == @tree.is_within(each, [request.target])
+  }
+
+  proved require every each in affected { @tree.has(each) }
+  proved require @is_pending(request)
+
+  claim is_newest_first(result) and every step in result { step.kind == request.kind }
+  claim every each: Participant {
+    (affected.has(each) and not (request.is_insisted() and @is_done(each)))
+      == any step in result { step.participant == each }
+  }
+
+  claim every each in affected {
+    if request.is_insisted() and @is_done(each) { request.kind == :suspend and @turn(each) is none }
+  }
+
+  claim if @is_ripe(request, @now) { @spares_saves(result, @now) }
+
+  prove every each in affected {
+    if request.cutoff is some(cutoff) {
+      @roster.get(each) is some(member)
+        and member.kind.covers(request.kind)
+        and member.binding is some(binding)
+        and binding.cutoff <= cutoff
+    }
+  } by {
+    @is_bound_by(request, each)
+  }
+
+  closing =
+    affected.keys().filter(each => not (request.is_insisted() and @roster.at(each).is_done()))
+  newest_first(closing).map(participant => Step { participant, kind: request.kind })
+}
+
+// Returns those who haven't agreed to their steps.
+fn Coordinator.holdouts(self, steps: [Step]) -> List<Holdout> {
+  claim @are_holdouts(result, steps)
+
+  var holdouts = List<Holdout>()
+  for at, step in steps {
+    invariant @are_holdouts(holdouts, steps[..at])
+
+    participant = step.participant
+    reason: Reason = if @roster.get(participant) is some(member) {
+      member.holdout_reason(step.kind) else continue
+    } else {
+      :silent
+    }
+
+    holdouts.push(Holdout { participant, name: @name_of(participant), reason })
+  }
+
+  holdouts
 }
 
 fn Coordinator.name_of(self, participant: Participant) -> Text {
@@ -247,6 +345,16 @@ fn Coordinator.force_quit(edit self, affected: Set<Participant>, root: Participa
 
 fn Coordinator.force_suspend(edit self, affected: Set<Participant>, root: Participant) {
   proved require @tree.is_subtree(affected, root)
+  proved require every each in affected { @tree.has(each) }
+
+  claim every each: Participant {
+    if not affected.has(each) {
+      @roster.get(each) == (old @roster).get(each)
+    } else if @roster.get(each) is some(member) {
+      (old @roster).get(each) is some(was)
+        and member == was.after_forced_suspend(@limits.reply_time).with_binding(member.binding)
+    }
+  }
 
   drop_fulfilled(edit @requests, affected, :suspend)
   drop_fulfilled(edit @forced, affected, :suspend)
@@ -265,6 +373,24 @@ fn Coordinator.force_suspend(edit self, affected: Set<Participant>, root: Partic
 
   @roster.force_suspend(affected, @limits.reply_time)
   rebind(edit @roster, @tree, @requests, affected)
+  prove every each: Participant {
+    if not affected.has(each) {
+      @roster.binding(each) == (old @roster).binding(each)
+        and outer_binding(@roster, @tree, each) == outer_binding(old @roster, @tree, each)
+    }
+  }
+
+  prove every each: Participant {
+    if not affected.has(each) { is_bound_right(@roster, @tree, @requests, each) }
+  } by {
+    keeps_sum(
+      @roster.binding(each),
+      outer_binding(@roster, @tree, each),
+      old @requests,
+      @requests,
+      each,
+    )
+  }
 }
 
 // Returns the requests that closing these participants fulfills, oldest first.
@@ -294,12 +420,31 @@ fn is_fulfilled(request: Request, closed: Set<Participant>, kind: Kind) -> Bool 
 fn Coordinator.cancel(edit self, objector: Participant, take cause: Cause) -> Cancellation {
   proved require @roster.has(objector)
 
+  claim result.objector == objector and result.cause == old cause and @shown == old @shown
+  claim every each: Participant {
+    result.carry_on.has(each)
+      == ((old @roster).get(each) is some(member)
+        and member.carries_on((old @roster).at(objector).close))
+  }
+
+  claim every each: Participant {
+    result.carry_on.has(each) or @awaits_user(each) == (old self).awaits_user(each)
+  }
+
   claim (old self).permits(:cancel(result)) and @reflects(:cancel(result), old self)
   claim (old self).is_orderly(:cancel(result)) and @marks_done(:cancel(result), old self)
   claim (old self).may_settle(:cancel(result)) and @has_ended(result.requests, old self)
   claim @now == old @now and @times(:cancel(result), old self)
   claim @keeps_open_shares(old self) and @has_only_open_shares()
   claim @has_no_new_changes(old self)
+
+  prove every each: Participant {
+    if @roster.get(each) is some(member) and member.binding is some(binding) {
+      member.kind.covers(binding.kind)
+    }
+  } by {
+    @binding_fits(each)
+  }
 
   close = @roster.at(objector).close
   objector_name = @name_of(objector)

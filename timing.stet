@@ -3,13 +3,20 @@ part of closing
 
 // A prepared participant's latest poll, how it's getting on with it, and how often a change has had
 // it reconsulted.
-internal spec data Turn { poll: Poll, timer: Timer, reconsults: Int }
+internal spec data Turn {
+  poll: Poll,
+  timer: Timer,
+  reconsults: Int,
+  answer: Answer? = none,     // Its last, since that poll or the user's choice.
+  has_changed: Bool = false,  // Whether it has changed since that poll.
+}
 
 internal spec type Timer =
   | thinking(MonotonicTime)  // This and the next hold its deadline.
   | saving(MonotonicTime)
   | stopped(Duration)  // It's waiting for others or the user, and has this much time left.
   | objected(Text)
+  | bound(MonotonicTime)  // Its earliest cutoff takes the place of all those.
 
 internal spec fn Coordinator.turn(self, participant: Participant) -> Turn? {
   member = try @roster.get(participant)
@@ -20,7 +27,21 @@ internal spec fn Coordinator.turn(self, participant: Participant) -> Turn? {
     :objected(reason) => :objected(reason)
   }
 
-  Turn { poll: try member.poll, timer, reconsults: member.reconsults }
+  answer: Answer? = match member.stage {
+    :unpolled | :thinking | :done => none
+    :saving => :saving
+    :queued(question) | :showing(question) => :ask(question)
+    :agreed => :agree
+    :objected(reason) => :object(reason)
+  }
+
+  Turn {
+    poll: try member.poll,
+    timer: timer.bound_by(member.binding?.cutoff),
+    reconsults: member.reconsults,
+    answer,
+    has_changed: member.has_changed,
+  }
 }
 
 internal spec fn Coordinator.latest_time(self) -> MonotonicTime { @now }
@@ -29,8 +50,17 @@ spec fn Coordinator.has_same_turns(self, before: Coordinator) -> Bool {
   @now == before.now and every each: Participant { @turn(each) == before.turn(each) }
 }
 
+spec fn Timer.bound_by(self, cutoff: MonotonicTime?) -> Timer {
+  if cutoff is some(time) { :bound(time) } else { self }
+}
+
+// Starts a timer that was stopped. A cutoff stays as it is.
+spec fn Timer.resumed(self, now: MonotonicTime) -> Timer {
+  if self is :stopped(time_left) { :thinking(now + time_left) } else { self }
+}
+
 spec fn Timer.deadline(self) -> MonotonicTime? {
-  if self is :thinking(deadline) | :saving(deadline) { deadline } else { none }
+  if self is :thinking(deadline) | :saving(deadline) | :bound(deadline) { deadline } else { none }
 }
 
 // Why its participant is holding up a close at this time, if it is.
@@ -38,7 +68,7 @@ spec fn Timer.cause(self, now: MonotonicTime) -> Cause? {
   match self {
     :thinking(deadline) => if deadline <= now { :timed_out } else { none }
     :saving(deadline) => if deadline <= now { :save_timed_out } else { none }
-    :stopped(_) => none
+    :stopped(_) | :bound(_) => none
     :objected(reason) => :objected(reason)
   }
 }
@@ -50,17 +80,26 @@ spec fn Coordinator.is_being_forced(self, participant: Participant) -> Bool {
 
 // Why a participant's close has to be canceled on its account, if it does.
 spec fn Coordinator.objection(self, participant: Participant, now: MonotonicTime) -> Cause? {
-  cause = try (try @turn(participant)).timer.cause(now)
-  if cause is :objected(_) or not @is_being_forced(participant) { cause } else { none }
+  turn = try @turn(participant)
+  if turn.answer is some(:object(reason)) and not @is_spared(participant) {
+    return :objected(reason)
+  }
+
+  cause = try turn.timer.cause(now)
+  if @is_being_forced(participant) { none } else { cause }
 }
 
 // Whether an answer to this poll counts at this time.
 spec fn Coordinator.is_open(self, poll: Poll, now: MonotonicTime) -> Bool {
-  @turn(poll.participant) is some(turn) and turn.poll == poll and turn.timer.cause(now) is none
+  @turn(poll.participant) is some(turn)
+    and turn.poll == poll
+    and turn.answer is not some(:object(_))
+    and if turn.timer.deadline() is some(deadline) { now < deadline }
 }
 
 spec fn Turn.after_answer(self, answer: Answer, now: MonotonicTime) -> Turn {
   timer: Timer = match (answer, @timer) {
+    (_, :bound(cutoff)) => :bound(cutoff)
     (:object(reason), _) | (_, :objected(reason)) => :objected(reason)
     (:saving, :thinking(deadline) | :saving(deadline)) => :saving(deadline)
     (:saving, :stopped(time_left)) => :saving(now + time_left)
@@ -68,7 +107,7 @@ spec fn Turn.after_answer(self, answer: Answer, now: MonotonicTime) -> Turn {
     (_, :stopped(time_left)) => :stopped(time_left)
   }
 
-  Turn { ..self, timer }
+  Turn { ..self, timer, answer }
 }
 
 spec fn Turn.extended(self, extension: Duration) -> Turn {
@@ -76,7 +115,7 @@ spec fn Turn.extended(self, extension: Duration) -> Turn {
     :thinking(deadline) => :thinking(deadline + extension)
     :saving(deadline) => :saving(deadline + extension)
     :stopped(time_left) => :stopped(time_left + extension)
-    :objected(reason) => :objected(reason)
+    :objected(_) | :bound(_) => @timer
   }
 
   Turn { ..self, timer }
@@ -86,13 +125,17 @@ spec fn Turn.extended(self, extension: Duration) -> Turn {
 spec fn Coordinator.times(self, notice: Notice?, before: Coordinator) -> Bool {
   every each: Participant {
     match notice {
-      some(:prepare(poll)) if each == poll.participant => @turn(each)
-        == Turn { poll, timer: :thinking(@now + @limits.reply_time), reconsults: 0 }
+      some(:prepare(poll)) if each == poll.participant => @turn(each) == Turn {
+        poll,
+        timer: Timer.thinking(@now + @limits.reply_time).bound_by(@cutoff(each)),
+        reconsults: 0,
+      }
       some(:reconsult(poll)) if each == poll.participant => before.turn(each) is some(earlier)
-        and earlier.timer is :stopped(time_left)
+        and earlier.answer is some(:agree | :ask(_))
+        and earlier.timer is :stopped(_) | :bound(_)
         and @turn(each) == Turn {
           poll,
-          timer: :thinking(@now + time_left),
+          timer: earlier.timer.resumed(@now),
           reconsults: earlier.reconsults + if poll.kind == earlier.poll.kind { 1 } else { 0 },
         }
       some(:close(teardown)) if teardown.has(each) => @turn(each) is none
@@ -111,6 +154,7 @@ spec fn Coordinator.heeds_objections(self, notice: Notice?, now: MonotonicTime) 
       and if cancellation.cause is :kept_changing {
         @is_unopposed(now)
           and @has_changed(cancellation.objector)
+          and turn.timer is not :bound(_)
           and turn.reconsults == @limits.reconsults
       } else {
         @objection(cancellation.objector, now) == cancellation.cause

@@ -114,6 +114,17 @@ pub spec fn Tree.is_within(self, participant: Participant, roots: [Participant])
   roots.has(participant) or (@parent(participant) is some(parent) and @is_within(parent, roots))
 }
 
+// What's inside a participant is inside all that it's inside.
+pub proof fn Tree.nests(self, each: Participant, middle: Participant, outer: Participant) {
+  require @is_within(each, [middle]) and @is_within(middle, [outer])
+
+  claim @is_within(each, [outer])
+
+  decreases each.number
+
+  if each != middle and @parent(each) is some(parent) { @nests(parent, middle, outer) }
+}
+
 // Whether these are just the root, its children, their children and so on.
 pub spec fn Tree.is_subtree(self, inside: Set<Participant>, root: Participant) -> Bool {
   every each: Participant {

@@ -638,6 +638,14 @@ fn Coordinator.add_request(
     @is_bound_by(request, each)
   }
 
+  // Only a cutoff has come into anyone's turn.
+  prove every each: Participant {
+    @turn(each)
+      == merged.turn(each).map(turn => Turn { ..turn, timer: turn.timer.bound_by(@cutoff(each)) })
+  } by {
+    cases affected.has(each)
+  }
+
   request
 }
 

@@ -273,8 +273,6 @@ proof fn Coordinator.is_still_waiting(self, each: Participant) {
           and member.is_bound()
           and member.kind.covers(request.kind)
       }
-    } by {
-      @is_bound_by(request, other)
     }
   }
 }

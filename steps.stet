@@ -372,7 +372,22 @@ fn Coordinator.force_suspend(edit self, affected: Set<Participant>, root: Partic
   })
 
   @roster.force_suspend(affected, @limits.reply_time)
+
+  // Each request that's left is outside the subtree, or is to quit.
+  prove every request in @requests {
+    (old @requests).has(request) and (not affected.has(request.target) or request.kind == :quit)
+  }
+
   rebind(edit @roster, @tree, @requests, affected)
+
+  // So its target is still a member, and isn't done.
+  prove every request in @requests {
+    @roster.get(request.target) is some(member)
+      and member.kind == (old @roster).at(request.target).kind
+      and not member.is_done()
+  }
+
+  // The rest are bound as they were, by the same requests.
   prove every each: Participant {
     if not affected.has(each) {
       @roster.binding(each) == (old @roster).binding(each)
@@ -380,16 +395,16 @@ fn Coordinator.force_suspend(edit self, affected: Set<Participant>, root: Partic
     }
   }
 
-  prove every each: Participant {
-    if not affected.has(each) { is_bound_right(@roster, @tree, @requests, each) }
-  } by {
-    keeps_sum(
-      @roster.binding(each),
-      outer_binding(@roster, @tree, each),
-      old @requests,
-      @requests,
-      each,
-    )
+  prove every each: Participant { is_bound_right(@roster, @tree, @requests, each) } by {
+    if not affected.has(each) {
+      keeps_sum(
+        @roster.binding(each),
+        outer_binding(@roster, @tree, each),
+        old @requests,
+        @requests,
+        each,
+      )
+    }
   }
 }
 

@@ -341,6 +341,30 @@ fn Coordinator.force_quit(edit self, affected: Set<Participant>, root: Participa
   drop_fulfilled(edit @forced, affected, :quit)
   @roster.retain((participant, _) => not affected.has(participant))
   @tree.remove(affected)
+
+  // Those that are left are bound as they were, by the same requests.
+  prove every each: Participant {
+    if affected.has(each) {
+      @roster.binding(each) is none
+        and @tree.parent(each) is none
+        and not is_target(@requests, each)
+    } else {
+      @roster.binding(each) == (old @roster).binding(each)
+        and outer_binding(@roster, @tree, each) == outer_binding(old @roster, old @tree, each)
+    }
+  }
+
+  prove every each: Participant { is_bound_right(@roster, @tree, @requests, each) } by {
+    if not affected.has(each) {
+      keeps_sum(
+        @roster.binding(each),
+        outer_binding(@roster, @tree, each),
+        old @requests,
+        @requests,
+        each,
+      )
+    }
+  }
 }
 
 fn Coordinator.force_suspend(edit self, affected: Set<Participant>, root: Participant) {
@@ -461,6 +485,15 @@ fn Coordinator.cancel(edit self, objector: Participant, take cause: Cause) -> Ca
     @binding_fits(each)
   }
 
+  // The target of an insisted request is bound to do at least that.
+  prove every request in @requests {
+    if request.is_insisted() {
+      @roster.binding(request.target) is some(binding) and binding.kind.covers(request.kind)
+    }
+  } by {
+    @is_bound_by(request, request.target)
+  }
+
   close = @roster.at(objector).close
   objector_name = @name_of(objector)
   carry_on =
@@ -468,6 +501,29 @@ fn Coordinator.cancel(edit self, objector: Participant, take cause: Cause) -> Ca
   requests = @requests.filter(request => is_canceled(request, @roster, close))
   @requests.retain(request => not is_canceled(request, @roster, close))
   @roster.cancel(close, @limits.reply_time)
+
+  // What's left of the close is only asked for what's insisted on.
+  prove every each: Participant {
+    if @roster.get(each) is some(member) {
+      (old @roster).get(each) is some(was)
+        and member.is_done() == was.is_done()
+        and member.close == was.close
+        and if was.close == close { was.binding?.kind == member.kind } else { member == was }
+    }
+  }
+
+  // Everyone is bound as it was, by the same requests.
+  prove every each: Participant { @roster.binding(each) == (old @roster).binding(each) }
+  prove every each: Participant { is_bound_right(@roster, @tree, @requests, each) } by {
+    keeps_sum(
+      @roster.binding(each),
+      outer_binding(@roster, @tree, each),
+      old @requests,
+      @requests,
+      each,
+    )
+  }
+
   @allowance.keep_only(@roster.closes())
   Cancellation { requests, objector, objector_name, cause, carry_on }
 }

@@ -509,7 +509,8 @@ pub fn Coordinator.next(edit self, now: MonotonicTime) -> Notice? {
   claim @marks_done(result, old self)
 
   // A poll starts its participant's time, and an objection or a missed deadline is never passed
-  // over, apart from the deadline of one that's being forced.
+  // over, apart from the deadline of one that's bound or being forced, and an objection to what's
+  // insisted on.
   claim @now == max(old @now, now) and @times(result, old self)
   claim (old self).heeds_objections(result, @now)
 

@@ -170,6 +170,7 @@ fn Coordinator.hold_up_outward(
 
   claim @reaches_outward(held) and held.has(innermost) and every each in old held { held.has(each) }
   claim every each in held { @is_held_up(each, kind) }
+  claim terminates
 
   var target = innermost
   while not held.has(target) {

@@ -31,7 +31,8 @@
 ## Other rules that a user would notice
 A participant is *bound* while a request that I insisted on affects it.
 
-- A copy of a coordinator, as in `var b = a`, shares its identity, so each accepts the other's polls.
+- A copy of a coordinator, as in `var b = a`, shares its identity, so each accepts the other's
+  polls.
 - A participant gets one `reply_time` when it's told to prepare, and being reconsulted doesn't renew
   it. The time runs from its poll until it agrees or asks the user, and again while it's saving or
   after the user's choice is reported. If it stays silent after a choice, the cause is `:timed_out`.
@@ -72,14 +73,16 @@ A participant is *bound* while a request that I insisted on affects it.
 - A forced close gives nobody time to save. A caller that wants to offer a chance insists instead.
 - A request that I insisted on ends unforced if everyone in its close has agreed or is done, even
   after its cutoff. Otherwise it's carried out like a forced one, but leaves out those who are done.
-  That's at its cutoff, or sooner once everyone it affects has agreed to its kind, objected, is done,
-  or has answered and changed with no reconsultation left. One that's saving, or whose question is
-  on the screen, hasn't answered yet.
+  That's at its cutoff, or sooner once everyone it affects has agreed to its kind, objected, is
+  done, or has answered and changed with no reconsultation left. One that's saving, or whose
+  question is on the screen, hasn't answered yet.
 - Forced requests, and insisted ones that are ready to be carried out, go oldest first, after any
-  cancellation and before any poll. Forcing fulfills an insisted request as it would an ordinary one.
+  cancellation and before any poll. Forcing fulfills an insisted request as it would an ordinary
+  one.
 - Every teardown lists those in it who hadn't agreed, in the order of its steps. To have agreed, a
-  participant's last answer to its latest poll is agreement, with no change since that poll. Agreeing
-  to quit covers suspending. One that's done, and is plainly forced again, is listed as silent.
+  participant's last answer to its latest poll is agreement, with no change since that poll.
+  Agreeing to quit covers suspending. One that's done, and is plainly forced again, is listed as
+  silent.
 - A forced request is never merged, so it can't be canceled and doesn't force anything outside its
   own subtree.
 - A forced suspend fulfills the requests to suspend that are inside it. Any other request that
@@ -87,8 +90,8 @@ A participant is *bound* while a request that I insisted on affects it.
   whole `reply_time` and all their `reconsults`, and keep their place in the order of joining. They
   lose their extensions, which stay charged to the close until it ends.
 - While a forced request of either kind is waiting to be carried out, nobody that it affects cancels
-  a close by running out of time, whenever the deadline passed. Its late answer is still refused. Its
-  objection still cancels first, as does the timeout of anyone who isn't being forced.
+  a close by running out of time, whenever the deadline passed. Its late answer is still refused.
+  Its objection still cancels first, as does the timeout of anyone who isn't being forced.
 - A close lasts until `next` reports its end. So an ordinary request that's merged into one that's
   about to be canceled is canceled with it.
 - If several participants have objected or run out of time, the one that joined first is named.

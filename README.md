@@ -47,26 +47,90 @@ fn main() {
 ```
 
 This prints the question, `quit notes.txt` and `quit window`. [demo/main.stet](demo/main.stet) adds
-a background save, a change and a cancellation. Build it with `stet build demo/main.stet -o tmp/demo`.
+a background save, a change and a cancellation. Build it with `stet build demo/main.stet -o
+tmp/demo`.
+
+## Shutting down
+When there's only so much time, `insist` on the close. Everyone gets until the cutoff to save,
+nobody can cancel it, and the teardown says who hadn't agreed.
+
+```stet
+import clock { Timer }
+import local/closing { Answer, Coordinator }
+
+fn main() {
+  var coordinator = Coordinator.new()
+  window = coordinator.register("window")
+  notes = coordinator.register("notes.txt", window)
+  names = Map.of_pairs([(window, "window"), (notes, "notes.txt")])
+
+  coordinator.insist(window, :quit, Clock.monotonic() + 20s)
+  loop {
+    while coordinator.next(Clock.monotonic()) is some(notice) {
+      match notice {
+        :prepare(poll) | :reconsult(poll) => {
+          answer: Answer = if poll.participant == notes { :saving } else { :object("busy") }
+          coordinator.answer(poll, answer, Clock.monotonic())
+        }
+        :close(teardown) => {
+          for step in teardown.steps { Console.print("{step.kind.name} {names[step.participant]}") }
+          for holdout in teardown.holdouts {
+            match holdout.reason {
+              :objected(words) => Console.print("{holdout.name} objected: {words}")
+              :saving => Console.print("{holdout.name} was still saving")
+              :asking | :outdated | :silent => Console.print("{holdout.name} hadn't agreed")
+            }
+          }
+        }
+        :show(_, _) | :dismiss(_) | :cancel(_) => {}  // A real program handles these as above.
+      }
+    }
+
+    // A real program also wakes when a save ends, and then answers `:agree`.
+    deadline = coordinator.deadline() else return
+    _ = Timer.sleep(deadline - Clock.monotonic())
+  }
+}
+```
+
+This save never ends. So after 20 seconds it quits both, and names notes.txt as saving and the
+window as having objected.
+
+Until an insisted request ends, everyone it affects is *bound*, newcomers too.
+- A bound participant's earliest cutoff is its only deadline, even while it waits for the user. An
+  answer or a choice at the cutoff is too late, and an extension grants nothing.
+- Once it has answered, it's reconsulted without waiting for others, within the usual limit.
+- It cancels nothing by objecting or by changing. The exception is an objection from one that's
+  asked to quit, when you've only insisted that it suspend.
+- A cancellation ends only the close's ordinary requests. A bound participant keeps its answer and
+  its question, and isn't told to carry on. But one that was asked to quit, and now only has to
+  suspend, carries on if it was prepared, and starts over.
+
+If everyone in its close has agreed or is done, the close ends unforced. Otherwise the request is
+carried out like a forced one, but without those who are done. That's at its cutoff, or sooner once
+everyone it affects has agreed, objected, is done, or has answered and changed with no
+reconsultation left.
 
 ## Calls
 | Call | What it does |
 |-|-|
-| `Coordinator.new(limits)` | The `Limits` are optional: `reply_time` is 5s, `allowance` is 30s, and `reconsults` is 100. A participant that changes again after that many cancels its close. |
+| `Coordinator.new(limits)` | The `Limits` are optional: `reply_time` is 5s, `allowance` is 30s, and `reconsults` is 100. A participant that changes again after that many cancels its close, unless it's bound. |
 | `register(name, parent)` | Adds a participant, at the top if there's no parent. |
 | `request(target, kind)` | Asks to `:quit` or `:suspend` the target and everything inside it. Requests that overlap are merged, and share one outcome. |
+| `insist(target, kind, cutoff)` | Makes a request that can't be canceled, and that ends in a teardown by the cutoff. It's polled and merged like any other. |
+| `cutoff(participant)` | Returns its earliest cutoff, or none if it isn't bound. |
 | `force(target, kind)` | Closes them without asking. Use it to remove a participant that has crashed, too. Until it's carried out, none of them cancels a close by running out of time. |
 | `answer(poll, answer, now)` | Gives `:agree`, `:object(reason)`, `:ask(question)` or `:saving`. The last two need another answer later. It returns false if it's too late. |
-| `note_choice(poll, now)` | Says that the user has chosen. The question is dismissed, and the participant's time runs again, with what it had left. It still has to answer, and may ask again. It returns false, and only gives the time, unless the question was shown and hasn't since been dismissed, answered or chosen. |
+| `note_choice(poll, now)` | Says that the user has chosen. The question is dismissed, and the participant's time runs again, with what it had left. It still has to answer, and may ask again. It returns false, and only gives the time, unless the question was shown and hasn't since been dismissed, answered or chosen. It does the same once the participant's cutoff has come. |
 | `extend(poll, wanted, now)` | Asks for more time, and returns how much was granted. |
 | `note_change(participant)` | Says that it has something new to lose, so its agreement no longer counts. |
 | `next(now)` | Returns the next notice, if there is one. |
-| `deadline()` | Says when to call `next` again, if nothing happens before then. |
+| `deadline()` | Says when to call `next` again, if nothing happens before then. It includes every pending cutoff. |
 | `name(participant)`, `allowance_left()` | Return what they say. |
 
 A call that names a participant that has quit, or is another coordinator's, fails with `Gone`, apart
-from `name`, which returns none. Another coordinator's poll is treated as one that's too late. Two
-coordinators' participants, polls and requests never compare equal.
+from `name` and `cutoff`, which return none. Another coordinator's poll is treated as one that's too
+late. Two coordinators' participants, polls and requests never compare equal.
 
 `Coordinator.new` uses the `Random` port, so it can't be a field's default. Call it for each
 coordinator that you need, since a copy has the same identity as its original.
@@ -78,25 +142,38 @@ coordinator that you need, since a copy has the same identity as its original.
 | `:reconsult(poll)` | Ask it again. It has changed, or a suspend has become a quit. |
 | `:show(poll, question)` | Ask the user. When they choose, call `note_choice`, and then pass the choice to the participant, which answers the poll. |
 | `:dismiss(poll)` | Take the question down, if it's still up. |
-| `:close(teardown)` | Close each of its `steps` in order: children first, and otherwise newest first. |
+| `:close(teardown)` | Close each of its `steps` in order: children first, and otherwise newest first. Its `holdouts` are those who hadn't agreed, in the same order. |
 | `:cancel(cancellation)` | Tell each of `carry_on` to carry on. It has the `objector` and the `cause`. |
+
+To have *agreed*, a participant's last answer to its latest poll is agreement, and it hasn't changed
+since that poll. Agreeing to quit covers suspending, but not the reverse. Each holdout, whether you
+insisted or forced, has its `participant`, its `name` and a `reason`:
+
+| Reason | Its last answer |
+|-|-|
+| `:objected(words)` | An objection. |
+| `:saving` | That it was saving. |
+| `:asking` | A question, whether or not it was shown. |
+| `:outdated` | An agreement that doesn't count. |
+| `:silent` | None. It wasn't polled, or hasn't answered since its poll or the user's choice. |
 
 Carry out a teardown before you let anything change again, since it can't be called off. Don't block
 on a dialog while other answers may be arriving: only the participants that are waiting for the user
 have their time stopped.
 
-A participant may answer without `note_choice`. But if it hangs instead, its close has no deadline,
-and no other question is shown.
+A participant may answer without `note_choice`. But if it hangs instead, no other question is shown,
+and it has no deadline unless it's bound.
 
 After a forced suspend, a participant that its close only asks to suspend is *done* with that close.
-It isn't polled, waited for, listed in the teardown or told to carry on. It's told to prepare again
-if, after the forced teardown, it reports a change or a new request affects it. One that's asked to
-quit prepares again at once.
+It isn't polled, waited for or told to carry on, and only `force` tears it down again. It's told to
+prepare again if, after the forced teardown, it reports a change or a new request affects it. One
+that's asked to quit prepares again at once.
 
 Most calls take time in proportion to the number of participants. Closing 5,000 at once, each with a
-question, takes about 0.2 s in all, or 1.5 s as 5,000 separate requests. Twice as many take
-about four times as long, and that counts against `reply_time`: just polling 50,000 uses up the
-default, unless each answer is given before the next poll is taken.
+question, takes about 0.2 s in all, or 1.5 s as 5,000 separate requests. Insisting on them at once
+takes about as long, and on each separately about 3 s. Twice as many take about four times as long,
+and that counts against `reply_time`: just polling 50,000 uses up the default, unless each answer is
+given before the next poll is taken.
 
 ## What's proved
 These hold for any limits and any series of calls. The claims are in [closing.stet](closing.stet).
@@ -115,7 +192,9 @@ by keeping their own record of what the calls were given and what they returned.
 - Once someone has objected or run out of time, `next` only dismisses and cancels until that
   participant has been told to carry on. A cancellation names such a participant, with its cause, or
   else one that has changed after using up its `reconsults`. Here, and under Questions, running out
-  of time doesn't count while a forced request that affects the participant is waiting.
+  of time doesn't count while the participant is bound, or a forced request that affects it is
+  waiting. Nor does an objection, if all that's asked of it is insisted on. One that's bound is
+  never named for changing.
 - A participant that's told to prepare stays prepared until a notice tells it to close or carry on.
   It isn't told to prepare again before that, or to carry on when it isn't prepared.
 - It isn't forgotten: when `next` returns none, no forced request is left, and each close is waiting
@@ -123,25 +202,43 @@ by keeping their own record of what the calls were given and what they returned.
 
 **Requests and teardowns**
 - A teardown has its requests' targets and everything inside them, once each, with children before
-  their parents. It quits a target that was asked to quit. The only exception is that an unforced
-  one leaves out those who are done with its close.
+  their parents. It quits a target that was asked to quit. The only exception is that an unforced or
+  insisted one leaves out those who are done with its close.
 - An unforced one has nobody else, and only quits those that one of its requests asked to quit. A
-  forced one is exactly the subtree and the kind that were passed to `force`.
+  forced one is exactly the subtree and the kind that were passed to `force`. If they were passed
+  to `insist`, it's that subtree without those who are done.
 - A participant becomes done just when a forced teardown suspends it, and a close that goes on only
-  asks it to suspend. It's then not polled, told to carry on or listed in an unforced teardown. While
-  that close affects it, it stays done just until it changes or a new request affects it.
+  asks it to suspend. It's then not polled, told to carry on or listed in an unforced or insisted
+  teardown. While that close affects it, it stays done just until it changes or a new request
+  affects it.
 - Those that a teardown quits are unregistered, and nobody else ever is.
 - A request is pending until a teardown or a cancellation lists it, and is never listed again. A
-  cancellation only ends requests of the objector's own close, and never a forced one.
-- `register`, `request`, `force` and `note_change` only fail for a participant that isn't registered.
+  cancellation only ends requests of the objector's own close, and never a forced or insisted one.
+- `register`, `request`, `insist`, `force` and `note_change` only fail for a participant that isn't
+  registered.
+
+**Insisting and holdouts**
+- `cutoff` returns the earliest cutoff of the pending insisted requests that affect a participant,
+  or none if there are none.
+- When `next` returns none, no request whose cutoff has come is pending. Only a teardown ends one.
+- An insisted request is only forced if someone in its close has neither agreed nor is done, and
+  either its cutoff has come or nobody it affects is left to wait for. While that's so of any,
+  `next` doesn't poll, show a question or return none.
+- It never cuts off a save before that participant's earliest cutoff.
+- A cancellation doesn't tell a participant to carry on if all that's asked of it is insisted on.
+  That one keeps its poll, its answer and its cutoff.
+- Whoever is torn down has either agreed or is a holdout, never both, and its reason is the one for
+  its last answer. Nobody else is a holdout.
 
 **Time**
-- A deadline is the time when the participant was told to prepare, plus the caller's `reply_time`,
-  its own extensions, and the time that it has spent waiting for others or the user. `deadline()`
-  returns the soonest of those that are running.
+- A bound participant's deadline is its earliest cutoff. Anyone else's is the time when the
+  participant was told to prepare, plus the caller's `reply_time`, its own extensions, and the time
+  that it has spent waiting for others or the user. `deadline()` returns the soonest of the cutoffs
+  and of the deadlines that are running.
 - Time never runs backwards, whichever call gives it.
-- If an answer would count, `extend` grants what's wanted or what's left, whichever is less.
-  Otherwise it grants nothing. Just that much is added to the deadline and taken from the allowance.
+- If an answer would count and the participant isn't bound, `extend` grants what's wanted or what's
+  left, whichever is less. Otherwise it grants nothing. Just that much is added to the deadline and
+  taken from the allowance.
 - The extensions of all who haven't yet been told to close or carry on never add up to more than the
   allowance. A close keeps its share, through any merges, until all of it has ended. Then it gives
   the whole share back.
@@ -149,9 +246,11 @@ by keeping their own record of what the calls were given and what they returned.
 **Questions**
 - A question is only shown after the last one has been dismissed.
 - It stays up until the user's choice is reported, its participant answers again, someone in its
-  close objects or runs out of time, or the oldest forced request affects it.
+  close objects or runs out of time, or it's affected by the oldest forced request or by an insisted
+  one that's to be forced now. A cancellation is no reason if all that's asked of it is insisted on.
 - A choice counts just when its question is on the screen, with no answer or choice since it was
-  shown. Its participant then has a deadline again, with the time that it had left. It hasn't agreed.
+  shown, and before any cutoff of its participant's. The participant then has a deadline again,
+  which is that cutoff or else the time that it had left. It hasn't agreed.
 - It's dismissed before its participant is told to close or carry on.
 
 ## Where the proofs stop
@@ -159,10 +258,11 @@ by keeping their own record of what the calls were given and what they returned.
   on each notice, and call `next` again by `deadline()`.
 - They don't say that two coordinators have different identities. Those are random, and the chance
   that two are the same is about 1 in 2^63.
-- They don't say that a close ends. A user who never answers can hold one up forever, and so can a
-  participant that goes silent after asking, if you don't report the choice.
+- They don't say that a close ends unless you insist on it. A user who never answers can hold one up
+  forever, and so can a participant that goes silent after asking, if you don't report the choice.
 - The outside proofs don't keep their own tree. So who is done, and whose missed deadline a forced
-  request excuses, are only claimed in closing.stet.
+  request excuses, are only claimed in closing.stet. So is all that's said of insisting, apart from
+  which answers are in time and who is a holdout. For those, they look up a participant's cutoff.
 - They're about calls that return. No index or sum can fail, short of a 64-bit counter running out,
   but five `panic` calls check at run time for states that only a bug could reach.
 
@@ -171,13 +271,19 @@ These are checked by examples, and most of them in random sessions too, against 
 its own books:
 - `next` runs out of notices, even if each poll causes a change and the clock stands still. A close
   that everyone agrees to goes ahead.
-- Requests are merged just when they overlap. A cancellation ends all of its close, and no other.
-- Nobody is reconsulted before the rest of its close has answered.
-- Questions and a notice's requests come in the order that [NOTES.md](NOTES.md) gives, and of
-  several objectors, the one that joined first is named.
+- Requests are merged just when they overlap. A cancellation ends all of its close's ordinary
+  requests, and no other.
+- Nobody is reconsulted before the rest of its close has answered, apart from one that's bound,
+  which doesn't wait.
+- Forced and insisted requests go oldest first, and an insisted one goes after a cancellation by one
+  that kept changing. One that no longer has to quit carries on and starts over.
+- Questions, holdouts and a notice's requests come in the order that [NOTES.md](NOTES.md) gives, and
+  of several objectors, the one that joined first is named.
+- Whom an insisted request waits for, apart from one that's saving. The claims use the code's own
+  test for that.
 - Two coordinators that are made and used alike refuse each other's polls and participants.
 - The default limits are the ones given above.
 - Names, and the contents of a question, are passed on as they were given.
 
-[test/large.stet](test/large.stet) runs the closes of 5,000 participants that are timed above, and
-forces 5,000 that have hung.
+[test/large.stet](test/large.stet) runs the closes of 5,000 participants that are timed above,
+forces 5,000 that have hung, and cuts off 5,000 saves.

@@ -285,10 +285,7 @@ pub fn Coordinator.insist(
   }
 
   // A cutoff takes the place of a participant's own time, and its answer still stands.
-  claim @now == old @now and every each: Participant {
-    @turn(each) == (old self).turn(each)
-      .map(turn => Turn { ..turn, timer: turn.timer.bound_by(@cutoff(each)) })
-  }
+  claim @has_bound_turns(old self)
 
   @add_request(target, kind, cutoff)
 }
@@ -620,6 +617,8 @@ fn Coordinator.add_request(
   kind: Kind,
   cutoff: MonotonicTime?,
 ) -> Request fails Gone {
+  claim @has_no_new_changes(old self) and @has_bound_turns(old self)
+
   if not @tree.has(target) { fail Gone { participant: target } }
   request = Request.new(@new_number(), target, kind, cutoff)
   close = CloseId(request.number)
@@ -640,13 +639,8 @@ fn Coordinator.add_request(
   }
 
   // Only a cutoff has come into anyone's turn.
-  prove every each: Participant {
-    @turn(each)
-      == merged.turn(each).map(turn => Turn { ..turn, timer: turn.timer.bound_by(@cutoff(each)) })
-  } by {
-    cases affected.has(each)
-  }
-
+  prove @has_bound_turns(merged)
+  prove merged.has_same_turns(old self) and @has_bound_turns(old self)
   request
 }
 
@@ -700,6 +694,26 @@ fn Coordinator.enlist(edit self, affected: Set<Participant>, request: Request, c
   @roster.enlist_all(newest_first(affected.keys()), newcomer)
   @requests.push(request)
   if request.is_insisted() { rebind(edit @roster, @tree, @requests, affected) }
+
+  // Whoever this doesn't bind is bound as it was, by the same requests.
+  prove every each: Participant {
+    if not (request.is_insisted() and affected.has(each)) {
+      @roster.binding(each) == (old @roster).binding(each)
+        and outer_binding(@roster, @tree, each) == outer_binding(old @roster, @tree, each)
+    }
+  }
+
+  prove every each: Participant { is_bound_right(@roster, @tree, @requests, each) } by {
+    if not (request.is_insisted() and affected.has(each)) {
+      keeps_sum(
+        @roster.binding(each),
+        outer_binding(@roster, @tree, each),
+        old @requests,
+        @requests,
+        each,
+      )
+    }
+  }
 }
 
 fn Coordinator.new_number(edit self) -> Int {

@@ -120,6 +120,8 @@ spec fn is_bound_right(
   requests: [Request],
   participant: Participant,
 ) -> Bool {
+  opaque
+
   is_sum(
     roster.binding(participant),
     outer_binding(roster, tree, participant),

@@ -50,6 +50,17 @@ spec fn Coordinator.has_same_turns(self, before: Coordinator) -> Bool {
   @now == before.now and every each: Participant { @turn(each) == before.turn(each) }
 }
 
+// Whether each turn is as it was, apart from the cutoff that its participant now has.
+spec fn Coordinator.has_bound_turns(self, before: Coordinator) -> Bool {
+  @now == before.now and every each: Participant {
+    if before.turn(each) is some(turn) {
+      @turn(each) == Turn { ..turn, timer: turn.timer.bound_by(@cutoff(each)) }
+    } else {
+      @turn(each) is none
+    }
+  }
+}
+
 spec fn Timer.bound_by(self, cutoff: MonotonicTime?) -> Timer {
   if cutoff is some(time) { :bound(time) } else { self }
 }

@@ -1,11 +1,11 @@
 # Notes
 
 ## Open questions
-- **Does an answer outlive being told to close or carry on?** For now it doesn't. One that agreed to
-  quit, was forced to suspend, and is made to quit before it's polled again is a holdout, as silent.
-- **Should a plainly forced request wait for a cancellation by one that kept changing?** The ticket
-  puts forced requests "after any cancellation", but they've always gone before this kind. For now
-  they still do, and only a request that I insisted on waits for it.
+- **Should a top-up come out of the allowance?** The ticket doesn't say, but a top-up is extra time,
+  and rule 3 covers all of that. So for now it does: once the allowance runs short, a reconsulted
+  participant can have less than the minimum, and top-ups leave less for extensions. If 34 documents
+  each need 0.9 s, the default allowance doesn't cover the last. To make top-ups free, rule 3 would
+  have to be about extensions alone.
 
 ## Rules that must always hold
 1. Unless I force it or insist on it, nothing is torn down until everything affected has agreed, or
@@ -27,6 +27,8 @@
 11. Whoever is torn down has either agreed or is named as a holdout, never both.
 12. Insisting never cuts off a save before that participant's earliest cutoff, and never closes
     anything outside its subtree without agreement.
+13. A top-up never shortens a participant's time, and never leaves it with more than the minimum.
+14. Nobody is topped up except when it's reconsulted, and never while it's bound.
 
 ## Other rules that a user would notice
 A participant is *bound* while a request that I insisted on affects it.
@@ -36,6 +38,10 @@ A participant is *bound* while a request that I insisted on affects it.
 - A participant gets one `reply_time` when it's told to prepare, and being reconsulted doesn't renew
   it. The time runs from its poll until it agrees or asks the user, and again while it's saving or
   after the user's choice is reported. If it stays silent after a choice, the cause is `:timed_out`.
+- Whenever it's reconsulted with less than the minimum left, it's *topped up* to that, without
+  asking. The minimum is `min_reconsult_time`, which is 1 s unless the caller sets it to 0 s or
+  more. A top-up is then like the rest of its time. Being told to prepare tops nobody up, even if
+  the minimum is longer than `reply_time`, and nor does the user's choice.
 - A bound participant's only deadline is its earliest cutoff, even if its own had passed or it's
   waiting for the user. An extension grants it nothing and costs nothing.
 - Silence is never agreement. A participant that runs out of time cancels its close, and is named as
@@ -44,9 +50,11 @@ A participant is *bound* while a request that I insisted on affects it.
   choice that comes at the cutoff.
 - A time that's earlier than one given before is taken to be that later time. So after
   `distant_future()`, every poll runs out of time at once.
-- All the closes in progress share one allowance, which covers the sum of their extensions, even
-  those that run side by side. A close that has used it all leaves none for another until it ends.
-- An extension is cut down to what's left of the allowance. Unused time isn't refunded.
+- All the closes in progress share one allowance, which covers the sum of their extensions and
+  top-ups, even those that run side by side. A close that has used it all leaves none for another
+  until it ends.
+- An extension or a top-up is cut down to what's left of the allowance, so those who ask or are
+  reconsulted first get it first. Unused time isn't refunded.
 - An objection is final. Any other answer can be replaced by a later one to the same poll.
 - A bound participant's objection cancels nothing, unless it's asked to quit and I've only insisted
   that it suspend. Then it cancels, even if what it objected to was an earlier poll to suspend.
@@ -77,18 +85,20 @@ A participant is *bound* while a request that I insisted on affects it.
   done, or has answered and changed with no reconsultation left. One that's saving, or whose
   question is on the screen, hasn't answered yet.
 - Forced requests, and insisted ones that are ready to be carried out, go oldest first, after any
-  cancellation and before any poll. Forcing fulfills an insisted request as it would an ordinary
-  one.
+  cancellation and before any poll. But a plainly forced one goes before a cancellation by one that
+  kept changing. Forcing fulfills an insisted request as it would an ordinary one.
 - Every teardown lists those in it who hadn't agreed, in the order of its steps. To have agreed, a
   participant's last answer to its latest poll is agreement, with no change since that poll.
   Agreeing to quit covers suspending. One that's done, and is plainly forced again, is listed as
   silent.
+- An answer doesn't outlive being told to close or carry on. One that agreed to quit, was forced to
+  suspend, and is made to quit before it's polled again is a holdout, as silent.
 - A forced request is never merged, so it can't be canceled and doesn't force anything outside its
   own subtree.
 - A forced suspend fulfills the requests to suspend that are inside it. Any other request that
   affects those participants goes on. Those that are then told to prepare again start over, with a
   whole `reply_time` and all their `reconsults`, and keep their place in the order of joining. They
-  lose their extensions, which stay charged to the close until it ends.
+  lose their extensions and top-ups, which stay charged to the close until it ends.
 - While a forced request of either kind is waiting to be carried out, nobody that it affects cancels
   a close by running out of time, whenever the deadline passed. Its late answer is still refused.
   Its objection still cancels first, as does the timeout of anyone who isn't being forced.

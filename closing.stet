@@ -36,13 +36,17 @@ pub data Limits {
   // How long each participant may take, over all of its polls in one close.
   reply_time: Duration = 5s,
 
-  // The most that extensions may add up to, over all the closes that are in progress.
+  // The most that extensions and top-ups may add up to, over all the closes that are in progress.
   allowance: Duration = 30s,
 
   // How often a participant may be reconsulted over a change, in one close. Time alone can't stop
   // one that changes whenever it's polled, since its answers may take none.
   reconsults: Int = 100,
-} where reply_time > 0s and allowance >= 0s and reconsults >= 0
+
+  // One that's reconsulted with less time left than this is topped up to it, as far as the
+  // allowance goes, unless it's bound.
+  min_reconsult_time: Duration = 1s,
+} where reply_time > 0s and allowance >= 0s and reconsults >= 0 and min_reconsult_time >= 0s
 
 pub type Coordinator {
   pub readonly limits: Limits,

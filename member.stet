@@ -169,7 +169,7 @@ pub fn Member.may_answer(self, poll: Poll, now: MonotonicTime) -> Bool {
   @poll == poll and not @has_objected() and not @is_late(now)
 }
 
-// Its time isn't renewed, so changing doesn't buy it any more.
+// Its time isn't renewed. It runs on from what's left, with any top-up.
 pub fn Member.begin_poll(edit self, poll: Poll, now: MonotonicTime) {
   proved require poll.kind == @kind
 

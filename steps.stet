@@ -22,7 +22,7 @@ fn Coordinator.objector(self) -> Participant? {
   })
 }
 
-// Polls the first member that's due, if any is.
+// Polls the first member that's due, if any is. One that's reconsulted may be topped up.
 fn Coordinator.poll_next(edit self) -> Notice? {
   claim (old self).permits(result) and @reflects(result, old self)
   claim @now == old @now and @times(result, old self) and @keeps_open_shares(old self)
@@ -36,6 +36,11 @@ fn Coordinator.poll_next(edit self) -> Notice? {
   edit member = @roster.at(participant)
   poll = Poll.new(number, participant, member.kind)
   notice: Notice = if member.is_prepared() { :reconsult(poll) } else { :prepare(poll) }
+  if member.is_prepared() and not member.is_bound() {
+    // A top-up is extra time, so it comes out of the allowance as an extension does.
+    member.extend(@allowance.grant(member.close, @limits.min_reconsult_time - member.time_left))
+  }
+
   member.begin_poll(poll, @now)
   notice
 }

@@ -33,6 +33,14 @@ pub fn Editor.new(limits: Limits = Limits {}) -> Editor {
   editor
 }
 
+// Returns an editor that has only the window, and notes inside it.
+pub fn Editor.with_one_document(limits: Limits = Limits {}) -> Editor {
+  var editor = Editor { coordinator: Coordinator.new(limits) }
+  editor.register("window", none)
+  editor.register("notes", "window")
+  editor
+}
+
 pub fn Editor.id(self, name: Str) -> Participant { @participants[name] }
 
 pub fn Editor.register(edit self, name: Str, parent: Str?) {

@@ -213,6 +213,7 @@ fn Referee.receive(edit self, notice: Notice) -> Text {
       expect reconsults <= @limits.reconsults and @has_answered(poll.participant)
       @check_poll(poll)
       @prepared[poll.participant] = Prepared { poll, time_left: earlier.time_left, reconsults }
+      @top_up(poll.participant)
       "reconsult"
     }
     :show(poll, question) => {
@@ -241,6 +242,15 @@ fn Referee.receive(edit self, notice: Notice) -> Text {
     }
     :cancel(cancellation) => @cancel(cancellation)
   }
+}
+
+// Gives one that's reconsulted what it lacks of the minimum, or else the rest of the allowance.
+fn Referee.top_up(edit self, participant: Participant) {
+  lacking = @limits.min_reconsult_time - @prepared[participant].time_left
+  if lacking <= 0s or @is_bound(participant) { return }
+  granted = min(lacking, @allowance_left())
+  @prepared[participant].time_left += granted
+  @groups[@group_of(participant)].granted += granted
 }
 
 fn Referee.check_poll(edit self, poll: Poll) {

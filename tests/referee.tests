@@ -247,8 +247,14 @@ fn Referee.receive(edit self, notice: Notice) -> Text {
 // Gives one that's reconsulted what it lacks of the minimum, or else the rest of the allowance.
 fn Referee.top_up(edit self, participant: Participant) {
   lacking = @limits.min_reconsult_time - @prepared[participant].time_left
-  if lacking <= 0s or @is_bound(participant) { return }
+  if lacking <= 0s { return }
+  if @is_bound(participant) {
+    @seen.add("bound, so no top-up")
+    return
+  }
+
   granted = min(lacking, @allowance_left())
+  @seen.add(if granted == lacking { "topped up" } else { "top-up cut down" })
   @prepared[participant].time_left += granted
   @groups[@group_of(participant)].granted += granted
 }

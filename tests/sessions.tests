@@ -10,6 +10,7 @@ fn play(seed: u32, foreign_polls: [Poll] = [], insists: Bool = false) -> Referee
     reply_time: 1s + rng.below(9) * 1s,
     allowance: rng.below(25) * 1s,
     reconsults: if rng.below(4) == 0 { rng.below(3) } else { 100 },
+    min_reconsult_time: rng.below(20) * 500ms,
   })
 
   for _ in 0..400 {
@@ -100,7 +101,7 @@ test "random sessions reach each kind of notice and ending" {
   expect seen == Set.of([
     "prepare", "reconsult", "show", "dismiss", "agreed", "forced", "objected", "timed out",
     "save timed out", "kept changing", "chosen", "left out", "excused", "saving holdout",
-    "asking holdout", "outdated holdout", "silent holdout",
+    "asking holdout", "outdated holdout", "silent holdout", "topped up", "top-up cut down",
   ])
 }
 
@@ -115,6 +116,7 @@ test "random sessions reach each way for an insisted request to go" {
     "left out by insisting",
     "objecting holdout",
     "kept changing",
+    "bound, so no top-up",
   ]))
 }
 

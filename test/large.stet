@@ -1,6 +1,6 @@
-// Closes far more participants than an editor has, in three shapes, by insisting and by force, and
-// prints how long each took.
-import closing { Coordinator, Participant, Question }
+// Closes far more participants than an editor has, in three shapes, by insisting, by force and
+// after top-ups, and prints how long each took.
+import closing { Coordinator, Limits, Participant, Poll, Question }
 
 const count = 5000
 
@@ -33,8 +33,8 @@ fn ask_to_quit(edit coordinator: Coordinator, target: Participant, cutoff: Monot
   }
 }
 
-fn requested(shape: Shape, cutoff: MonotonicTime?) -> Coordinator {
-  var coordinator = Coordinator.new()
+fn requested(shape: Shape, cutoff: MonotonicTime?, limits: Limits = Limits {}) -> Coordinator {
+  var coordinator = Coordinator.new(limits)
   root = coordinator.register("root")
   var latest = root
   for _ in 1..count {
@@ -75,6 +75,29 @@ fn cut_off_saves() -> Int {
   teardown.holdouts.size
 }
 
+// Has everyone finish a save with 0.1 s left, and need a top-up to answer again. The allowance just
+// covers that. Returns how many were closed.
+fn top_up_saves(shape: Shape) -> Int {
+  start = Clock.monotonic()
+  var coordinator = requested(shape, none, Limits { allowance: count * 0.9s })
+  for poll in take_polls(edit coordinator, start) {
+    coordinator.note_change(poll.participant)
+    coordinator.answer(poll, :agree, start + 4.9s)
+  }
+
+  for poll in take_polls(edit coordinator, start + 4.9s) {
+    if not coordinator.answer(poll, :agree, start + 5.8s) { panic("someone wasn't topped up") }
+  }
+
+  close_all(edit coordinator, start + 5.8s)
+}
+
+fn take_polls(edit coordinator: Coordinator, now: MonotonicTime) -> List<Poll> {
+  var polls = List<Poll>()
+  while coordinator.next(now) is some(:prepare(poll) | :reconsult(poll)) { polls.push(poll) }
+  polls
+}
+
 fn main() {
   for shape in Shape.all {
     for insists in [false, true] {
@@ -85,6 +108,12 @@ fn main() {
         "{shape.name}{if insists { ", insisted" } else { "" }}: {Clock.monotonic() - start}"
       )
     }
+  }
+
+  for shape in Shape.all {
+    start = Clock.monotonic()
+    if top_up_saves(shape) != count { panic("someone wasn't closed after its top-up") }
+    Console.print("{shape.name}, topped up: {Clock.monotonic() - start}")
   }
 
   start = Clock.monotonic()

@@ -157,7 +157,7 @@ pub type Coordinator {
 
   claim every pub method { @next_number >= old @next_number }
 
-  // Only an extension spends the allowance, and only the end of a close gives any back.
+  // Only an extension or a top-up spends the allowance, and only the end of a close gives any back.
   claim @allowance.total == @limits.allowance
   claim every pub method { @limits == old @limits }
   claim every pub method except [extend, next] { @allowance_left() == (old self).allowance_left() }
@@ -515,12 +515,18 @@ pub fn Coordinator.next(edit self, now: MonotonicTime) -> Notice? {
   claim @now == max(old @now, now) and @times(result, old self)
   claim (old self).heeds_objections(result, @now)
 
+  // Only a reconsultation tops anyone up, and never one that's bound. That never shortens its time,
+  // or takes it past the minimum, and only falls short if it uses up the allowance.
+  claim @tops_up_fairly(result, old self)
+
   // A request ends when a notice lists it, and not otherwise.
   claim (old self).may_settle(result) and @settles(result, old self)
 
-  // A close keeps all of its share until it ends, and then gives it all back.
-  claim result is some(:close(_) | :cancel(_)) or @allowance_left() == (old self).allowance_left()
-  claim @keeps_open_shares(old self)
+  // A top-up is charged to its participant's close. A close keeps all of its share until it ends,
+  // and then gives it all back.
+  claim result is some(:close(_) | :cancel(_))
+    or @allowance_left() == (old self).allowance_left() - (old self).top_up(result)
+  claim @charges(result, old self)
   claim if result is some(:close(_) | :cancel(_)) { @has_only_open_shares() }
 
   // No two polls are equal, so an answer to an old one can't pass for an answer to a new one.

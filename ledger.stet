@@ -1,10 +1,12 @@
 // The rule about the allowance, proved for any series of calls. It adds up what `extend` returned,
-// and so doesn't rely on the coordinator's own idea of what's left.
+// and what each reconsultation was charged, which the Witness shows to be its top-up. So it doesn't
+// rely on the coordinator's own idea of what's left.
 part of proved
 
 pub data Grant { participant: Participant, time: Duration }
 
-// Makes the calls, and returns the extensions of those who haven't been told to close or carry on.
+// Makes the calls, and returns the extensions and top-ups of those who haven't been told to close
+// or carry on.
 pub fn extensions_held(limits: Limits, calls: [Call]) -> List<Grant> {
   claim result.sum(grant => grant.time.micros()) <= limits.allowance.micros()
 
@@ -43,8 +45,15 @@ fn record_call(edit coordinator: Coordinator, edit grants: List<Grant>, call: Ca
       time = coordinator.extend(poll, wanted, now)
       if time != 0s { grants.push(Grant { participant: poll.participant, time }) }
     }
-    :next(now) => if coordinator.next(now) is some(notice) {
-      grants.retain(grant => not releases(notice, grant.participant))
+    :next(now) => {
+      available = coordinator.allowance_left()
+      notice = coordinator.next(now) else return
+      if notice is :reconsult(poll) {
+        time = available - coordinator.allowance_left()
+        if time != 0s { grants.push(Grant { participant: poll.participant, time }) }
+      } else {
+        grants.retain(grant => not releases(notice, grant.participant))
+      }
     }
   }
 }

@@ -98,7 +98,14 @@ fn take_notice(edit coordinator: Coordinator, edit witness: Witness, now: Monoto
 
   participant = witness.participant
   witness.read_clock(now)
+  available = coordinator.allowance_left()
   notice = coordinator.next(now)
+  prove witness.confirms_turn((old coordinator).turn(participant))
+  prove if not witness.is_bound() and witness.objection() is some(cause) {
+    notice is some(:cancel(_) | :dismiss(_))
+      or (cause is not :objected(_) and notice is some(:close(teardown)) and teardown.is_forced)
+  }
+
   prove if notice is some(:close(teardown)) {
     every step in teardown.steps {
       if step.participant == participant {
@@ -116,10 +123,16 @@ fn take_notice(edit coordinator: Coordinator, edit witness: Witness, now: Monoto
     }
   }
 
-  witness.hear(notice, coordinator.cutoff(participant))
+  is_right = witness.hear(notice, coordinator.cutoff(participant))
+  prove is_right
+  if notice is some(:reconsult(poll)) and poll.participant == participant {
+    return is_right and witness.top_up(available, available - coordinator.allowance_left())
+  }
+
+  is_right
 }
 
-// This and the next three return false if the coordinator has broken a rule.
+// This and the next four return false if the coordinator has broken a rule.
 fn Witness.answer(edit self, poll: Poll, answer: Answer, counted: Bool) -> Bool {
   if poll.participant != @participant { return true }
 
@@ -142,6 +155,17 @@ fn Witness.extend(edit self, poll: Poll, granted: Duration) -> Bool {
   if not @may_answer(poll) or @is_bound() { return granted == 0s }
   if edit @prepared is some(prepared) { prepared.deadline += granted }
   true
+}
+
+// When it's reconsulted, it gets what it lacks of the minimum, or else all that's available. That's
+// just what the allowance is charged.
+fn Witness.top_up(edit self, available: Duration, charged: Duration) -> Bool {
+  if @is_bound() { return charged == 0s }
+  edit prepared = @prepared else return false
+  wanted = max(prepared.deadline, @now + @limits.min_reconsult_time)
+  expected = min(wanted, prepared.deadline + available)
+  prepared.deadline += charged
+  prepared.deadline == expected
 }
 
 fn Witness.hear(edit self, notice: Notice?, cutoff: MonotonicTime?) -> Bool {

@@ -38,6 +38,16 @@ internal spec fn Coordinator.has_merged(
   }
 }
 
+// Whether a reconsultation's top-up is added to its own close's share, and nothing else is charged.
+spec fn Coordinator.charges(self, notice: Notice?, before: Coordinator) -> Bool {
+  some(:reconsult(poll)) = notice else return @keeps_open_shares(before)
+  (every each: Participant { @close_of(each) == before.close_of(each) }) and every close: CloseId {
+    @share(close)
+      == before.share(close)
+        + if @close_of(poll.participant) == close { before.top_up(notice).micros() } else { 0 }
+  }
+}
+
 // Whether each member that's left is in the same close, and that close has all of its share.
 spec fn Coordinator.keeps_open_shares(self, before: Coordinator) -> Bool {
   (every close: CloseId { @share(close) <= before.share(close) }) and every each: Participant {

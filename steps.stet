@@ -25,7 +25,8 @@ fn Coordinator.objector(self) -> Participant? {
 // Polls the first member that's due, if any is. One that's reconsulted may be topped up.
 fn Coordinator.poll_next(edit self) -> Notice? {
   claim (old self).permits(result) and @reflects(result, old self)
-  claim @now == old @now and @times(result, old self) and @keeps_open_shares(old self)
+  claim @now == old @now and @times(result, old self) and @charges(result, old self)
+  claim @allowance_left() == (old self).allowance_left() - (old self).top_up(result)
   claim @keeps_question(old self) and @has_no_new_changes(old self)
   claim @marks_done(result, old self)
   claim result is none | some(:prepare(_) | :reconsult(_))
@@ -96,7 +97,9 @@ fn Coordinator.conclude(edit self, close: CloseId) -> Notice? {
   }
 
   claim (old self).permits(result) and @reflects(result, old self)
-  claim @now == old @now and @times(result, old self) and @keeps_open_shares(old self)
+  claim @now == old @now and @times(result, old self) and @charges(result, old self)
+  claim result is some(:close(_) | :cancel(_))
+    or @allowance_left() == (old self).allowance_left() - (old self).top_up(result)
   claim @keeps_question(old self) and @has_no_new_changes(old self)
   claim @marks_done(result, old self)
   claim (old self).is_orderly(result) and @unregisters(result, old self)

@@ -132,6 +132,33 @@ spec fn Turn.extended(self, extension: Duration) -> Turn {
   Turn { ..self, timer }
 }
 
+// The extra time that a notice gives its participant, if it's given in this state.
+spec fn Coordinator.top_up(self, notice: Notice?) -> Duration {
+  if notice is some(:reconsult(poll)) and @turn(poll.participant)?.timer is some(:stopped(left)) {
+    min(max(@limits.min_reconsult_time - left, 0s), @allowance_left())
+  } else {
+    0s
+  }
+}
+
+// Whether everyone that stays prepared has the time that it had, apart from one that's reconsulted
+// and isn't bound. That one has at least what it had, and no more than that or the minimum. It has
+// the minimum unless the allowance has run out.
+spec fn Coordinator.tops_up_fairly(self, notice: Notice?, before: Coordinator) -> Bool {
+  every each: Participant {
+    if before.turn(each) is some(earlier) and @turn(each) is some(turn) {
+      if notice == :reconsult(turn.poll) and before.cutoff(each) is none {
+        earlier.timer is :stopped(left)
+          and turn.timer is :thinking(deadline)
+          and @now + left <= deadline <= @now + max(left, @limits.min_reconsult_time)
+          and (deadline >= @now + @limits.min_reconsult_time or @allowance_left() == 0s)
+      } else {
+        turn.timer == earlier.timer
+      }
+    }
+  }
+}
+
 // Whether each participant's turn is as it was, apart from those that the notice names.
 spec fn Coordinator.times(self, notice: Notice?, before: Coordinator) -> Bool {
   every each: Participant {
@@ -146,7 +173,7 @@ spec fn Coordinator.times(self, notice: Notice?, before: Coordinator) -> Bool {
         and earlier.timer is :stopped(_) | :bound(_)
         and @turn(each) == Turn {
           poll,
-          timer: earlier.timer.resumed(@now),
+          timer: earlier.extended(before.top_up(notice)).timer.resumed(@now),
           reconsults: earlier.reconsults + if poll.kind == earlier.poll.kind { 1 } else { 0 },
         }
       some(:close(teardown)) if teardown.has(each) => @turn(each) is none

@@ -159,3 +159,13 @@ test "a minimum that's as good as forever doesn't wrap around" {
   editor.agree("notes")
   expect editor.notices() == "quit notes, quit window"
 }
+
+test "one that has time left isn't topped up just because the clock is about to run out" {
+  var editor = saving_notes()
+  editor.agree("notes")
+  editor.change("notes")
+  editor.now = MonotonicTime.distant_future() - 0.5s
+  expect editor.notices() == "reconsult notes to quit"
+  expect editor.coordinator.deadline() == MonotonicTime.distant_future()
+  expect editor.coordinator.allowance_left() == 30s
+}

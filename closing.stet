@@ -713,6 +713,7 @@ fn Coordinator.enlist(edit self, affected: Set<Participant>, request: Request, c
     }
   }
 
+  // So its binding is still right, since the new request adds nothing to its sum.
   prove every each: Participant { is_bound_right(@roster, @tree, @requests, each) } by {
     if not (request.is_insisted() and affected.has(each)) {
       keeps_sum(

@@ -98,7 +98,7 @@ window as having objected.
 
 Until an insisted request ends, everyone it affects is *bound*, newcomers too.
 - A bound participant's earliest cutoff is its only deadline, even while it waits for the user. An
-  answer or a choice at the cutoff is too late, and an extension grants nothing.
+  answer or a choice at the cutoff is too late, an extension grants nothing, and it isn't topped up.
 - Once it has answered, it's reconsulted without waiting for others, within the usual limit.
 - It cancels nothing by objecting or by changing. The exception is an objection from one that's
   asked to quit, when you've only insisted that it suspend.
@@ -114,7 +114,7 @@ reconsultation left.
 ## Calls
 | Call | What it does |
 |-|-|
-| `Coordinator.new(limits)` | The `Limits` are optional: `reply_time` is 5s, `allowance` is 30s, and `reconsults` is 100. A participant that changes again after that many cancels its close, unless it's bound. |
+| `Coordinator.new(limits)` | The `Limits` are optional: `reply_time` is 5s, `allowance` is 30s, `reconsults` is 100, and `min_reconsult_time` is 1s. A participant that changes again after all its `reconsults` cancels its close, unless it's bound. |
 | `register(name, parent)` | Adds a participant, at the top if there's no parent. |
 | `request(target, kind)` | Asks to `:quit` or `:suspend` the target and everything inside it. Requests that overlap are merged, and share one outcome. |
 | `insist(target, kind, cutoff)` | Makes a request that can't be canceled, and that ends in a teardown by the cutoff. It's polled and merged like any other. |
@@ -139,7 +139,7 @@ coordinator that you need, since a copy has the same identity as its original.
 | Notice | What to do |
 |-|-|
 | `:prepare(poll)` | Tell the participant to prepare for `poll.kind`, and bring back its answer. |
-| `:reconsult(poll)` | Ask it again. It has changed, or a suspend has become a quit. |
+| `:reconsult(poll)` | Ask it again. It has changed, or a suspend has become a quit. Its time may have been topped up. |
 | `:show(poll, question)` | Ask the user. When they choose, call `note_choice`, and then pass the choice to the participant, which answers the poll. |
 | `:dismiss(poll)` | Take the question down, if it's still up. |
 | `:close(teardown)` | Close each of its `steps` in order: children first, and otherwise newest first. Its `holdouts` are those who hadn't agreed, in the same order. |
@@ -156,6 +156,12 @@ insisted or forced, has its `participant`, its `name` and a `reason`:
 | `:asking` | A question, whether or not it was shown. |
 | `:outdated` | An agreement that doesn't count. |
 | `:silent` | None. It wasn't polled, or hasn't answered since its poll or the user's choice. |
+
+A participant that's reconsulted with less than `min_reconsult_time` left is *topped up* to that,
+counted from the notice, unless it's bound. It doesn't have to ask, and 0s turns this off. Being
+told to prepare gives just `reply_time`, and the user's choice tops nobody up. Top-ups and
+extensions come out of the same `allowance`, and are cut down to what's left of it. So if many
+participants may be slow at once, raise the allowance to cover them.
 
 Carry out a teardown before you let anything change again, since it can't be called off. Don't block
 on a dialog while other answers may be arriving: only the participants that are waiting for the user
@@ -232,16 +238,20 @@ by keeping their own record of what the calls were given and what they returned.
 
 **Time**
 - A bound participant's deadline is its earliest cutoff. Anyone else's is the time when the
-  participant was told to prepare, plus the caller's `reply_time`, its own extensions, and the time
-  that it has spent waiting for others or the user. `deadline()` returns the soonest of the cutoffs
-  and of the deadlines that are running.
+  participant was told to prepare, plus the caller's `reply_time`, its own extensions and top-ups,
+  and the time that it has spent waiting for others or the user. `deadline()` returns the soonest of
+  the cutoffs and of the deadlines that are running.
 - Time never runs backwards, whichever call gives it.
 - If an answer would count and the participant isn't bound, `extend` grants what's wanted or what's
   left, whichever is less. Otherwise it grants nothing. Just that much is added to the deadline and
   taken from the allowance.
-- The extensions of all who haven't yet been told to close or carry on never add up to more than the
-  allowance. A close keeps its share, through any merges, until all of it has ended. Then it gives
-  the whole share back.
+- A reconsulted participant that isn't bound is topped up by what it lacks of `min_reconsult_time`
+  or what's left of the allowance, whichever is less. Just that much is taken from the allowance.
+- A top-up never shortens a participant's time, and never leaves it with more than that minimum.
+  Nobody is topped up except when it's reconsulted, and never while it's bound.
+- The extensions and top-ups of all who haven't yet been told to close or carry on never add up to
+  more than the allowance. A close keeps its share, through any merges, until all of it has ended.
+  Then it gives the whole share back.
 
 **Questions**
 - A question is only shown after the last one has been dismissed.
@@ -263,6 +273,8 @@ by keeping their own record of what the calls were given and what they returned.
 - The outside proofs don't keep their own tree. So who is done, and whose missed deadline a forced
   request excuses, are only claimed in closing.stet. So is all that's said of insisting, apart from
   which answers are in time and who is a holdout. For those, they look up a participant's cutoff.
+  No call returns a top-up, so they read it from `allowance_left()`, and check it against the
+  participant's own time.
 - They're about calls that return. No index or sum can fail, short of a 64-bit counter running out,
   but five `panic` calls check at run time for states that only a bug could reach.
 
@@ -286,4 +298,4 @@ its own books:
 - Names, and the contents of a question, are passed on as they were given.
 
 [test/large.stet](test/large.stet) runs the closes of 5,000 participants that are timed above,
-forces 5,000 that have hung, and cuts off 5,000 saves.
+tops up 5,000, forces 5,000 that have hung, and cuts off 5,000 saves.

@@ -182,41 +182,46 @@ and that counts against `reply_time`: just polling 50,000 uses up the default, u
 given before the next poll is taken.
 
 ## What's proved
-These hold for any limits and any series of calls. The claims are in [closing.stet](closing.stet).
-[proved.stet](proved.stet) and [ledger.stet](ledger.stet) prove SPEC.md's rules again from outside,
-by keeping their own record of what the calls were given and what they returned.
+These hold for any limits and any series of calls, apart from the gaps under
+[Where the proofs stop](#where-the-proofs-stop). The claims are in [closing.stet](closing.stet).
+[proved.stet](proved.stet) and [ledger.stet](ledger.stet) prove the main rules about agreement and
+time again, from a caller's own record of its calls.
+
+The rules use these words:
+- A *close* is a request, together with any that are merged with it.
+- A teardown is *forced* if `is_forced` is set. It comes from `force` or from `insist`.
+- A bound participant is *fully bound*, unless it's asked to quit and you've only insisted that it
+  suspend.
+- A participant *blocks* its close by objecting, unless it's fully bound. It also blocks it by
+  running out of time, unless it's bound or a `force` is about to close it.
 
 **Agreement**
 - Unless a teardown is forced, everyone in it has agreed to that kind of close, in answer to a poll
   that was sent after its last reported change, and hasn't taken that back.
 - An answer counts just when it's to the participant's latest poll, in a close that's still going,
   before its deadline, and not after its own objection.
-- A participant with another coordinator's identity is never registered, and an answer or a choice
-  for its poll never counts. Nor does that poll get time.
+- Another coordinator's participant is never registered here. Its poll gets no time, and an answer
+  or a choice for that poll never counts.
 - A participant is only reconsulted because it has changed, at most `reconsults` times after it's
   told to prepare, or once more because a suspend has become a quit.
-- Once someone has objected or run out of time, `next` only dismisses and cancels until that
-  participant has been told to carry on. A cancellation names such a participant, with its cause, or
-  else one that has changed after using up its `reconsults`. Here, and under Questions, running out
-  of time doesn't count while the participant is bound, or a forced request that affects it is
-  waiting. Nor does an objection, if all that's asked of it is insisted on. One that's bound is
-  never named for changing.
+- While anyone blocks a close, `next` only dismisses questions and cancels.
+- A cancellation names a participant that blocks the close, and its cause. Or else it names one that
+  isn't bound, and has changed after using up its `reconsults`.
 - A participant that's told to prepare stays prepared until a notice tells it to close or carry on.
   It isn't told to prepare again before that, or to carry on when it isn't prepared.
-- It isn't forgotten: when `next` returns none, no forced request is left, and each close is waiting
-  for a deadline that's still to come, or for the user while a question is on the screen.
+- When `next` returns none, every `force` has been carried out. Each close is then waiting for a
+  deadline that's still to come, or for the user while a question is on the screen.
 
 **Requests and teardowns**
 - A teardown has its requests' targets and everything inside them, once each, with children before
-  their parents. It quits a target that was asked to quit. The only exception is that an unforced or
-  insisted one leaves out those who are done with its close.
-- An unforced one has nobody else, and only quits those that one of its requests asked to quit. A
-  forced one is exactly the subtree and the kind that were passed to `force`. If they were passed
-  to `insist`, it's that subtree without those who are done.
+  their parents. It quits a target that was asked to quit. Unless it comes from `force`, it leaves
+  out those who are done.
+- An unforced teardown has nobody else, and only quits those that one of its requests asked to quit.
+- A forced teardown has nobody outside the subtree that you passed to `force` or `insist`, and only
+  closes in the way that you asked.
 - A participant becomes done just when a forced teardown suspends it, and a close that goes on only
-  asks it to suspend. It's then not polled, told to carry on or listed in an unforced or insisted
-  teardown. While that close affects it, it stays done just until it changes or a new request
-  affects it.
+  asks it to suspend. It's then not polled or told to carry on. It stays done with that close until
+  it changes or a new request affects it.
 - Those that a teardown quits are unregistered, and nobody else ever is.
 - A request is pending until a teardown or a cancellation lists it, and is never listed again. A
   cancellation only ends requests of the objector's own close, and never a forced or insisted one.
@@ -226,13 +231,14 @@ by keeping their own record of what the calls were given and what they returned.
 **Insisting and holdouts**
 - `cutoff` returns the earliest cutoff of the pending insisted requests that affect a participant,
   or none if there are none.
-- When `next` returns none, no request whose cutoff has come is pending. Only a teardown ends one.
-- An insisted request is only forced if someone in its close has neither agreed nor is done, and
-  either its cutoff has come or nobody it affects is left to wait for. While that's so of any,
-  `next` doesn't poll, show a question or return none.
-- It never cuts off a save before that participant's earliest cutoff.
-- A cancellation doesn't tell a participant to carry on if all that's asked of it is insisted on.
-  That one keeps its poll, its answer and its cutoff.
+- When `next` returns none, each insisted request whose cutoff has come has ended in a teardown.
+- An insisted request is only forced if someone in its close has neither agreed nor is done. It's
+  then forced at its cutoff, or sooner if it has nobody left to wait for. That comes before any more
+  polls or questions.
+- While a participant's last answer is `:saving`, insisting doesn't close it before its earliest
+  cutoff.
+- A cancellation doesn't tell a fully bound participant to carry on. It keeps its poll, its answer
+  and its cutoff.
 - Whoever is torn down has either agreed or is a holdout, never both, and its reason is the one for
   its last answer. Nobody else is a holdout.
 
@@ -255,26 +261,27 @@ by keeping their own record of what the calls were given and what they returned.
 
 **Questions**
 - A question is only shown after the last one has been dismissed.
-- It stays up until the user's choice is reported, its participant answers again, someone in its
-  close objects or runs out of time, or it's affected by the oldest forced request or by an insisted
-  one that's to be forced now. A cancellation is no reason if all that's asked of it is insisted on.
+- It stays up until you report the user's choice, its participant answers again, or its participant
+  is about to be forced. It may also come down when someone blocks its close, unless its participant
+  is fully bound.
 - A choice counts just when its question is on the screen, with no answer or choice since it was
   shown, and before any cutoff of its participant's. The participant then has a deadline again,
   which is that cutoff or else the time that it had left. It hasn't agreed.
-- It's dismissed before its participant is told to close or carry on.
+- A question is dismissed before its participant is told to close or carry on.
 
 ## Where the proofs stop
 - They're about what a coordinator is told and what it returns. You have to report each change, act
   on each notice, and call `next` again by `deadline()`.
-- They don't say that two coordinators have different identities. Those are random, and the chance
-  that two are the same is about 1 in 2^63.
+- They don't say that insisting gives everyone a chance to save. A bound participant may be closed
+  without having been polled, or without its question having been shown. It's then a holdout.
+- For an insisted request, they take the code's word for three things, which are only tested: who is
+  fully bound, whether its whole close has agreed, and whom it still has to wait for. Only waiting
+  for one that has answered `:saving` is proved.
 - They don't say that a close ends unless you insist on it. A user who never answers can hold one up
   forever, and so can a participant that goes silent after asking, if you don't report the choice.
-- The outside proofs don't keep their own tree. So who is done, and whose missed deadline a forced
-  request excuses, are only claimed in closing.stet. So is all that's said of insisting, apart from
-  which answers are in time and who is a holdout. For those, they look up a participant's cutoff.
-  No call returns a top-up, so they read it from `allowance_left()`, and check it against the
-  participant's own time.
+  Even if you insist, they don't say how many notices come before the teardown.
+- They don't say that two coordinators have different identities. Those are random, and the chance
+  that two are the same is about 1 in 2^63. A copy always has its original's.
 - They're about calls that return. No index or sum can fail, short of a 64-bit counter running out,
   but five `panic` calls check at run time for states that only a bug could reach.
 
@@ -283,16 +290,16 @@ These are checked by examples, and most of them in random sessions too, against 
 its own books:
 - `next` runs out of notices, even if each poll causes a change and the clock stands still. A close
   that everyone agrees to goes ahead.
+- When `next` returns none, every bound participant that isn't done has been told to prepare.
 - Requests are merged just when they overlap. A cancellation ends all of its close's ordinary
   requests, and no other.
 - Nobody is reconsulted before the rest of its close has answered, apart from one that's bound,
   which doesn't wait.
 - Forced and insisted requests go oldest first, and an insisted one goes after a cancellation by one
-  that kept changing. One that no longer has to quit carries on and starts over.
+  that kept changing.
+- After a cancellation, a bound participant that now only has to suspend carries on and starts over.
 - Questions, holdouts and a notice's requests come in the order that [NOTES.md](NOTES.md) gives, and
   of several objectors, the one that joined first is named.
-- Whom an insisted request waits for, apart from one that's saving. The claims use the code's own
-  test for that.
 - Two coordinators that are made and used alike refuse each other's polls and participants.
 - The default limits are the ones given above.
 - Names, and the contents of a question, are passed on as they were given.

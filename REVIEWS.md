@@ -100,3 +100,81 @@ catch the first four, and README.md already named the fifth. It now names them a
 - A cancellation tells a bound participant that's saving to carry on.
 - An insisted request is forced though everyone has agreed.
 - An insisted request doesn't wait for one that has yet to answer.
+
+## 2027-01-07, of 5321944
+A second look at the same code, so all that's above still stands, and the numbers go on from there.
+I found two more bugs. They're akin to bug 1, but the slow participants here aren't bound, so try
+these inputs again once that's fixed. The setup is as above.
+
+### What I tried
+- A caller that saves inside its loop of notices, on the real clock, with two closes at once. That
+  found both bugs.
+- 600,000 random sessions, each run with and without closes in an unrelated tree, which asked no
+  questions and left enough allowance. The 184 that differed did so at a "kept changing"
+  cancellation, as in bug 2. None of 300,000 differed when the other tree had no insisted requests.
+- 200,000 random sessions with a minimum of 0 s, against 349024b, from before top-ups. The notices
+  and results were the same, as the ticket asks. Nor does it matter where the clock starts.
+- JavaScript and Wasm builds, which gave the same answers as a native one in 3,000 sessions.
+  `stet release` passes, and so does `stet prove deps` in a project that adds the package.
+- About 5,000 participants in 70 windows or in pairs: separate cancellations, timeouts and cutoffs,
+  merging them all, a request that's repeated 2,000 times, and insisted suspends during a quit. Then
+  a million tabs, opened and closed one by one. None took more than about 3 s.
+
+### Bug 3: an ordinary close that keeps saving hides a shutdown's question, and its work is lost
+**Input.** Register "notes" inside window, and "log" outside it. Request that log quit, and insist
+that window quit by 20 s, in either order. Answer each poll as it comes, as README.md's examples do.
+On each of its polls, log spends 0.25 s saving, reports that change and agrees. Window agrees. Notes
+asks "Save where?", and agrees as soon as that's shown and the user has chosen.
+
+**Right answer.** The question is shown long before the cutoff, and window quits unforced. No other
+question is ever on the screen, log has no part in window's close, and README.md says that "everyone
+gets until the cutoff to save". Without the request for log, the question is shown at once.
+
+**What it did.** Notes had asked by 0.25 s, but every notice from then until 20 s was a
+reconsultation of log. The question was never shown. A forced teardown quit notes and window, and
+named notes as `:asking`. Log's close was canceled at 25 s.
+
+With a minimum of 0 s, log times out at 5 s, the question is shown, and nothing is lost. So top-ups
+have made this worse.
+
+### Bug 4: an insisted request that everyone has agreed to misses its cutoff, behind ordinary saves
+**Input.** Register "notes" inside window, and 100 documents inside a separate "project". Insist that
+window quit by 5 s, and then request that project quit. Answer each poll as it comes. Notes and
+window agree at once. Each document spends 0.1 s saving, and then agrees. Nobody reports a change.
+
+**Right answer.** Window's teardown comes by 5 s. README.md says that an insisted request "ends in a
+teardown by the cutoff", and `next` was called every 0.1 s. If notes objects instead, the teardown
+comes at once, so agreeing is what makes it late.
+
+**What it did.** The teardown came at 10 s, after all of project's polls. With bug 3's log in place
+of project, requested first, it came at 25 s. NOTES.md's rule 10 isn't broken, since the notices
+hadn't run out, but a program that's stopped at the cutoff never gets to close notes.
+
+### For the owner to decide
+Each of these follows README.md or NOTES.md, but could hurt a user. I saw each one.
+
+These can lose work:
+
+10. **More than 100 documents can use up their window's reconsultations in a shutdown.** Insist on
+    window by 20 s. It agrees, and each document's save then changes it, as in the demo. With 101
+    saves, 10 ms apart, it's quit as `:outdated` at 1.01 s. With 100, or with `request`, it quits
+    unforced. This is item 1, but nobody has to be typing.
+11. **A bound participant can use up its reconsultations while its question waits its turn.** Insist
+    on window by 20 s. Notes's question is up until 6 s. Log asks on each poll, and changes every
+    50 ms until 5.05 s. It's quit as `:asking` at 6 s, with its question never shown and 14 s to
+    spare. With `request`, it's shown.
+12. **A question about suspending keeps its participant from hearing of a shutdown.** Request that
+    window suspend, and leave notes's question on the screen. Then insist that window quit by 20 s.
+    Notes is never polled to quit, so it can't save by itself, and is quit as `:asking`.
+13. **A cutoff for suspending can shut out an objection to quitting.** Request that window quit, and
+    have notes agree. Insist that notes suspend by 1 s. At 1 s, before `next`, notes objects and
+    window agrees. The objection is refused, and both quit unforced, with no holdouts.
+
+These cancel a close:
+
+14. **An old objection to suspending cancels a quit that nobody was asked about.** Insist that window
+    suspend by 20 s. Notes objects, and draft is saving. A request to quit window is then canceled at
+    once, and draft is told to carry on in the middle of its save.
+15. **Sleeping during a quit can get a participant blamed.** Request that window quit, and leave
+    notes's question up. Insist that window suspend by 2 s. Both are suspended and at once told to
+    prepare to quit. Unless the caller wakes them, notes "didn't answer in time" at 7 s.

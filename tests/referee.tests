@@ -180,12 +180,15 @@ pub fn Referee.next(edit self) -> ignorable Bool {
   true
 }
 
-// Has everyone agree, and expects that nothing is then left unfinished. An insisted suspend may
-// make those who have to quit start over, so each takes another round.
+// Has everyone agree until that leads to no more polls, and expects that nothing is then left
+// unfinished. It can't go on for ever, since `receive` refuses a poll that has no reason.
 pub fn Referee.finish(edit self) {
-  for _ in 0..3 + @cutoffs.size {
-    while @next() {}
+  while @next() {}
+  loop {
+    answered = @polls.size
     for prepared in @prepared.values() { @answer(prepared.poll, :agree) }
+    while @next() {}
+    if @polls.size == answered { break }
   }
 
   @expect_all_ended()

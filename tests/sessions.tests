@@ -197,3 +197,5 @@ test "whatever its participants do, an insisted request ends by its cutoff" (see
 
   referee.finish()
 }
+
+test "a session may take any number of rounds to finish" { _ = play(3225809764, insists: true) }

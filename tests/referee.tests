@@ -175,6 +175,7 @@ pub fn Referee.next(edit self) -> ignorable Bool {
     expect (@next_to_force() is not none) == (notice is :close(teardown) and teardown.is_forced)
   }
 
+  if not @goes_before_polls(notice) { @check_order(notice) }
   @seen.add(@receive(notice))
   expect @coordinator.allowance_left() == @allowance_left()
   true
@@ -198,6 +199,39 @@ pub fn Referee.expect_all_ended(self) {
   expect @prepared.is_empty() and @groups.is_empty() and @forced.is_empty() and @shown is none
   expect @coordinator.allowance_left() == @limits.allowance
   for participant in @participants() { expect @coordinator.name(participant) == "part" }
+}
+
+fn Referee.goes_before_polls(self, notice: Notice) -> Bool {
+  match notice {
+    :dismiss(_) => true
+    :cancel(cancellation) => cancellation.cause != :kept_changing or @next_to_force() is not none
+    :close(teardown) => teardown.is_forced
+    :prepare(_) | :reconsult(_) | :show(_, _) => false
+  }
+}
+
+// Checks that what an insisted request needs comes before any other notice, and in order.
+fn Referee.check_order(self, notice: Notice) {
+  bound = @joined.filter(each => @is_bound(each) and not @done.has(each))
+  unprepared = bound.filter(each => not @prepared.has(each))
+  outdated = bound.filter(each => @is_owed_reconsult(each))
+  if unprepared.sorted_by(each => @deadline(each)).first() is some(first) {
+    expect notice is :prepare(poll) and poll.participant == first
+  } else if @polls.first_where(
+    poll => outdated.has(poll.participant) and @prepared[poll.participant].poll == poll
+  ) is some(oldest) {
+    expect notice is :reconsult(poll) and poll.participant == oldest.participant
+  } else if notice is :prepare(poll) | :reconsult(poll) {
+    expect not @is_bound(poll.participant)
+  }
+}
+
+// Whether it's bound, and is to be reconsulted now.
+fn Referee.is_owed_reconsult(self, participant: Participant) -> Bool {
+  @is_bound(participant)
+    and @has_answered(participant)
+    and @is_outdated(participant)
+    and not @keeps_changing(participant)
 }
 
 fn Referee.receive(edit self, notice: Notice) -> Text {
@@ -419,9 +453,7 @@ fn Referee.check_nothing_is_stuck(self) {
     expect @is_open(prepared.poll) or (@is_spared(each) and prepared.answer is some(:object(_)))
 
     // Nobody that's bound is left waiting for a reconsultation.
-    if @is_bound(each) and @has_answered(each) and @is_outdated(each) {
-      expect @keeps_changing(each)
-    }
+    expect not @is_owed_reconsult(each)
   }
 
   for group in @groups {

@@ -1,18 +1,22 @@
 // Shutdowns whose caller handles each notice before it takes the next, so that a save spends
 // everyone's time.
+import random
 import ./editor { Editor, time_at }
 
-// Takes notices until there are none, and returns them. Each poll is answered as it comes.
-fn run(edit editor: Editor, respond: fn(edit Editor, Str, Bool)) -> List<Text> {
-  var lines = List<Text>()
-  while editor.next() is some(line) {
-    if line.words().list() is [verb, name, ..] and verb is "prepare" | "reconsult" {
-      respond(edit editor, name, verb == "prepare")
-    }
-
-    lines.push(line)
+// Takes a notice. If it's a poll, `respond` gets its participant, and whether it's the first.
+fn step(edit editor: Editor, respond: fn(edit Editor, Str, Bool)) -> Text? {
+  line = try editor.next()
+  if line.words().list() is [verb, name, ..] and verb is "prepare" | "reconsult" {
+    respond(edit editor, name, verb == "prepare")
   }
 
+  line
+}
+
+// Takes notices until there are none, and returns them.
+fn run(edit editor: Editor, respond: fn(edit Editor, Str, Bool)) -> List<Text> {
+  var lines = List<Text>()
+  while step(edit editor, respond) is some(line) { lines.push(line) }
   lines
 }
 
@@ -45,4 +49,52 @@ test "those who are bound are told to prepare first, earliest cutoff first" {
   editor.insist("notes", :quit, 10s)
   expect editor.notices()
     == "prepare notes to quit; prepare draft to quit; prepare window to quit; prepare terminal to quit; prepare app to quit"
+}
+
+// What a participant does on each poll, before it agrees.
+type Habit = prompt | saves | keeps_saving
+
+fn follow(edit editor: Editor, name: Str, habit: Habit) {
+  match habit {
+    :prompt => {}
+    :saves => editor.now += 250ms
+    :keeps_saving => save_and_change(edit editor, name)
+  }
+
+  editor.answer(name, :agree)
+}
+
+// Insists that a random window quit by 5 s, which leaves time for each of its parts to save once.
+// Other closes are requested before and after that. Returns the editor as the window quits.
+fn shut_down(seed: u32, inside: [Habit], outside: [Habit]) -> (Editor, Map<Text, Habit>) {
+  var rng = random.new(seed), editor = Editor.with_one_document()
+  var habits = Map<Text, Habit>.of_pairs([("window", :prompt), ("notes", :prompt)])
+  for number in 0..rng.below(8) {
+    editor.register("part{number}", habits.keys()[rng.below(habits.size)])
+    habits["part{number}"] = inside[rng.below(inside.size)]
+  }
+
+  others = List.filled_by(rng.below(40), number => "other{number}")
+  for name in others {
+    editor.register(name, none)
+    habits[name] = outside[rng.below(outside.size)]
+  }
+
+  earlier = rng.below(others.size + 1)
+  for name in others[..earlier] { editor.request(name, :quit) }
+  shutdown = editor.insist("window", :quit, 5s)
+  for name in others[earlier..] { editor.request(name, :quit) }
+  while not editor.ended.has(shutdown) {
+    expect step(edit editor, (edit polled, name, _) => follow(edit polled, name, habits[name]))
+      is not none
+  }
+
+  (editor, habits)
+}
+
+test "whoever else keeps saving, one that needs just one poll is never a holdout" (seed: u32) {
+  (editor, habits) = shut_down(seed, Habit.all, Habit.all)
+  for name, habit in habits {
+    expect habit == :keeps_saving or not editor.holdouts.contains("{name} (")
+  }
 }

@@ -29,6 +29,8 @@
     anything outside its subtree without agreement.
 13. A top-up never shortens a participant's time, and never leaves it with more than the minimum.
 14. Nobody is topped up except when it's reconsulted, and never while it's bound.
+15. While a bound participant that isn't done has yet to be told to prepare, nobody is reconsulted,
+    and nobody who isn't bound is polled.
 
 ## Other rules that a user would notice
 A participant is *bound* while a request that I insisted on affects it.
@@ -87,6 +89,9 @@ A participant is *bound* while a request that I insisted on affects it.
 - Forced requests, and insisted ones that are ready to be carried out, go oldest first, after any
   cancellation and before any poll. But a plainly forced one goes before a cancellation by one that
   kept changing. Forcing fulfills an insisted request as it would an ordinary one.
+- After those, and before any other notice, bound participants are told to prepare, earliest cutoff
+  first. Then they're reconsulted, first the one whose latest poll is oldest. Ties go in the order
+  of joining.
 - Every teardown lists those in it who hadn't agreed, in the order of its steps. To have agreed, a
   participant's last answer to its latest poll is agreement, with no change since that poll.
   Agreeing to quit covers suspending. One that's done, and is plainly forced again, is listed as

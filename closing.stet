@@ -6,7 +6,7 @@
 
 pub module
 
-part cutoffs, insisting, requests, rules, scope, spending, steps, timing
+part cutoffs, insisting, requests, rules, scope, spending, steps, timing, urgency
 
 must only panic explicitly
 
@@ -576,6 +576,7 @@ pub fn Coordinator.next(edit self, now: MonotonicTime) -> Notice? {
   }
 
   prove (old self).has_none_ripe(@now)
+  if @urgent_poll() is some(participant) { return @poll(participant) }
   if @poll_next() is some(notice) { return notice }
 
   prove every each: Participant {

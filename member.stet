@@ -80,10 +80,15 @@ pub fn Member.is_done(self) -> Bool { @stage is :done }
 
 pub fn Member.is_prepared(self) -> Bool { @poll is not none }
 
-// Whether it has to be polled. One that's bound is reconsulted without waiting to be reopened.
-pub fn Member.is_due(self, max_reconsults: Int) -> Bool {
-  if not @is_stale { return @stage is :unpolled }
-  @is_reopened or (@is_bound() and @has_answered() and not @keeps_changing(max_reconsults))
+// Whether it isn't bound, and has to be polled.
+pub fn Member.is_due(self) -> Bool { (@stage is :unpolled or @is_reopened) and not @is_bound() }
+
+// Whether it's bound, and has to be polled again. It doesn't wait to be reopened.
+pub fn Member.is_owed_reconsult(self, max_reconsults: Int) -> Bool {
+  @is_stale
+    and @is_bound()
+    and @stage is :agreed | :queued(_)
+    and not @keeps_changing(max_reconsults)
 }
 
 // Whether it's told to carry on if this close is canceled.

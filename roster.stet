@@ -3,7 +3,7 @@ import ./binding { Binding }
 import ./member { CloseId, Member }
 import ./tree { Participant }
 
-// The members are kept in the order that they're polled.
+// The members are kept in the order that they joined.
 pub type Roster { members: Map<Participant, Member> = Map() }
 
 pub fn Roster.new() -> Roster { Roster {} }
@@ -31,6 +31,21 @@ pub fn Roster.find(self, matches: fn(Participant, Member) -> Bool) -> Participan
   }
 
   none
+}
+
+// Returns the member with the least rank, of those that have one. A tie goes to the first to join.
+pub fn Roster.find_least<Rank: Ordered + Plain>(
+  self,
+  rank_of: fn(Member) -> Rank?,
+) -> Participant? {
+  var least: (Participant, Rank)? = none
+  for participant, member in @members {
+    rank = rank_of(member) else continue
+    if least is some((_, best)) and best <= rank { continue }
+    least = (participant, rank)
+  }
+
+  (try least).0
 }
 
 pub fn Roster.members_of(self, close: CloseId) -> List<Participant> {

@@ -217,6 +217,6 @@ proof fn Coordinator.has_only_to_wait(self) {
 
 spec fn Coordinator.has_none_due(self) -> Bool {
   every each: Participant {
-    if @roster.get(each) is some(member) { not member.is_due(@limits.reconsults) }
+    if @roster.get(each) is some(member) { not member.is_due() }
   }
 }

@@ -22,7 +22,7 @@ fn Coordinator.objector(self) -> Participant? {
   })
 }
 
-// Polls the first member that's due, if any is. One that's reconsulted may be topped up.
+// Polls the first member that's due, if any is.
 fn Coordinator.poll_next(edit self) -> Notice? {
   claim (old self).permits(result) and @reflects(result, old self)
   claim @now == old @now and @times(result, old self) and @charges(result, old self)
@@ -32,7 +32,11 @@ fn Coordinator.poll_next(edit self) -> Notice? {
   claim result is none | some(:prepare(_) | :reconsult(_))
   claim if result is none { identical(self, old self) and @has_none_due() }
 
-  participant = try @roster.find((_, member) => member.is_due(@limits.reconsults))
+  @poll(try @roster.find((_, member) => member.is_due()))
+}
+
+// Tells a member to prepare, or reconsults it. One that's reconsulted may be topped up.
+fn Coordinator.poll(edit self, participant: Participant) -> Notice {
   number = @new_number()
   edit member = @roster.at(participant)
   poll = Poll.new(number, participant, member.kind)

@@ -51,6 +51,39 @@ test "those who are bound are told to prepare first, earliest cutoff first" {
     == "prepare notes to quit; prepare draft to quit; prepare window to quit; prepare terminal to quit; prepare app to quit"
 }
 
+type Project = requested_first | requested_last | insisted_first
+
+test "a shutdown that everyone has agreed to doesn't wait for another close's saves" {
+  project = each(Project.all)
+  var editor = Editor.with_one_document()
+  editor.register("project", none)
+  for number in 0..100 { editor.register("document{number}", "project") }
+  if project == :requested_first { editor.request("project", :quit) }
+  if project == :insisted_first { editor.insist("project", :quit, 60s) }
+  editor.insist("window", :quit, 5s)
+  if project == :requested_last { editor.request("project", :quit) }
+  lines = run(edit editor, (edit polled, name, _) => {
+    if name.starts_with("document") { polled.now += 100ms }
+    polled.agree(name)
+  })
+
+  // Only a document's poll takes any time, so these three come at 0 s.
+  expect lines[..3].join("; ")
+    == "prepare notes to quit; prepare window to quit; quit notes, quit window"
+  expect lines.size == 105 and editor.now == time_at(10s)
+  expect lines[104].starts_with("quit document99, ") and lines[104].ends_with(", quit project")
+}
+
+test "closes with an insisted request are torn down before others, in the order of joining" {
+  var editor = Editor()
+  editor.request("terminal", :quit)
+  editor.insist("notes", :quit, 20s)
+  editor.insist("draft", :quit, 10s)
+  editor.notices()
+  editor.agree("terminal notes draft")
+  expect editor.notices() == "quit notes; quit draft; quit terminal"
+}
+
 // What a participant does on each poll, before it agrees.
 type Habit = prompt | saves | keeps_saving
 

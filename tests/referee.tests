@@ -215,7 +215,9 @@ fn Referee.check_order(self, notice: Notice) {
   bound = @joined.filter(each => @is_bound(each) and not @done.has(each))
   unprepared = bound.filter(each => not @prepared.has(each))
   outdated = bound.filter(each => @is_owed_reconsult(each))
-  if unprepared.sorted_by(each => @deadline(each)).first() is some(first) {
+  if @first_agreed_to_insisted() is some(group) {
+    expect notice is :close(teardown) and Set.of(teardown.requests) == Set.of(group.requests)
+  } else if unprepared.sorted_by(each => @deadline(each)).first() is some(first) {
     expect notice is :prepare(poll) and poll.participant == first
   } else if @polls.first_where(
     poll => outdated.has(poll.participant) and @prepared[poll.participant].poll == poll
@@ -224,6 +226,22 @@ fn Referee.check_order(self, notice: Notice) {
   } else if notice is :prepare(poll) | :reconsult(poll) {
     expect not @is_bound(poll.participant)
   }
+}
+
+// Of the closes that have an insisted request and that all have agreed to, returns the one whose
+// participant joined first.
+fn Referee.first_agreed_to_insisted(self) -> Group? {
+  agreed = @groups.filter(group => {
+    group.requests.any(request => @cutoffs.has(request)) and @has_all_agreed(group.requests)
+  })
+
+  for each in @joined {
+    for group in agreed {
+      if @wanted(group.requests, each) is not none { return group }
+    }
+  }
+
+  none
 }
 
 // Whether it's bound, and is to be reconsulted now.
@@ -478,12 +496,7 @@ fn Referee.check_nothing_is_stuck(self) {
 fn Referee.next_to_force(self) -> Request? {
   @made.first_where(request => {
     cutoff = @cutoffs.get(request) else return @forced.has(request)
-    requests = @groups[@group_of(request.target)].requests
-    is_agreed = @joined.all(each => {
-      kind = @wanted(requests, each) else return true
-      @has_agreed(each, kind) or @done.has(each)
-    })
-
+    is_agreed = @has_all_agreed(@groups[@group_of(request.target)].requests)
     is_settled = @joined.filter(each => @is_inside(each, request.target)).all(each => {
       @has_agreed(each, request.kind)
         or @has_objected(each)
@@ -530,6 +543,14 @@ fn Referee.has_answered(self, participant: Participant) -> Bool {
   is_on_screen = @shown == prepared.poll and not @is_shown_settled
   prepared.answer == :agree
     or (prepared.answer is some(:ask(_)) and @is_outdated(participant) and not is_on_screen)
+}
+
+// Whether everyone that these requests affect has agreed to them, or is done.
+fn Referee.has_all_agreed(self, requests: [Request]) -> Bool {
+  @joined.all(each => {
+    kind = @wanted(requests, each) else return true
+    @has_agreed(each, kind) or @done.has(each)
+  })
 }
 
 fn Referee.has_all_answered(self, group: Group) -> Bool {

@@ -131,3 +131,8 @@ test "whoever else keeps saving, one that needs just one poll is never a holdout
     expect habit == :keeps_saving or not editor.holdouts.contains("{name} (")
   }
 }
+
+test "a shutdown that needs no saves takes no time, whatever other closes need" (seed: u32) {
+  (editor, _) = shut_down(seed, [:prompt], Habit.all)
+  expect editor.now == time_at(0s) and editor.holdouts == ""
+}

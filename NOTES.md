@@ -31,6 +31,8 @@
 14. Nobody is topped up except when it's reconsulted, and never while it's bound.
 15. While a bound participant that isn't done has yet to be told to prepare, nobody is reconsulted,
     and nobody who isn't bound is polled.
+16. Once everyone in a close that I insisted on has agreed or is done, it's torn down before anyone
+    else is polled.
 
 ## Other rules that a user would notice
 A participant is *bound* while a request that I insisted on affects it.
@@ -89,9 +91,10 @@ A participant is *bound* while a request that I insisted on affects it.
 - Forced requests, and insisted ones that are ready to be carried out, go oldest first, after any
   cancellation and before any poll. But a plainly forced one goes before a cancellation by one that
   kept changing. Forcing fulfills an insisted request as it would an ordinary one.
-- After those, and before any other notice, bound participants are told to prepare, earliest cutoff
-  first. Then they're reconsulted, first the one whose latest poll is oldest. Ties go in the order
-  of joining.
+- After those, and before any other notice, comes the unforced teardown of a close that has an
+  insisted request. Then bound participants are told to prepare, earliest cutoff first. Then they're
+  reconsulted, first the one whose latest poll is oldest. Ties go in the order of joining, and a
+  close has the place of the first to join it, bound or not.
 - Every teardown lists those in it who hadn't agreed, in the order of its steps. To have agreed, a
   participant's last answer to its latest poll is agreement, with no change since that poll.
   Agreeing to quit covers suspending. One that's done, and is plainly forced again, is listed as

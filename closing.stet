@@ -576,7 +576,12 @@ pub fn Coordinator.next(edit self, now: MonotonicTime) -> Notice? {
   }
 
   prove (old self).has_none_ripe(@now)
-  if @urgent_poll() is some(participant) { return @poll(participant) }
+  match @urgent() {
+    some(:tear_down(close)) => return :close(@tear_down(close))
+    some(:poll(participant)) => return @poll(participant)
+    none => {}
+  }
+
   if @poll_next() is some(notice) { return notice }
 
   prove every each: Participant {

@@ -69,7 +69,7 @@ fn Coordinator.next_to_force(self) -> Request? {
 }
 
 // Returns the oldest insisted request that has nothing more to wait for. One whose whole close is
-// ready is left for `conclude` to end, unforced.
+// ready is left to end unforced.
 fn Coordinator.next_insisted(self) -> Request? {
   claim if result is some(request) {
     @requests.has(request) and @is_ripe(request, @now)

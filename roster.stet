@@ -105,6 +105,15 @@ pub fn Roster.closes_where(self, matches: fn(Participant, Member) -> Bool) -> Se
   closes
 }
 
+// Returns the first close that has a bound member, and whose members are all ready.
+pub fn Roster.ready_bound_close(self) -> CloseId? {
+  candidates = @closes_where((_, member) => member.is_bound() and member.is_ready())
+  if candidates.is_empty() { return none }
+  ready = candidates.difference(@unready_closes())
+  if ready.is_empty() { return none }
+  @members[try @find((_, member) => ready.has(member.close))].close
+}
+
 // Returns a close whose members have all answered, if there is one.
 pub fn Roster.answered_close(self) -> CloseId? {
   claim if result is some(close) {

@@ -3,11 +3,17 @@
 import random
 import ./editor { Editor, time_at }
 
-// Takes a notice. If it's a poll, `respond` gets its participant, and whether it's the first.
+// Takes a notice. If it's a poll, `respond` gets its participant, and whether it's the first. If
+// it's a question, the user chooses at once, and its participant agrees.
 fn step(edit editor: Editor, respond: fn(edit Editor, Str, Bool)) -> Text? {
   line = try editor.next()
   if line.words().list() is [verb, name, ..] and verb is "prepare" | "reconsult" {
     respond(edit editor, name, verb == "prepare")
+  }
+
+  if line.cut(':').0.strip_prefix("show ") is some(name) {
+    expect editor.choose(name)
+    editor.agree(name)
   }
 
   line
@@ -82,6 +88,40 @@ test "closes with an insisted request are torn down before others, in the order 
   editor.notices()
   editor.agree("terminal notes draft")
   expect editor.notices() == "quit notes; quit draft; quit terminal"
+}
+
+test "another close that keeps saving doesn't hide a shutdown's question" {
+  is_log_first = each(false, true)
+  var editor = Editor.with_one_document()
+  editor.register("log", none)
+  if is_log_first { editor.request("log", :quit) }
+  editor.insist("window", :quit, 20s)
+  if not is_log_first { editor.request("log", :quit) }
+  lines = run(edit editor, (edit polled, name, _) => {
+    if name == "log" { save_and_change(edit polled, name) }
+    if name == "notes" { polled.ask(name, "Save where?") } else { polled.agree(name) }
+  })
+
+  // Only log's polls take any time, so all that's before them comes at 0 s.
+  expect lines[..6].join("; ")
+    == "prepare notes to quit; show notes: Save where?; dismiss notes; prepare window to quit; quit notes, quit window; prepare log to quit"
+}
+
+test "a bound participant's question goes first, but not in place of one on the screen" {
+  var editor = Editor.with_one_document()
+  editor.register("draft", "window")
+  editor.register("terminal", none)
+  editor.request("terminal", :quit)
+  editor.insist("window", :quit, 20s)
+  expect editor.notices()
+    == "prepare draft to quit; prepare notes to quit; prepare window to quit; prepare terminal to quit"
+  editor.ask("terminal", "Stop the build?")
+  editor.ask("notes", "Save where?")
+  expect editor.notices() == "show notes: Save where?"
+  editor.agree("notes")
+  expect editor.notices() == "dismiss notes; show terminal: Stop the build?"
+  editor.ask("draft", "Keep it?")
+  expect editor.notices() == ""
 }
 
 // What a participant does on each poll, before it agrees.

@@ -217,6 +217,8 @@ fn Referee.check_order(self, notice: Notice) {
   outdated = bound.filter(each => @is_owed_reconsult(each))
   if @first_agreed_to_insisted() is some(group) {
     expect notice is :close(teardown) and Set.of(teardown.requests) == Set.of(group.requests)
+  } else if @shown is none and bound.first_where(each => @has_question(each)) is some(asker) {
+    expect notice is :show(poll, _) and poll.participant == asker
   } else if unprepared.sorted_by(each => @deadline(each)).first() is some(first) {
     expect notice is :prepare(poll) and poll.participant == first
   } else if @polls.first_where(
@@ -275,7 +277,8 @@ fn Referee.receive(edit self, notice: Notice) -> Text {
       expect @shown is none and @is_open(poll)
       expect @prepared[poll.participant].answer == :ask(question)
       expect not @prepared[poll.participant].has_changed
-      expect @joined.first_where(each => @has_question(each)) == poll.participant
+      askers = @joined.filter(each => @has_question(each))
+      expect (askers.first_where(each => @is_bound(each)) else askers.first()) == poll.participant
       @shown = poll
       @is_shown_settled = false
       "show"

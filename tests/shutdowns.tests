@@ -125,11 +125,12 @@ test "a bound participant's question goes first, but not in place of one on the 
 }
 
 // What a participant does on each poll, before it agrees.
-type Habit = prompt | saves | keeps_saving
+type Habit = prompt | asks | saves | keeps_saving
 
 fn follow(edit editor: Editor, name: Str, habit: Habit) {
   match habit {
     :prompt => {}
+    :asks => return editor.ask(name, "Save where?")
     :saves => editor.now += 250ms
     :keeps_saving => save_and_change(edit editor, name)
   }
@@ -173,6 +174,6 @@ test "whoever else keeps saving, one that needs just one poll is never a holdout
 }
 
 test "a shutdown that needs no saves takes no time, whatever other closes need" (seed: u32) {
-  (editor, _) = shut_down(seed, [:prompt], Habit.all)
+  (editor, _) = shut_down(seed, [:prompt, :asks], Habit.all)
   expect editor.now == time_at(0s) and editor.holdouts == ""
 }

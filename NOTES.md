@@ -69,7 +69,8 @@ A participant is *bound* while a request that I insisted on affects it.
 - A participant that changes again after 100 reconsultations, which the caller can set, cancels its
   close and is named, however little time has passed. One that's bound just isn't polled again.
 - Questions are shown in the order that participants joined a close, which is newest first for one
-  request. A question is dropped if its participant changes before it's shown.
+  request, but a bound participant's goes before any other. One that's on the screen stays up. A
+  question is dropped if its participant changes before it's shown.
 - A question is dismissed before its participant is told to close or carry on.
 - A participant that registers inside one that's being closed joins that close. If its parent is
   done with the close, the parent stays done.
@@ -92,9 +93,10 @@ A participant is *bound* while a request that I insisted on affects it.
   cancellation and before any poll. But a plainly forced one goes before a cancellation by one that
   kept changing. Forcing fulfills an insisted request as it would an ordinary one.
 - After those, and before any other notice, comes the unforced teardown of a close that has an
-  insisted request. Then bound participants are told to prepare, earliest cutoff first. Then they're
-  reconsulted, first the one whose latest poll is oldest. Ties go in the order of joining, and a
-  close has the place of the first to join it, bound or not.
+  insisted request, and then a bound participant's question, if none is on the screen. Then bound
+  participants are told to prepare, earliest cutoff first. Then they're reconsulted, first the one
+  whose latest poll is oldest. Ties go in the order of joining, and a close has the place of the
+  first to join it, bound or not.
 - Every teardown lists those in it who hadn't agreed, in the order of its steps. To have agreed, a
   participant's last answer to its latest poll is agreement, with no change since that poll.
   Agreeing to quit covers suspending. One that's done, and is plainly forced again, is listed as

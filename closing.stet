@@ -578,6 +578,7 @@ pub fn Coordinator.next(edit self, now: MonotonicTime) -> Notice? {
   prove (old self).has_none_ripe(@now)
   match @urgent() {
     some(:tear_down(close)) => return :close(@tear_down(close))
+    some(:show(asker)) => return @show(asker)
     some(:poll(participant)) => return @poll(participant)
     none => {}
   }

@@ -64,7 +64,10 @@ fn Coordinator.show_next(edit self) -> Notice? {
   claim if result is none { identical(self, old self) }
   claim if @shown is some(poll) { @awaits_user(poll.participant) }
 
-  asker = try @roster.find((_, member) => member.has_question())
+  @show(try @roster.find((_, member) => member.has_question()))
+}
+
+fn Coordinator.show(edit self, asker: Participant) -> Notice {
   edit member = @roster.at(asker)
   poll = member.poll else panic("a question is an answer to a poll")
   @shown = poll

@@ -2,7 +2,7 @@
 // that goes ahead of these can use up the time until a cutoff.
 part of closing
 
-type Urgent = tear_down(CloseId) | poll(Participant)
+type Urgent = tear_down(CloseId) | show(Participant) | poll(Participant)
 
 // Returns what comes before any other notice, once nothing is to be dismissed, canceled or forced.
 fn Coordinator.urgent(self) -> Urgent? {
@@ -10,6 +10,11 @@ fn Coordinator.urgent(self) -> Urgent? {
   if not @requests.any(request => request.is_insisted()) { return none }
 
   if @roster.ready_bound_close() is some(close) { return :tear_down(close) }
+  if @shown is none
+      and @roster.find((_, member) => member.is_bound() and member.has_question()) is some(asker) {
+    return :show(asker)
+  }
+
   :poll(try (@next_to_prepare() else @next_to_reconsult()))
 }
 

@@ -1,5 +1,6 @@
 // A bound participant's last reconsultation waits for the rest of its close.
 import closing { Limits }
+import random
 import ./editor { Editor, time_at }
 
 test "a window that each of 101 saves changes is asked about its last change" {
@@ -60,4 +61,29 @@ test "it's never sent if someone never answers" {
   editor.now = time_at(20s)
   expect editor.notices() == "forced: quit draft, quit notes, quit window"
   expect editor.holdouts == "draft (saving), notes (outdated), window (objected: busy)"
+}
+
+// Each participant makes one save, which changes any of them. It agrees to any later poll at once.
+test "saves that end in time never make anyone a holdout, whoever they change" (seed: u32) {
+  var rng = random.new(seed), names: List<Text> = ["window", "notes"]
+  var editor = Editor.with_one_document(Limits { reconsults: 1 + rng.below(4) })
+  for number in 0..rng.below(10) {
+    editor.register("part{number}", names[rng.below(names.size)])
+    names.push("part{number}")
+  }
+
+  shutdown = editor.insist("window", :quit, 20s)
+  editor.notices()
+  for name in names { editor.answer(name, :saving) }
+  rng.shuffle(edit names)
+  for name in names {
+    editor.now += 1s
+    for changed in names.filter(_ => rng.below(2) == 0) { editor.change(changed) }
+    editor.agree(name)
+    while editor.next() is some(line) {
+      if line.words().list() is ["reconsult", polled, ..] { editor.agree(polled) }
+    }
+  }
+
+  expect editor.ended == [shutdown] and editor.holdouts == ""
 }

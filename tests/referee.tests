@@ -163,6 +163,7 @@ pub fn Referee.next(edit self) -> ignorable Bool {
   for each in @participants() { expect @coordinator.cutoff(each) == @cutoff(each) }
   notice = @coordinator.next(now) else {
     @check_nothing_is_stuck()
+    if @joined.any(each => @waits_for_last(each)) { @seen.add("last reconsultation waits") }
     return false
   }
 
@@ -252,6 +253,18 @@ fn Referee.is_owed_reconsult(self, participant: Participant) -> Bool {
     and @has_answered(participant)
     and @is_outdated(participant)
     and not @keeps_changing(participant)
+    and not @waits_for_last(participant)
+}
+
+// Whether it's bound and has changed, and its last reconsultation has someone to wait for.
+fn Referee.waits_for_last(self, participant: Participant) -> Bool {
+  prepared = @prepared.get(participant) else return false
+  @is_bound(participant)
+    and @has_answered(participant)
+    and prepared.has_changed
+    and @asked_of(participant) == prepared.poll.kind
+    and @limits.reconsults - prepared.reconsults == 1
+    and not @has_all_answered(@groups[@group_of(participant)])
 }
 
 fn Referee.receive(edit self, notice: Notice) -> Text {
@@ -473,7 +486,7 @@ fn Referee.check_nothing_is_stuck(self) {
   for each, prepared in @prepared {
     expect @is_open(prepared.poll) or (@is_spared(each) and prepared.answer is some(:object(_)))
 
-    // Nobody that's bound is left waiting for a reconsultation.
+    // Nobody that's bound is left waiting for a reconsultation, unless it's the last.
     expect not @is_owed_reconsult(each)
   }
 

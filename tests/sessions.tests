@@ -117,6 +117,7 @@ test "random sessions reach each way for an insisted request to go" {
     "objecting holdout",
     "kept changing",
     "bound, so no top-up",
+    "last reconsultation waits",
   ]))
 }
 

@@ -1,6 +1,11 @@
 # Notes
 
 ## Open questions
+- **Should last reconsultations that are waiting in one close be sent together?** The ticket says
+  that each waits until the rest of its close has answered or objected. For now that's checked as
+  each is sent, so they go one at a time, and a later one sees what an earlier one's save changed.
+  But then their saves can't overlap: with `reconsults` at 1, ten documents that each need 3 s for
+  theirs don't fit in a 20 s shutdown.
 - **Should a top-up come out of the allowance?** The ticket doesn't say, but a top-up is extra time,
   and rule 3 covers all of that. So for now it does: once the allowance runs short, a reconsulted
   participant can have less than the minimum, and top-ups leave less for extensions. If 34 documents
@@ -65,7 +70,10 @@ A participant is *bound* while a request that I insisted on affects it.
 - A change that's reported while a poll is under way causes a reconsultation, even if the change is
   the participant's own save.
 - Those who changed are reconsulted together, once everyone else in their close has answered. One
-  that's bound is reconsulted as soon as it has answered itself.
+  that's bound is reconsulted as soon as it has answered itself, unless it has changed and has just
+  one reconsultation left. That one waits until the rest of its close has answered or objected, even
+  to polls that are out of date, and an insisted request waits for it. Being asked to quit, after a
+  poll to suspend, uses none up and so never waits.
 - A participant that changes again after 100 reconsultations, which the caller can set, cancels its
   close and is named, however little time has passed. One that's bound just isn't polled again.
 - Questions are shown in the order that participants joined a close, which is newest first for one

@@ -122,6 +122,14 @@ pub fn Member.keeps_changing(self, max_reconsults: Int) -> Bool {
   @needs_repeat() and @reconsults >= max_reconsults
 }
 
+// Whether it has changed, and has just one reconsultation left.
+pub fn Member.needs_last_repeat(self, max_reconsults: Int) -> Bool {
+  @needs_repeat() and @reconsults < max_reconsults and @reconsults + 1 == max_reconsults
+}
+
+// Whether it has yet to be polled, or to answer or object to its latest poll.
+pub fn Member.is_awaited(self) -> Bool { not (@has_answered() or @is_reopened or @has_objected()) }
+
 // Whether it has finished answering, though perhaps to a poll that's out of date. A question that
 // went out of date in the queue is dropped, or the user would have to answer twice.
 pub fn Member.has_answered(self) -> Bool {

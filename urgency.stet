@@ -28,8 +28,21 @@ fn Coordinator.next_to_prepare(self) -> Participant? {
 }
 
 // Of the bound members that have to be polled again, returns the one whose latest poll is oldest.
+// A last reconsultation waits for the rest of its close, whose saves may change it again.
 fn Coordinator.next_to_reconsult(self) -> Participant? {
+  limit = @limits.reconsults
+
+  // Finding the closes that wait for someone is slow, and most calls can do without.
+  has_last = @roster.find((_, member) => member.needs_last_repeat(limit)) is not none
+  waiting = if has_last {
+    @roster.closes_where((_, member) => member.is_awaited())
+  } else {
+    Set<CloseId>()
+  }
+
   @roster.find_least(member => {
-    if member.is_owed_reconsult(@limits.reconsults) { member.poll?.number } else { none }
+    if not member.is_owed_reconsult(limit) { return none }
+    if member.needs_last_repeat(limit) and waiting.has(member.close) { return none }
+    member.poll?.number
   })
 }

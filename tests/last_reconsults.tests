@@ -87,3 +87,34 @@ test "saves that end in time never make anyone a holdout, whoever they change" (
 
   expect editor.ended == [shutdown] and editor.holdouts == ""
 }
+
+test "two that wait take turns, and a poll to quit after one to suspend doesn't wait" {
+  var editor = Editor(Limits { reconsults: 1 })
+  editor.insist("window", :suspend, 20s)
+  editor.notices()
+  editor.agree("notes draft")
+  for name in "notes draft".words() { editor.change(name) }
+  expect editor.notices() == ""
+  editor.agree("window")
+  expect editor.notices() == "reconsult draft to suspend"
+  if each(false, true) {
+    editor.insist("notes", :quit, 20s)
+    expect editor.notices() == "reconsult notes to quit"
+  } else {
+    editor.agree("draft")
+    expect editor.notices() == "reconsult notes to suspend"
+  }
+}
+
+test "those who are bound just before their last reconsultations wait, but not for each other" {
+  var editor = Editor(Limits { reconsults: 1 })
+  editor.request("window", :quit)
+  editor.notices()
+  editor.agree("window notes draft")
+  for name in "window notes draft".words() { editor.change(name) }
+  expect editor.next() == "reconsult draft to quit"
+  editor.insist("window", :quit, 20s)
+  expect editor.notices() == ""
+  editor.agree("draft")
+  expect editor.notices() == "reconsult notes to quit"
+}

@@ -250,7 +250,7 @@ fn Referee.first_agreed_to_insisted(self) -> Group? {
 // Whether it's bound, and is to be reconsulted now.
 fn Referee.is_owed_reconsult(self, participant: Participant) -> Bool {
   @is_bound(participant)
-    and @has_answered(participant)
+    and (@has_answered(participant) or @is_unaware_of_quit(participant))
     and @is_outdated(participant)
     and not @keeps_changing(participant)
     and not @waits_for_last(participant)
@@ -280,7 +280,9 @@ fn Referee.receive(edit self, notice: Notice) -> Text {
       is_repeat = earlier.poll.kind == poll.kind
       reconsults = earlier.reconsults + if is_repeat { 1 } else { 0 }
       expect earlier.has_changed or not is_repeat
-      expect reconsults <= @limits.reconsults and @has_answered(poll.participant)
+      expect reconsults <= @limits.reconsults
+      expect @has_answered(poll.participant) or @is_unaware_of_quit(poll.participant)
+      if @has_objected(poll.participant) { @seen.add("reconsulted after objecting") }
       @check_poll(poll)
       @prepared[poll.participant] = Prepared { poll, time_left: earlier.time_left, reconsults }
       @top_up(poll.participant)
@@ -360,6 +362,12 @@ fn Referee.check_forced(edit self, teardown: Teardown) {
   for step in teardown.steps {
     if @prepared.get(step.participant)?.answer == :saving {
       expect @cutoff(step.participant) is some(earliest) and earliest <= @now
+    }
+
+    if step.kind == :quit and @deadline(step.participant) > @now {
+      expect @prepared.get(step.participant) is some(prepared)
+        and prepared.poll.kind == :quit
+        and prepared.answer is not none
     }
   }
 }
@@ -515,7 +523,7 @@ fn Referee.next_to_force(self) -> Request? {
     is_agreed = @has_all_agreed(@groups[@group_of(request.target)].requests)
     is_settled = @joined.filter(each => @is_inside(each, request.target)).all(each => {
       @has_agreed(each, request.kind)
-        or @has_objected(each)
+        or (@has_objected(each) and (request.kind == :suspend or not @is_unaware_of_quit(each)))
         or @done.has(each)
         or (@has_answered(each) and @keeps_changing(each))
     })
@@ -546,6 +554,13 @@ fn Referee.deadline(self, participant: Participant) -> MonotonicTime {
 
 fn Referee.has_objected(self, participant: Participant) -> Bool {
   @prepared.get(participant)?.answer is some(:object(_))
+}
+
+// Whether it has objected to a poll to suspend, and an insisted request asks it to quit.
+fn Referee.is_unaware_of_quit(self, participant: Participant) -> Bool {
+  @has_objected(participant)
+    and @prepared[participant].poll.kind == :suspend
+    and @wanted(@cutoffs.keys(), participant) == :quit
 }
 
 fn Referee.is_outdated(self, participant: Participant) -> Bool {

@@ -118,6 +118,7 @@ test "random sessions reach each way for an insisted request to go" {
     "kept changing",
     "bound, so no top-up",
     "last reconsultation waits",
+    "reconsulted after objecting",
   ]))
 }
 

@@ -38,6 +38,8 @@
     and nobody who isn't bound is polled.
 16. Once everyone in a close that I insisted on has agreed or is done, it's torn down before anyone
     else is polled.
+17. Before a participant's earliest cutoff, insisting never quits it unless it has answered a poll
+    to quit.
 
 ## Other rules that a user would notice
 A participant is *bound* while a request that I insisted on affects it.
@@ -64,7 +66,10 @@ A participant is *bound* while a request that I insisted on affects it.
   until it ends.
 - An extension or a top-up is cut down to what's left of the allowance, so those who ask or are
   reconsulted first get it first. Unused time isn't refunded.
-- An objection is final. Any other answer can be replaced by a later one to the same poll.
+- An objection is final for its poll. Any other answer can be replaced by a later one.
+- Once I've insisted that a participant quit, its objection to a poll to suspend doesn't answer for
+  that. It's reconsulted, to quit, which uses up none of its reconsultations. Until then, the
+  objection still answers for an insisted suspend, and holds up nobody's last reconsultation.
 - A bound participant's objection cancels nothing, unless it's asked to quit and I've only insisted
   that it suspend. Then it cancels, even if what it objected to was an earlier poll to suspend.
 - A change that's reported while a poll is under way causes a reconsultation, even if the change is
@@ -94,9 +99,9 @@ A participant is *bound* while a request that I insisted on affects it.
 - A forced close gives nobody time to save. A caller that wants to offer a chance insists instead.
 - A request that I insisted on ends unforced if everyone in its close has agreed or is done, even
   after its cutoff. Otherwise it's carried out like a forced one, but leaves out those who are done.
-  That's at its cutoff, or sooner once everyone it affects has agreed to its kind, objected, is
-  done, or has answered and changed with no reconsultation left. One that's saving, or whose
-  question is on the screen, hasn't answered yet.
+  That's at its cutoff, or sooner once everyone it affects has agreed or objected to its kind, is
+  done, or has answered and changed with no reconsultation left. An answer about quitting covers
+  suspending. One that's saving, or whose question is on the screen, hasn't answered yet.
 - Forced requests, and insisted ones that are ready to be carried out, go oldest first, after any
   cancellation and before any poll. But a plainly forced one goes before a cancellation by one that
   kept changing. Forcing fulfills an insisted request as it would an ordinary one.

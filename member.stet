@@ -85,10 +85,10 @@ pub fn Member.is_due(self) -> Bool { (@stage is :unpolled or @is_reopened) and n
 
 // Whether it's bound, and has to be polled again. It doesn't wait to be reopened.
 pub fn Member.is_owed_reconsult(self, max_reconsults: Int) -> Bool {
-  @is_stale
-    and @is_bound()
-    and @stage is :agreed | :queued(_)
-    and not @keeps_changing(max_reconsults)
+  if not @is_stale { return false }
+  binding = @binding else return false
+  if @has_objected() { return not @has_objected_to(binding.kind) }
+  @stage is :agreed | :queued(_) and not @keeps_changing(max_reconsults)
 }
 
 // Whether it's told to carry on if this close is canceled.
@@ -139,7 +139,7 @@ pub fn Member.has_answered(self) -> Bool {
 // Whether an insisted request of this kind has nothing more to wait for from it.
 pub fn Member.is_settled(self, kind: Kind, max_reconsults: Int) -> Bool {
   @has_agreed_to(kind)
-    or @has_objected()
+    or @has_objected_to(kind)
     or @is_done()
     or (@has_answered() and @keeps_changing(max_reconsults))
 }
@@ -155,6 +155,11 @@ pub fn Member.deadline(self) -> MonotonicTime? {
 }
 
 pub fn Member.has_objected(self) -> Bool { @stage is :objected(_) }
+
+// An objection to quitting answers for suspending too, but not the other way around.
+pub fn Member.has_objected_to(self, kind: Kind) -> Bool {
+  @has_objected() and @poll is some(poll) and poll.kind.covers(kind)
+}
 
 // Whether it has objected to something that can be canceled.
 pub fn Member.has_vetoed(self) -> Bool { @has_objected() and not @is_fully_bound() }
@@ -177,7 +182,7 @@ pub fn Member.cause(self) -> Cause {
   }
 }
 
-// An objection is final. Until then, a later answer replaces an earlier one.
+// An objection is the final answer to its poll. Until then, a later answer replaces an earlier one.
 pub fn Member.may_answer(self, poll: Poll, now: MonotonicTime) -> Bool {
   @poll == poll and not @has_objected() and not @is_late(now)
 }

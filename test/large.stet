@@ -1,5 +1,5 @@
-// Closes far more participants than an editor has, in three shapes, by insisting, by force and
-// after top-ups, and prints how long each took.
+// Closes far more participants than an editor has, in three shapes, by insisting, by force,
+// after top-ups and after last reconsultations, and prints how long each took.
 import closing { Coordinator, Limits, Participant, Poll, Question }
 
 const count = 5000
@@ -92,6 +92,26 @@ fn top_up_saves(shape: Shape) -> Int {
   close_all(edit coordinator, start + 5.8s)
 }
 
+// Insists on them all, and has each change once, which takes its last reconsultation. Returns how
+// many were closed.
+fn reconsult_last(shape: Shape) -> Int {
+  now = Clock.monotonic()
+  var coordinator = requested(shape, now + 20s, Limits { reconsults: 1 }), closed = 0
+  while coordinator.next(now) is some(notice) {
+    match notice {
+      :prepare(poll) => {
+        coordinator.note_change(poll.participant)
+        coordinator.answer(poll, :agree, now)
+      }
+      :reconsult(poll) => coordinator.answer(poll, :agree, now)
+      :close(teardown) => closed += teardown.steps.size - teardown.holdouts.size
+      :show(_, _) | :dismiss(_) | :cancel(_) => panic("nobody asked or objected")
+    }
+  }
+
+  closed
+}
+
 fn take_polls(edit coordinator: Coordinator, now: MonotonicTime) -> List<Poll> {
   var polls = List<Poll>()
   while coordinator.next(now) is some(:prepare(poll) | :reconsult(poll)) { polls.push(poll) }
@@ -114,6 +134,12 @@ fn main() {
     start = Clock.monotonic()
     if top_up_saves(shape) != count { panic("someone wasn't closed after its top-up") }
     Console.print("{shape.name}, topped up: {Clock.monotonic() - start}")
+  }
+
+  for shape in Shape.all {
+    start = Clock.monotonic()
+    if reconsult_last(shape) != count { panic("someone wasn't asked about its last change") }
+    Console.print("{shape.name}, last reconsultations: {Clock.monotonic() - start}")
   }
 
   start = Clock.monotonic()

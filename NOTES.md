@@ -6,11 +6,6 @@
   each is sent, so they go one at a time, and a later one sees what an earlier one's save changed.
   But then their saves can't overlap: with `reconsults` at 1, ten documents that each need 3 s for
   theirs don't fit in a 20 s shutdown.
-- **Should a top-up come out of the allowance?** The ticket doesn't say, but a top-up is extra time,
-  and rule 3 covers all of that. So for now it does: once the allowance runs short, a reconsulted
-  participant can have less than the minimum, and top-ups leave less for extensions. If 34 documents
-  each need 0.9 s, the default allowance doesn't cover the last. To make top-ups free, rule 3 would
-  have to be about extensions alone.
 
 ## Rules that must always hold
 1. Unless I force it or insist on it, nothing is torn down until everything affected has agreed, or
@@ -104,7 +99,8 @@ A participant is *bound* while a request that I insisted on affects it.
   suspending. One that's saving, or whose question is on the screen, hasn't answered yet.
 - Forced requests, and insisted ones that are ready to be carried out, go oldest first, after any
   cancellation and before any poll. But a plainly forced one goes before a cancellation by one that
-  kept changing. Forcing fulfills an insisted request as it would an ordinary one.
+  kept changing, unless it's behind an older insisted one that's ready. Then that cancellation goes
+  before both. Forcing fulfills an insisted request as it would an ordinary one.
 - After those, and before any other notice, comes the unforced teardown of a close that has an
   insisted request, and then a bound participant's question, if none is on the screen. Then bound
   participants are told to prepare, earliest cutoff first. Then they're reconsulted, first the one

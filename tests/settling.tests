@@ -97,3 +97,16 @@ test "one that isn't bound and keeps changing cancels first" {
   expect editor.next() == "draft kept changing, so carry on window draft"
   expect editor.notices() == if has_agreed { "quit notes" } else { "forced: quit notes" }
 }
+
+test "it cancels before a forced request too, if that's behind an insisted one that's ready" {
+  var editor = Editor(Limits { reconsults: 0 })
+  editor.request("window", :quit)
+  editor.insist("terminal", :quit, 20s)
+  editor.notices()
+  editor.agree("window notes draft")
+  editor.change("notes")
+  editor.force("notes", :quit)
+  editor.answer("terminal", :object("busy"))
+  expect editor.notices()
+    == "notes kept changing, so carry on window notes draft; forced: quit terminal; forced: quit notes"
+}

@@ -123,6 +123,25 @@ fn take_notice(edit coordinator: Coordinator, edit witness: Witness, now: Monoto
     }
   }
 
+  prove if notice is some(:reconsult(poll)) and poll.participant == participant {
+    witness.prepared is some(earlier)
+      and if poll.kind == earlier.poll.kind {
+        earlier.has_changed and not witness.keeps_changing()
+      } else {
+        poll.kind == :quit
+      }
+  }
+
+  prove if notice is some(:cancel(cancellation)) and cancellation.objector == participant {
+    witness.deserves(cancellation.cause)
+  }
+
+  prove if notice is some(:close(teardown)) and not teardown.is_forced {
+    every step in teardown.steps {
+      if step.participant == participant { witness.has_agreed_to(step.kind) }
+    }
+  }
+
   is_right = witness.hear(notice, coordinator.cutoff(participant))
   prove is_right
   if notice is some(:reconsult(poll)) and poll.participant == participant {

@@ -38,8 +38,26 @@ pub fn Roster.find_least<Rank: Ordered + Plain>(
   self,
   rank_of: fn(Member) -> Rank?,
 ) -> Participant? {
+  claim if result is some(found) {
+    @get(found) is some(member) and rank_of(member) is some(lowest) and every _, other in @members {
+      if rank_of(other) is some(rank) { lowest <= rank }
+    }
+  } else {
+    every _, member in @members { rank_of(member) is none }
+  }
+
   var least: (Participant, Rank)? = none
   for participant, member in @members {
+    invariant if least is some((found, best)) {
+      @get(found) is some(first) and rank_of(first) == best
+    }
+
+    invariant every each, earlier in @members {
+      if not _rest.has(each) and rank_of(earlier) is some(rank) {
+        least is some((_, best)) and best <= rank
+      }
+    }
+
     rank = rank_of(member) else continue
     if least is some((_, best)) and best <= rank { continue }
     least = (participant, rank)
@@ -107,6 +125,8 @@ pub fn Roster.closes_where(self, matches: fn(Participant, Member) -> Bool) -> Se
 
 // Returns the first close that has a bound member, and whose members are all ready.
 pub fn Roster.ready_bound_close(self) -> CloseId? {
+  claim if result is some(close) { not @is_unready(close) }
+
   candidates = @closes_where((_, member) => member.is_bound() and member.is_ready())
   if candidates.is_empty() { return none }
   ready = candidates.difference(@unready_closes())

@@ -220,3 +220,19 @@ spec fn Coordinator.has_none_due(self) -> Bool {
     if @roster.get(each) is some(member) { not member.is_due() }
   }
 }
+
+spec fn Coordinator.may_poll(self, participant: Participant) -> Bool {
+  @roster.get(participant) is some(member)
+    and (member.stage is :unpolled
+      or member.is_reopened
+      or member.is_owed_reconsult(@limits.reconsults))
+}
+
+// Whether a participant is bound, and is to be reconsulted without waiting for anyone.
+spec fn Coordinator.is_owed_poll_now(self, participant: Participant) -> Bool {
+  @roster.get(participant) is some(member)
+    and member.is_owed_reconsult(@limits.reconsults)
+    and not (member.needs_last_repeat(@limits.reconsults) and any other: Participant {
+      @roster.get(other) is some(awaited) and awaited.close == member.close and awaited.is_awaited()
+    })
+}

@@ -29,6 +29,7 @@ fn Coordinator.poll_next(edit self) -> Notice? {
   claim @allowance_left() == (old self).allowance_left() - (old self).top_up(result)
   claim @keeps_question(old self) and @has_no_new_changes(old self)
   claim @marks_done(result, old self)
+  claim @tops_up_fairly(result, old self)
   claim result is none | some(:prepare(_) | :reconsult(_))
   claim if result is none { identical(self, old self) and @has_none_due() }
 
@@ -37,6 +38,20 @@ fn Coordinator.poll_next(edit self) -> Notice? {
 
 // Tells a member to prepare, or reconsults it. One that's reconsulted may be topped up.
 fn Coordinator.poll(edit self, participant: Participant) -> Notice {
+  proved require @may_poll(participant)
+
+  claim (old self).permits(result) and @reflects(result, old self)
+  claim @now == old @now and @times(result, old self) and @charges(result, old self)
+  claim @allowance_left() == (old self).allowance_left() - (old self).top_up(result)
+  claim @keeps_question(old self) and @has_no_new_changes(old self)
+  claim @marks_done(result, old self)
+  claim @tops_up_fairly(result, old self)
+  claim result is :prepare(poll) | :reconsult(poll)
+    and poll.participant == participant
+    and old @next_number < poll.number <= @next_number
+
+  // One that's bound to quit is asked to quit, so a poll after its objection isn't a repeat.
+  proof @binding_fits(participant)
   number = @new_number()
   edit member = @roster.at(participant)
   poll = Poll.new(number, participant, member.kind)
@@ -68,6 +83,14 @@ fn Coordinator.show_next(edit self) -> Notice? {
 }
 
 fn Coordinator.show(edit self, asker: Participant) -> Notice {
+  proved require @shown is none and @roster.get(asker) is some(member) and member.has_question()
+
+  claim (old self).permits(result) and @reflects(result, old self)
+  claim @has_same_turns(old self) and @has_no_new_changes(old self)
+  claim @marks_done(result, old self)
+  claim result is :show(poll, _) and poll.participant == asker and @shown == poll
+  claim @awaits_user(asker)
+
   edit member = @roster.at(asker)
   poll = member.poll else panic("a question is an answer to a poll")
   @shown = poll
@@ -107,6 +130,7 @@ fn Coordinator.conclude(edit self, close: CloseId) -> Notice? {
   claim @now == old @now and @times(result, old self) and @charges(result, old self)
   claim result is some(:close(_) | :cancel(_))
     or @allowance_left() == (old self).allowance_left() - (old self).top_up(result)
+  claim @tops_up_fairly(result, old self)
   claim @keeps_question(old self) and @has_no_new_changes(old self)
   claim @marks_done(result, old self)
   claim (old self).is_orderly(result) and @unregisters(result, old self)

@@ -169,7 +169,11 @@ spec fn Coordinator.times(self, notice: Notice?, before: Coordinator) -> Bool {
         reconsults: 0,
       }
       some(:reconsult(poll)) if each == poll.participant => before.turn(each) is some(earlier)
-        and earlier.answer is some(:agree | :ask(_))
+        and (earlier.answer is some(:agree | :ask(_))
+          or (earlier.answer is some(:object(_))
+            and earlier.poll.kind == :suspend
+            and poll.kind == :quit
+            and before.is_spared(each)))
         and earlier.timer is :stopped(_) | :bound(_)
         and @turn(each) == Turn {
           poll,

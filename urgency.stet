@@ -6,8 +6,19 @@ type Urgent = tear_down(CloseId) | show(Participant) | poll(Participant)
 
 // Returns what comes before any other notice, once nothing is to be dismissed, canceled or forced.
 fn Coordinator.urgent(self) -> Urgent? {
+  claim match result {
+    some(:tear_down(close)) => not @roster.is_unready(close)
+    some(:show(asker)) =>
+      @shown is none and @roster.get(asker) is some(member) and member.has_question()
+    some(:poll(participant)) => @may_poll(participant)
+    none => every each: Participant { not @is_owed_poll_now(each) }
+  }
+
   // This saves a few passes over the members, where nobody insists.
-  if not @requests.any(request => request.is_insisted()) { return none }
+  if not @requests.any(request => request.is_insisted()) {
+    prove every each: Participant { @roster.binding(each) is none } by { @has_binder(each) }
+    return none
+  }
 
   if @roster.ready_bound_close() is some(close) { return :tear_down(close) }
   if @shown is none
@@ -20,6 +31,8 @@ fn Coordinator.urgent(self) -> Urgent? {
 
 // Of the bound members that have yet to be told to prepare, returns the one whose cutoff is first.
 fn Coordinator.next_to_prepare(self) -> Participant? {
+  claim if result is some(found) { @may_poll(found) }
+
   @roster.find_least(member => if member.stage is :unpolled {
     member.binding?.cutoff
   } else {
@@ -30,6 +43,12 @@ fn Coordinator.next_to_prepare(self) -> Participant? {
 // Of the bound members that have to be polled again, returns the one whose latest poll is oldest.
 // A last reconsultation waits for the rest of its close, whose saves may change it again.
 fn Coordinator.next_to_reconsult(self) -> Participant? {
+  claim if result is some(found) {
+    @is_owed_poll_now(found)
+  } else {
+    every each: Participant { not @is_owed_poll_now(each) }
+  }
+
   limit = @limits.reconsults
 
   // Finding the closes that wait for someone is slow, and most calls can do without.

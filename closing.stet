@@ -6,7 +6,7 @@
 
 pub module
 
-part cutoffs, insisting, requests, rules, scope, spending, steps, timing, urgency
+part chances, cutoffs, insisting, requests, rules, scope, spending, steps, timing, urgency
 
 must only panic explicitly
 
@@ -505,6 +505,13 @@ pub fn Coordinator.next(edit self, now: MonotonicTime) -> Notice? {
   claim if result is none {
     every request in @requests { not request.is_cut_off(@now) }
   }
+
+  // Nobody is polled while an insisted close that all have agreed to, or a bound participant's
+  // question, is waiting. Those who are bound are all told to prepare before any other poll.
+  claim (old self).puts_bound_first(result)
+
+  // A bound participant's last reconsultation waits for the rest of its close.
+  claim if result is some(:reconsult(poll)) { (old self).keeps_last_reconsult(poll.participant) }
 
   // Nobody is done with a close, and so left out of it, without having been forced to suspend.
   claim @marks_done(result, old self)

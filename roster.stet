@@ -125,7 +125,11 @@ pub fn Roster.closes_where(self, matches: fn(Participant, Member) -> Bool) -> Se
 
 // Returns the first close that has a bound member, and whose members are all ready.
 pub fn Roster.ready_bound_close(self) -> CloseId? {
-  claim if result is some(close) { not @is_unready(close) }
+  claim if result is some(close) {
+    not @is_unready(close)
+  } else {
+    every _, member in @members { not member.is_bound() or @is_unready(member.close) }
+  }
 
   candidates = @closes_where((_, member) => member.is_bound() and member.is_ready())
   if candidates.is_empty() { return none }

@@ -110,10 +110,11 @@ spec fn Coordinator.is_covered_by(self, teardown: Teardown) -> Bool {
 }
 
 // Whether a teardown is of exactly what the oldest forced request asks for, or else an insisted one
-// that's ripe. That one can't cut a save short.
+// that's ripe. That one can't cut a save short, or quit anyone early who hasn't answered for that.
 spec fn Coordinator.was_told_to_force(self, teardown: Teardown, now: MonotonicTime) -> Bool {
   (@forced.first() is some(request) and @is_exactly(teardown, request))
     or (@spares_saves(teardown.steps, now)
+      and @spares_unasked(teardown.steps, now)
       and any request in @requests { @is_ripe(request, now) and @is_exactly(teardown, request) })
 }
 

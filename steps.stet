@@ -31,6 +31,7 @@ fn Coordinator.poll_next(edit self) -> Notice? {
   claim @marks_done(result, old self)
   claim @tops_up_fairly(result, old self)
   claim result is none | some(:prepare(_) | :reconsult(_))
+  claim if result is some(:reconsult(poll)) { (old self).cutoff(poll.participant) is none }
   claim if result is none { identical(self, old self) and @has_none_due() }
 
   @poll(try @roster.find((_, member) => member.is_due()))
@@ -120,7 +121,8 @@ fn Coordinator.conclude(edit self, close: CloseId) -> Notice? {
     if @close_of(each) == close and @is_unready(each) { @cutoff(each) is none }
   }
 
-  claim result is not none
+  claim result is some(:prepare(_) | :reconsult(_) | :close(_) | :cancel(_))
+  claim if result is some(:reconsult(poll)) { (old self).cutoff(poll.participant) is none }
   claim @next_number >= old @next_number and @limits == old @limits and @forced.is_empty()
   claim if result is some(:prepare(poll) | :reconsult(poll)) {
     old @next_number < poll.number <= @next_number
@@ -243,6 +245,7 @@ fn Coordinator.tear_down_forced(
 
   claim (old self).names_holdouts(result)
   claim if (old self).is_ripe(request, @now) { (old self).spares_saves(result.steps, @now) }
+  claim if (old self).is_ripe(request, @now) { (old self).spares_unasked(result.steps, @now) }
   claim result.is_forced and @reflects(:close(result), old self)
   claim (old self).is_orderly(:close(result)) and (old self).is_exactly(result, request)
   claim @unregisters(:close(result), old self) and @marks_done(:close(result), old self)
@@ -331,6 +334,7 @@ fn Coordinator.forced_steps(self, request: Request, affected: Set<Participant>) 
   }
 
   claim if @is_ripe(request, @now) { @spares_saves(result, @now) }
+  claim if @is_ripe(request, @now) { @spares_unasked(result, @now) }
 
   prove every each in affected {
     if request.cutoff is some(cutoff) {

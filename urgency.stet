@@ -14,6 +14,16 @@ fn Coordinator.urgent(self) -> Urgent? {
     none => every each: Participant { not @is_owed_poll_now(each) }
   }
 
+  claim if result is not some(:tear_down(_)) { @has_no_agreed_shutdown() }
+  claim if result is none | some(:poll(_)) { @hides_no_question() }
+  claim if result is some(:show(asker)) { @cutoff(asker) is not none }
+  claim if result is some(:poll(participant)) {
+    @keeps_last_reconsult(participant)
+      and (@has_asked_all() or (@is_unasked(participant) and @is_first_to_ask(participant)))
+  }
+
+  claim if result is none { @has_asked_all() }
+
   // This saves a few passes over the members, where nobody insists.
   if not @requests.any(request => request.is_insisted()) {
     prove every each: Participant { @roster.binding(each) is none } by { @has_binder(each) }
@@ -21,6 +31,13 @@ fn Coordinator.urgent(self) -> Urgent? {
   }
 
   if @roster.ready_bound_close() is some(close) { return :tear_down(close) }
+  prove every request in @requests {
+    if request.is_insisted() { @is_unready(request.target) }
+  } by {
+    @is_bound_by(request, request.target)
+  }
+
+  prove @has_no_agreed_shutdown()
   if @shown is none
       and @roster.find((_, member) => member.is_bound() and member.has_question()) is some(asker) {
     return :show(asker)
@@ -31,7 +48,11 @@ fn Coordinator.urgent(self) -> Urgent? {
 
 // Of the bound members that have yet to be told to prepare, returns the one whose cutoff is first.
 fn Coordinator.next_to_prepare(self) -> Participant? {
-  claim if result is some(found) { @may_poll(found) }
+  claim if result is some(found) {
+    @is_unasked(found) and @is_first_to_ask(found)
+  } else {
+    @has_asked_all()
+  }
 
   @roster.find_least(member => if member.stage is :unpolled {
     member.binding?.cutoff
@@ -44,7 +65,7 @@ fn Coordinator.next_to_prepare(self) -> Participant? {
 // A last reconsultation waits for the rest of its close, whose saves may change it again.
 fn Coordinator.next_to_reconsult(self) -> Participant? {
   claim if result is some(found) {
-    @is_owed_poll_now(found)
+    @is_owed_poll_now(found) and @keeps_last_reconsult(found)
   } else {
     every each: Participant { not @is_owed_poll_now(each) }
   }

@@ -335,7 +335,7 @@ pub fn Coordinator.force(edit self, target: Participant, kind: Kind) -> ignorabl
 }
 
 // Records a participant's answer, and returns whether it counted. It doesn't if the poll's close
-// has ended, there's been a newer poll, or the participant has already objected or run out of time.
+// has ended, there's been a newer poll, or the participant has objected to it or run out of time.
 // Nor does it if the poll is another coordinator's.
 pub fn Coordinator.answer(
   edit self,

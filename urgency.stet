@@ -80,6 +80,12 @@ fn Coordinator.next_to_reconsult(self) -> Participant? {
     Set<CloseId>()
   }
 
+  prove every each: Participant {
+    if @is_owed_poll_now(each) and @roster.get(each) is some(member) {
+      not (member.needs_last_repeat(limit) and waiting.has(member.close))
+    }
+  }
+
   @roster.find_least(member => {
     if not member.is_owed_reconsult(limit) { return none }
     if member.needs_last_repeat(limit) and waiting.has(member.close) { return none }

@@ -99,17 +99,37 @@ window as having objected.
 Until an insisted request ends, everyone it affects is *bound*, newcomers too.
 - A bound participant's earliest cutoff is its only deadline, even while it waits for the user. An
   answer or a choice at the cutoff is too late, an extension grants nothing, and it isn't topped up.
-- Once it has answered, it's reconsulted without waiting for others, within the usual limit.
+- Once it has answered, it's reconsulted without waiting for others, within the usual limit. But if
+  it has changed and has just one reconsultation left, that one waits until the rest of its close
+  has answered or objected. The request waits for it, up to the cutoff.
 - It cancels nothing by objecting or by changing. The exception is an objection from one that's
   asked to quit, when you've only insisted that it suspend.
+- Once you've insisted that it quit, its objection to a poll to suspend doesn't answer for that.
+  It's reconsulted, to quit, which uses up none of its reconsultations.
 - A cancellation ends only the close's ordinary requests. A bound participant keeps its answer and
   its question, and isn't told to carry on. But one that was asked to quit, and now only has to
   suspend, carries on if it was prepared, and starts over.
 
 If everyone in its close has agreed or is done, the close ends unforced. Otherwise the request is
 carried out like a forced one, but without those who are done. That's at its cutoff, or sooner once
-everyone it affects has agreed, objected, is done, or has answered and changed with no
+everyone it affects has agreed or objected to it, is done, or has answered and changed with no
 reconsultation left.
+
+Dismissals, forced teardowns and cancellations over an objection or a timeout come first. Then,
+before any other notice, come:
+1. the unforced teardown of a close that has an insisted request
+2. a bound participant's question, if none is on the screen
+3. telling bound participants to prepare, earliest cutoff first
+4. reconsulting bound participants, first the one whose latest poll is oldest.
+
+Ties go in the order of joining. Work can still be lost in these ways:
+- A save that's made while you handle a poll spends everyone's time. If it runs past a cutoff, the
+  teardown is late, and others may be closed unasked. So answer `:saving` to a long one, and make it
+  in the background.
+- Someone who never answers keeps a last reconsultation in its close from being sent. Several that
+  are waiting are sent one at a time, each once the one before has been answered.
+- A question that's on the screen stays up, even if it's from another close, and a bound
+  participant's waits behind it.
 
 ## Calls
 | Call | What it does |
@@ -177,9 +197,9 @@ that's asked to quit prepares again at once.
 
 Most calls take time in proportion to the number of participants. Closing 5,000 at once, each with a
 question, takes about 0.2 s in all, or 1.5 s as 5,000 separate requests. Insisting on them at once
-takes about as long, and on each separately about 3 s. Twice as many take about four times as long,
-and that counts against `reply_time`: just polling 50,000 uses up the default, unless each answer is
-given before the next poll is taken.
+takes about 0.3 s, and on each separately about 3 s. Those are a native build's times. Twice as many
+take about four times as long, and that counts against `reply_time`: just polling 50,000 uses up the
+default, unless each answer is given before the next poll is taken.
 
 ## What's proved
 These hold for any limits and any series of calls, apart from the gaps under
@@ -199,7 +219,7 @@ The rules use these words:
 - Unless a teardown is forced, everyone in it has agreed to that kind of close, in answer to a poll
   that was sent after its last reported change, and hasn't taken that back.
 - An answer counts just when it's to the participant's latest poll, in a close that's still going,
-  before its deadline, and not after its own objection.
+  before its deadline, and not after its own objection to that poll.
 - Another coordinator's participant is never registered here. Its poll gets no time, and an answer
   or a choice for that poll never counts.
 - A participant is only reconsulted because it has changed, at most `reconsults` times after it's
@@ -237,6 +257,17 @@ The rules use these words:
   polls or questions.
 - While a participant's last answer is `:saving`, insisting doesn't close it before its earliest
   cutoff.
+- Before a participant's earliest cutoff, insisting never quits it unless it has answered a poll to
+  quit.
+- While everyone in a close that you insisted on has agreed or is done, nobody is polled, no
+  question is shown, and `next` doesn't return none.
+- While a bound participant has a question that's up to date, and the screen is free, nobody is
+  polled, only a bound participant's question is shown, and `next` doesn't return none.
+- While a bound participant that isn't done has yet to be told to prepare, nobody is reconsulted,
+  nobody who isn't bound is polled, and `next` doesn't return none. They're told earliest cutoff
+  first.
+- A bound participant's last reconsultation over a change is only sent once everyone in its close
+  has answered or objected, or is done.
 - A cancellation doesn't tell a fully bound participant to carry on. It keeps its poll, its answer
   and its cutoff.
 - Whoever is torn down has either agreed or is a holdout, never both, and its reason is the one for
@@ -272,11 +303,11 @@ The rules use these words:
 ## Where the proofs stop
 - They're about what a coordinator is told and what it returns. You have to report each change, act
   on each notice, and call `next` again by `deadline()`.
-- They don't say that insisting gives everyone a chance to save. A bound participant may be closed
-  without having been polled, or without its question having been shown. It's then a holdout.
+- They don't say that there's time for everyone to save. At its cutoff, a bound participant may be
+  closed without having been polled, or without its question having been shown. It's then a holdout.
 - For an insisted request, they take the code's word for three things, which are only tested: who is
-  fully bound, whether its whole close has agreed, and whom it still has to wait for. Only waiting
-  for one that has answered `:saving` is proved.
+  fully bound, whether a close that's forced had all agreed, and whom it still has to wait for. Only
+  waiting for one that has answered `:saving`, or has yet to answer a poll to quit, is proved.
 - They don't say that a close ends unless you insist on it. A user who never answers can hold one up
   forever, and so can a participant that goes silent after asking, if you don't report the choice.
   Even if you insist, they don't say how many notices come before the teardown.
@@ -290,11 +321,15 @@ These are checked by examples, and most of them in random sessions too, against 
 its own books:
 - `next` runs out of notices, even if each poll causes a change and the clock stands still. A close
   that everyone agrees to goes ahead.
-- When `next` returns none, every bound participant that isn't done has been told to prepare.
+- Bound participants are reconsulted in turn, oldest poll first, and a last reconsultation is sent
+  once the rest have answered. An insisted request waits for it.
+- Closes with an insisted request are torn down before other unforced ones, and ties among bound
+  participants go in the order of joining.
+- Once you've insisted that it quit, one that objected to suspending is reconsulted.
 - Requests are merged just when they overlap. A cancellation ends all of its close's ordinary
   requests, and no other.
 - Nobody is reconsulted before the rest of its close has answered, apart from one that's bound,
-  which doesn't wait.
+  which only waits for its last.
 - Forced and insisted requests go oldest first, and an insisted one goes after a cancellation by one
   that kept changing.
 - After a cancellation, a bound participant that now only has to suspend carries on and starts over.
@@ -305,4 +340,5 @@ its own books:
 - Names, and the contents of a question, are passed on as they were given.
 
 [test/large.stet](test/large.stet) runs the closes of 5,000 participants that are timed above,
-tops up 5,000, forces 5,000 that have hung, and cuts off 5,000 saves.
+tops up 5,000, sends 5,000 last reconsultations, forces 5,000 that have hung, and cuts off 5,000
+saves.

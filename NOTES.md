@@ -1,12 +1,5 @@
 # Notes
 
-## Open questions
-- **Should last reconsultations that are waiting in one close be sent together?** The ticket says
-  that each waits until the rest of its close has answered or objected. For now that's checked as
-  each is sent, so they go one at a time, and a later one sees what an earlier one's save changed.
-  But then their saves can't overlap: with `reconsults` at 1, ten documents that each need 3 s for
-  theirs don't fit in a 20 s shutdown.
-
 ## Rules that must always hold
 1. Unless I force it or insist on it, nothing is torn down until everything affected has agreed, or
    been forced to suspend, since it last changed. Agreeing to suspend isn't agreeing to quit.

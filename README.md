@@ -127,7 +127,8 @@ Ties go in the order of joining. Work can still be lost in these ways:
   teardown is late, and others may be closed unasked. So answer `:saving` to a long one, and make it
   in the background.
 - Someone who never answers keeps a last reconsultation in its close from being sent. Several that
-  are waiting are sent one at a time, each once the one before has been answered.
+  are waiting are sent one at a time, each once the one before has been answered, so their saves
+  can't overlap.
 - A question that's on the screen stays up, even if it's from another close, and a bound
   participant's waits behind it.
 

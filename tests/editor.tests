@@ -9,6 +9,7 @@
 import closing {
   Answer, Coordinator, Holdout, Kind, Limits, Notice, Participant, Poll, Question, Request,
 }
+import random
 
 pub type Editor {
   pub coordinator: Coordinator,
@@ -39,6 +40,25 @@ pub fn Editor.with_one_document(limits: Limits = Limits {}) -> Editor {
   editor.register("window", none)
   editor.register("notes", "window")
   editor
+}
+
+// Returns an editor that has only the window, and notes and draft inside it.
+pub fn Editor.with_two_documents(limits: Limits = Limits {}) -> Editor {
+  var editor = Editor.with_one_document(limits)
+  editor.register("draft", "window")
+  editor
+}
+
+// Registers `count` more parts, each inside a random one of those before it, and returns their
+// names.
+pub fn Editor.register_at_random(edit self, edit rng: random.Rng, count: Int) -> List<Text> {
+  parts = List.filled_by(count, number => "part{number}")
+  for name in parts {
+    earlier = @participants.keys()
+    @register(name, earlier[rng.below(earlier.size)])
+  }
+
+  parts
 }
 
 pub fn Editor.id(self, name: Str) -> Participant { @participants[name] }
@@ -93,6 +113,32 @@ pub fn Editor.notices(edit self) -> ignorable Text {
   var lines = List<Text>()
   while @next() is some(line) { lines.push(line) }
   lines.join("; ")
+}
+
+// Takes one notice, and handles it at once. If it's a poll, `respond` gets its participant, and
+// whether it's the first. If it's a question, the user chooses, and its participant agrees.
+pub fn Editor.step(edit self, respond: fn(edit Editor, Str, Bool)) -> Text? {
+  notice = try @coordinator.next(@now)
+  line = @receive(notice)
+  match notice {
+    :prepare(poll) | :reconsult(poll) =>
+      respond(edit self, @names[poll.participant], notice is :prepare(_))
+    :show(poll, _) => {
+      name = @names[poll.participant]
+      expect @choose(name)
+      @agree(name)
+    }
+    :dismiss(_) | :close(_) | :cancel(_) => {}
+  }
+
+  line
+}
+
+// Takes steps until there are no more notices, and returns them.
+pub fn Editor.run(edit self, respond: fn(edit Editor, Str, Bool)) -> ignorable List<Text> {
+  var lines = List<Text>()
+  while @step(respond) is some(line) { lines.push(line) }
+  lines
 }
 
 fn Editor.receive(edit self, notice: Notice) -> Text {

@@ -26,8 +26,7 @@ test "a window that each of 101 saves changes is asked about its last change" {
 
 // Returns an editor at 2 s, whose notes has one reconsultation left, and whose draft is saving.
 fn waiting_for_draft() -> Editor {
-  var editor = Editor.with_one_document(Limits { reconsults: 2 })
-  editor.register("draft", "window")
+  var editor = Editor.with_two_documents(Limits { reconsults: 2 })
   editor.insist("window", :quit, 20s)
   editor.notices()
   editor.answer("window", :object("busy"))
@@ -67,11 +66,7 @@ test "it's never sent if someone never answers" {
 test "saves that end in time never make anyone a holdout, whoever they change" (seed: u32) {
   var rng = random.new(seed), names: List<Text> = ["window", "notes"]
   var editor = Editor.with_one_document(Limits { reconsults: 1 + rng.below(4) })
-  for number in 0..rng.below(10) {
-    editor.register("part{number}", names[rng.below(names.size)])
-    names.push("part{number}")
-  }
-
+  names += editor.register_at_random(edit rng, rng.below(10))
   shutdown = editor.insist("window", :quit, 20s)
   editor.notices()
   for name in names { editor.answer(name, :saving) }
@@ -80,9 +75,10 @@ test "saves that end in time never make anyone a holdout, whoever they change" (
     editor.now += 1s
     for changed in names.filter(_ => rng.below(2) == 0) { editor.change(changed) }
     editor.agree(name)
-    while editor.next() is some(line) {
-      if line.words().list() is ["reconsult", polled, ..] { editor.agree(polled) }
-    }
+    editor.run((edit polled, reconsulted, is_first) => {
+      expect not is_first
+      polled.agree(reconsulted)
+    })
   }
 
   expect editor.ended == [shutdown] and editor.holdouts == ""

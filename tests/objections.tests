@@ -4,8 +4,7 @@ import ./editor { Editor, time_at }
 
 // Returns an editor at 1 s, whose notes objected to suspending and has just been polled to quit.
 fn reconsulted_to_quit() -> Editor {
-  var editor = Editor.with_one_document(Limits { reconsults: 0 })
-  editor.register("draft", "window")
+  var editor = Editor.with_two_documents(Limits { reconsults: 0 })
   editor.insist("window", :suspend, 20s)
   editor.notices()
   editor.agree("window")

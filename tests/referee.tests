@@ -334,7 +334,7 @@ fn Referee.top_up(edit self, participant: Participant) {
 
 fn Referee.check_poll(edit self, poll: Poll) {
   expect not @polls.has(poll) and not @done.has(poll.participant)
-  expect @wanted(@groups[@group_of(poll.participant)].requests, poll.participant) == poll.kind
+  expect @asked_of(poll.participant) == poll.kind
   @polls.push(poll)
 }
 
@@ -623,7 +623,7 @@ fn Referee.has_question(self, participant: Participant) -> Bool {
   prepared = @prepared.get(participant) else return false
   prepared.answer is some(:ask(_))
     and not prepared.has_changed
-    and @wanted(@groups[@group_of(participant)].requests, participant) == prepared.poll.kind
+    and @asked_of(participant) == prepared.poll.kind
 }
 
 // Whether it has objected to more than is insisted on, or has run out of time and isn't bound or

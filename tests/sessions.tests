@@ -68,6 +68,11 @@ fn act_insistently(edit referee: Referee, edit rng: random.Rng) {
   }
 }
 
+// Registers a tree of up to `max_size` participants, each inside a random one of those before it.
+fn register_at_random(edit referee: Referee, edit rng: random.Rng, max_size: Int) {
+  for _ in 0..=rng.below(max_size) { referee.register(rng.choice(referee.participants())) }
+}
+
 fn any_kind(edit rng: random.Rng) -> Kind {
   if rng.below(2) == 0 { :quit } else { :suspend }
 }
@@ -127,7 +132,7 @@ test "every close ends, whatever its polls set off and however little time passe
   var rng = random.new(seed)
   var referee = Referee(Limits {})
   insists = each(false, true)
-  for _ in 0..=rng.below(5) { referee.register(rng.choice(referee.participants())) }
+  register_at_random(edit referee, edit rng, 5)
   participants = referee.participants()
   var changed_by = Map<Participant, List<Participant>>()
   for each in participants {
@@ -158,7 +163,7 @@ test "every close ends, whatever its polls set off and however little time passe
 test "those who are being forced never cancel a close by running out of time" (seed: u32) {
   var rng = random.new(seed)
   var referee = Referee(Limits {})
-  for _ in 0..=rng.below(8) { referee.register(rng.choice(referee.participants())) }
+  register_at_random(edit referee, edit rng, 8)
   for each in referee.participants() {
     if rng.below(2) == 0 { referee.request(each, any_kind(edit rng)) }
   }
@@ -180,7 +185,7 @@ test "those who are being forced never cancel a close by running out of time" (s
 test "whatever its participants do, an insisted request ends by its cutoff" (seed: u32) {
   var rng = random.new(seed)
   var referee = Referee(Limits { reconsults: rng.below(2) })
-  for _ in 0..=rng.below(8) { referee.register(rng.choice(referee.participants())) }
+  register_at_random(edit referee, edit rng, 8)
   for each in referee.participants() {
     if rng.below(3) == 0 { referee.request(each, any_kind(edit rng)) }
     if rng.below(2) == 0 { referee.insist(each, any_kind(edit rng), rng.below(20) * 1s) }

@@ -3,29 +3,6 @@
 import random
 import ./editor { Editor, time_at }
 
-// Takes a notice. If it's a poll, `respond` gets its participant, and whether it's the first. If
-// it's a question, the user chooses at once, and its participant agrees.
-fn step(edit editor: Editor, respond: fn(edit Editor, Str, Bool)) -> Text? {
-  line = try editor.next()
-  if line.words().list() is [verb, name, ..] and verb is "prepare" | "reconsult" {
-    respond(edit editor, name, verb == "prepare")
-  }
-
-  if line.cut(':').0.strip_prefix("show ") is some(name) {
-    expect editor.choose(name)
-    editor.agree(name)
-  }
-
-  line
-}
-
-// Takes notices until there are none, and returns them.
-fn run(edit editor: Editor, respond: fn(edit Editor, Str, Bool)) -> List<Text> {
-  var lines = List<Text>()
-  while step(edit editor, respond) is some(line) { lines.push(line) }
-  lines
-}
-
 fn save_and_change(edit editor: Editor, name: Str) {
   editor.now += 250ms
   editor.change(name)
@@ -35,7 +12,7 @@ test "one that saves on every poll doesn't keep the rest from being asked" {
   var editor = Editor.with_one_document()
   editor.register("log", "window")
   editor.insist("window", :quit, 20s)
-  lines = run(edit editor, (edit polled, name, is_first) => {
+  lines = editor.run((edit polled, name, is_first) => {
     if name == "log" { save_and_change(edit polled, name) }
     if name == "notes" and is_first { polled.change(name) }
     polled.answer(name, :agree)
@@ -68,7 +45,7 @@ test "a shutdown that everyone has agreed to doesn't wait for another close's sa
   if project == :insisted_first { editor.insist("project", :quit, 60s) }
   editor.insist("window", :quit, 5s)
   if project == :requested_last { editor.request("project", :quit) }
-  lines = run(edit editor, (edit polled, name, _) => {
+  lines = editor.run((edit polled, name, _) => {
     if name.starts_with("document") { polled.now += 100ms }
     polled.agree(name)
   })
@@ -97,7 +74,7 @@ test "another close that keeps saving doesn't hide a shutdown's question" {
   if is_log_first { editor.request("log", :quit) }
   editor.insist("window", :quit, 20s)
   if not is_log_first { editor.request("log", :quit) }
-  lines = run(edit editor, (edit polled, name, _) => {
+  lines = editor.run((edit polled, name, _) => {
     if name == "log" { save_and_change(edit polled, name) }
     if name == "notes" { polled.ask(name, "Save where?") } else { polled.agree(name) }
   })
@@ -108,8 +85,7 @@ test "another close that keeps saving doesn't hide a shutdown's question" {
 }
 
 test "a bound participant's question goes first, but not in place of one on the screen" {
-  var editor = Editor.with_one_document()
-  editor.register("draft", "window")
+  var editor = Editor.with_two_documents()
   editor.register("terminal", none)
   editor.request("terminal", :quit)
   editor.insist("window", :quit, 20s)
@@ -143,9 +119,8 @@ fn follow(edit editor: Editor, name: Str, habit: Habit) {
 fn shut_down(seed: u32, inside: [Habit], outside: [Habit]) -> (Editor, Map<Text, Habit>) {
   var rng = random.new(seed), editor = Editor.with_one_document()
   var habits = Map<Text, Habit>.of_pairs([("window", :prompt), ("notes", :prompt)])
-  for number in 0..rng.below(8) {
-    editor.register("part{number}", habits.keys()[rng.below(habits.size)])
-    habits["part{number}"] = inside[rng.below(inside.size)]
+  for name in editor.register_at_random(edit rng, rng.below(8)) {
+    habits[name] = inside[rng.below(inside.size)]
   }
 
   others = List.filled_by(rng.below(40), number => "other{number}")
@@ -159,7 +134,7 @@ fn shut_down(seed: u32, inside: [Habit], outside: [Habit]) -> (Editor, Map<Text,
   shutdown = editor.insist("window", :quit, 5s)
   for name in others[earlier..] { editor.request(name, :quit) }
   while not editor.ended.has(shutdown) {
-    expect step(edit editor, (edit polled, name, _) => follow(edit polled, name, habits[name]))
+    expect editor.step((edit polled, name, _) => follow(edit polled, name, habits[name]))
       is not none
   }
 

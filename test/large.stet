@@ -51,6 +51,13 @@ fn requested(shape: Shape, cutoff: MonotonicTime?, limits: Limits = Limits {}) -
   coordinator
 }
 
+// Asks them all to quit, each with a question, and returns how many were closed.
+fn ask_all(shape: Shape, insists: Bool) -> Int {
+  now = Clock.monotonic()
+  var coordinator = requested(shape, if insists { now + 20s } else { none })
+  close_all(edit coordinator, now)
+}
+
 // Suspends a root whose children all miss their deadlines, and are each forced to suspend. Returns
 // how many were closed.
 fn force_hung_children() -> Int {
@@ -118,35 +125,28 @@ fn take_polls(edit coordinator: Coordinator, now: MonotonicTime) -> List<Poll> {
   polls
 }
 
+// Prints how long a run took. It has to account for every participant, just once.
+fn measure<E>(title: Str, run: fn() -> Int fails E) {
+  start = Clock.monotonic()
+  counted = run()
+  if counted != count { panic("{title}: counted {counted} of {count} participants") }
+  Console.print("{title}: {Clock.monotonic() - start}")
+}
+
 fn main() {
   for shape in Shape.all {
-    for insists in [false, true] {
-      start = Clock.monotonic()
-      var coordinator = requested(shape, if insists { start + 20s } else { none })
-      if close_all(edit coordinator, start) != count { panic("someone wasn't closed") }
-      Console.print(
-        "{shape.name}{if insists { ", insisted" } else { "" }}: {Clock.monotonic() - start}"
-      )
-    }
+    measure(shape.name, () => ask_all(shape, insists: false))
+    measure("{shape.name}, insisted", () => ask_all(shape, insists: true))
   }
 
   for shape in Shape.all {
-    start = Clock.monotonic()
-    if top_up_saves(shape) != count { panic("someone wasn't closed after its top-up") }
-    Console.print("{shape.name}, topped up: {Clock.monotonic() - start}")
+    measure("{shape.name}, topped up", () => top_up_saves(shape))
   }
 
   for shape in Shape.all {
-    start = Clock.monotonic()
-    if reconsult_last(shape) != count { panic("someone wasn't asked about its last change") }
-    Console.print("{shape.name}, last reconsultations: {Clock.monotonic() - start}")
+    measure("{shape.name}, last reconsultations", () => reconsult_last(shape))
   }
 
-  start = Clock.monotonic()
-  if force_hung_children() != count { panic("someone wasn't closed just once") }
-  Console.print("forced: {Clock.monotonic() - start}")
-
-  cut_off_start = Clock.monotonic()
-  if cut_off_saves() != count { panic("someone wasn't a holdout") }
-  Console.print("cut off: {Clock.monotonic() - cut_off_start}")
+  measure("forced", () => force_hung_children())
+  measure("cut off", () => cut_off_saves())
 }

@@ -12,6 +12,7 @@ type Prepared {
   has_changed: Bool = false,
   time_left: Duration,
   reconsults: Int = 0,
+  is_in_round: Bool = false,  // Whether a round of reconsultations has yet to reach it.
 }
 
 fn Prepared.is_working(self) -> Bool { @answer is none or @answer == :saving }
@@ -98,6 +99,7 @@ pub fn Referee.answer(edit self, poll: Poll, answer: Answer) {
   expect @coordinator.answer(poll, answer, now) == @is_open(poll)
   if not @is_open(poll) { return }
   @prepared[poll.participant].answer = answer
+  @prepared[poll.participant].is_in_round = false
   if @shown == poll { @is_shown_settled = true }
 }
 
@@ -283,6 +285,10 @@ fn Referee.receive(edit self, notice: Notice) -> Text {
       expect reconsults <= @limits.reconsults
       expect @has_answered(poll.participant) or @is_unaware_of_quit(poll.participant)
       if @has_objected(poll.participant) { @seen.add("reconsulted after objecting") }
+      if not @is_bound(poll.participant) and not earlier.is_in_round {
+        @begin_round(poll.participant)
+      }
+
       @check_poll(poll)
       @prepared[poll.participant] = Prepared { poll, time_left: earlier.time_left, reconsults }
       @top_up(poll.participant)
@@ -314,6 +320,18 @@ fn Referee.receive(edit self, notice: Notice) -> Text {
       if teardown.is_forced { "forced" } else { "agreed" }
     }
     :cancel(cancellation) => @cancel(cancellation)
+  }
+}
+
+// Those who aren't bound are reconsulted in rounds. One begins when the last is over, and takes in
+// everyone in the close whose answer is then out of date.
+fn Referee.begin_round(edit self, first: Participant) {
+  group = copy @groups[@group_of(first)]
+  expect @is_round_over(group) and @first_restless(group.requests) is none
+  for each in @prepared.keys() {
+    if @wanted(group.requests, each) is not none and @is_outdated(each) {
+      @prepared[each].is_in_round = true
+    }
   }
 }
 
@@ -356,9 +374,7 @@ fn Referee.check_forced(edit self, teardown: Teardown) {
   for step in teardown.steps { expect @wanted([request], step.participant) == step.kind }
   cutoff = @cutoffs.get(request) else return
   @seen.add(if cutoff <= @now { "cut off" } else { "settled" })
-  expect @groups.all(
-    group => not @has_all_answered(group) or @first_restless(group.requests) is none
-  )
+  expect @groups.all(group => not @is_round_over(group) or @first_restless(group.requests) is none)
   for step in teardown.steps {
     if @prepared.get(step.participant)?.answer == :saving {
       expect @cutoff(step.participant) is some(earliest) and earliest <= @now
@@ -432,7 +448,7 @@ fn Referee.cancel(edit self, cancellation: Cancellation) -> Text {
   requests = group.requests
   expect cancellation.requests
     == @made.filter(each => requests.has(each) and not @cutoffs.has(each))
-  expect cancellation.cause != :kept_changing or @has_all_answered(group)
+  expect cancellation.cause != :kept_changing or @is_round_over(group)
   expect (@first_objector(cancellation.objector) else @first_restless(requests))
     == cancellation.objector
   expect cancellation.carry_on == @participants().filter(each => cancellation.carry_on.has(each))
@@ -591,6 +607,14 @@ fn Referee.has_all_answered(self, group: Group) -> Bool {
       or @has_objected(each)
       or @done.has(each)
   )
+}
+
+// Whether everyone has answered, and nobody's turn to be reconsulted is still to come.
+fn Referee.is_round_over(self, group: Group) -> Bool {
+  @has_all_answered(group)
+    and not @prepared.any(
+      (each, prepared) => prepared.is_in_round and @wanted(group.requests, each) is not none
+    )
 }
 
 // Whether it has changed after its last allowed reconsultation.

@@ -206,3 +206,28 @@ test "whatever its participants do, an insisted request ends by its cutoff" (see
 }
 
 test "a session may take any number of rounds to finish" { _ = play(3225809764, insists: true) }
+
+test "the referee lets a cutoff go ahead of one that kept changing, in the middle of a round" {
+  var referee = Referee(Limits { reconsults: 1 })
+  referee.register(none)
+  window = referee.participants()[0]
+  referee.register(window)
+  referee.register(window)
+  referee.register(none)
+  [_, notes, draft, terminal] = referee.participants() else panic("four were registered")
+  referee.request(window, :quit)
+  while referee.next() {}
+  for poll in copy referee.polls { referee.answer(poll, :agree) }
+  referee.change(window)
+  while referee.next() {}
+  referee.change(notes)
+  referee.change(draft)
+  referee.answer(referee.polls[3], :agree)
+  referee.next()
+  referee.answer(referee.polls[4], :agree)
+  referee.change(window)
+  referee.insist(terminal, :quit, 0s)
+  referee.finish()
+  expect referee.polls[3..].map(poll => poll.participant) == [window, draft, notes]
+  expect referee.seen.has("cut off") and referee.seen.has("kept changing")
+}

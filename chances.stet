@@ -65,7 +65,7 @@ spec fn Coordinator.is_first_to_ask(self, participant: Participant) -> Bool {
 // all of its close has answered or objected.
 spec fn Coordinator.keeps_last_reconsult(self, participant: Participant) -> Bool {
   if @cutoff(participant) is not none
-      and @has_changed(participant)
+      and @needs_repeat(participant)
       and @turn(participant) is some(turn)
       and turn.reconsults + 1 == @limits.reconsults {
     every each: Participant {

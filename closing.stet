@@ -128,7 +128,7 @@ pub type Coordinator {
   }
 
   // Nobody is taken to have changed unless the caller says so.
-  claim every pub method except [note_change] { @has_no_new_changes(old self) }
+  claim every pub method except [note_change] { @needs_no_new_repeats(old self) }
 
   // Only these four methods change who's done with a close, and each of them claims how.
   claim every pub method except [request, insist, note_change, next] {
@@ -462,7 +462,7 @@ pub fn Coordinator.note_change(edit self, participant: Participant) fails Gone {
   claim every each: Participant {
     each == participant
       or (@consent(each) == (old self).consent(each)
-        and @has_changed(each) == (old self).has_changed(each))
+        and @needs_repeat(each) == (old self).needs_repeat(each))
   }
 
   claim every each: Participant {
@@ -641,7 +641,7 @@ fn Coordinator.add_request(
   kind: Kind,
   cutoff: MonotonicTime?,
 ) -> Request fails Gone {
-  claim @has_no_new_changes(old self) and @has_bound_turns(old self)
+  claim @needs_no_new_repeats(old self) and @has_bound_turns(old self)
 
   if not @tree.has(target) { fail Gone { participant: target } }
   request = Request.new(@new_number(), target, kind, cutoff)
@@ -655,7 +655,7 @@ fn Coordinator.add_request(
     if merged.close_of(each) is not none { @close_of(each) == merged.close_of(each) }
   }
 
-  prove @has_no_new_changes(merged)
+  prove @needs_no_new_repeats(merged)
   prove every each in affected {
     if request.is_insisted() { @cutoff(each) is not none }
   } by {
@@ -675,7 +675,7 @@ fn Coordinator.merge_overlapping(edit self, affected: Set<Participant>, merged: 
 
   claim any closes: List<CloseId> { @has_merged(old self, closes, merged) }
   claim @has_same_consents(old self) and @allowance_left() == (old self).allowance_left()
-  claim @has_same_turns(old self) and @has_no_new_changes(old self)
+  claim @has_same_turns(old self) and @needs_no_new_repeats(old self)
   claim every each: Participant { @is_done(each) == (old self).is_done(each) }
   claim every each: Participant { @awaits_user(each) == (old self).awaits_user(each) }
   claim every each in affected {

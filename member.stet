@@ -16,12 +16,11 @@ pub type Stage =
   | done  // It's been forced to suspend, which is all that its close asks.
 
 pub type Member {
-  pub close: CloseId,
+  pub readonly close: CloseId,
   pub readonly kind: Kind,
   pub readonly stage: Stage = :unpolled,
   pub readonly poll: Poll? = none,         // The latest one. It's none until it's told to prepare.
   pub readonly has_changed: Bool = false,  // Whether it has changed since that poll was sent.
-  pub readonly is_stale: Bool = false,     // Whether it has, or a suspend has become a quit.
   pub readonly is_reopened: Bool = false,  // Whether it's about to be reconsulted.
   pub readonly reconsults: Int = 0,        // How often a change has had it polled again.
   pub readonly binding: Binding? = none,
@@ -38,8 +37,7 @@ pub type Member {
     @reconsults == 0 and not @has_changed
   }
   claim if @stage is :done { @kind == :suspend }
-  claim @is_stale == (@has_changed or (@poll is some(poll) and poll.kind != @kind))
-  claim if @is_reopened { @is_stale and @stage is :agreed | :queued(_) }
+  claim if @is_reopened { @is_stale() and @stage is :agreed | :queued(_) }
   claim @time_left >= 0s
 
 pub fn Member.new(
@@ -85,7 +83,7 @@ pub fn Member.is_due(self) -> Bool { (@stage is :unpolled or @is_reopened) and n
 
 // Whether it's bound, and has to be polled again. It doesn't wait to be reopened.
 pub fn Member.is_owed_reconsult(self, max_reconsults: Int) -> Bool {
-  if not @is_stale { return false }
+  if not @is_stale() { return false }
   binding = @binding else return false
   if @has_objected() { return not @has_objected_to(binding.kind) }
   @stage is :agreed | :queued(_) and not @keeps_changing(max_reconsults)
@@ -114,6 +112,11 @@ pub fn Member.holdout_reason(self, kind: Kind) -> Reason? {
 // Whether its close may be torn down without hearing any more from it.
 pub fn Member.is_ready(self) -> Bool { @has_agreed_to(@kind) or @is_done() }
 
+// Whether its latest poll is out of date, because it has changed or a suspend has become a quit.
+pub fn Member.is_stale(self) -> Bool {
+  @has_changed or (@poll is some(poll) and poll.kind != @kind)
+}
+
 // Whether a change is all that has put its poll out of date, so that the next would repeat it.
 pub fn Member.needs_repeat(self) -> Bool { @has_changed and @poll?.kind == @kind }
 
@@ -133,7 +136,7 @@ pub fn Member.is_awaited(self) -> Bool { not (@has_answered() or @is_reopened or
 // Whether it has finished answering, though perhaps to a poll that's out of date. A question that
 // went out of date in the queue is dropped, or the user would have to answer twice.
 pub fn Member.has_answered(self) -> Bool {
-  not @is_reopened and (@stage is :agreed | :done or (@stage is :queued(_) and @is_stale))
+  not @is_reopened and (@stage is :agreed | :done or (@stage is :queued(_) and @is_stale()))
 }
 
 // Whether an insisted request of this kind has nothing more to wait for from it.
@@ -144,7 +147,7 @@ pub fn Member.is_settled(self, kind: Kind, max_reconsults: Int) -> Bool {
     or (@has_answered() and @keeps_changing(max_reconsults))
 }
 
-pub fn Member.has_question(self) -> Bool { @stage is :queued(_) and not @is_stale }
+pub fn Member.has_question(self) -> Bool { @stage is :queued(_) and not @is_stale() }
 
 pub fn Member.is_working(self) -> Bool { @stage is :thinking | :saving }
 
@@ -196,27 +199,22 @@ pub fn Member.begin_poll(edit self, poll: Poll, now: MonotonicTime) {
   @poll = poll
   @stage = :thinking
   @has_changed = false
-  @is_stale = false
   @is_reopened = false
 }
 
 // A poll that's under way is left to finish, so that an objection to it is still heard.
 pub fn Member.note_change(edit self) {
   if @is_done() { @stage = :unpolled }
-  if @is_prepared() {
-    @has_changed = true
-    @is_stale = true
-  }
+  if @is_prepared() { @has_changed = true }
 }
 
 // Adds another request for it. Quitting outranks suspending, and needs an agreement of its own.
 pub fn Member.add_kind(edit self, kind: Kind) {
   if @is_done() { @stage = :unpolled }
-  if not @kind.covers(kind) {
-    @is_stale = @poll is not none
-    @kind = kind
-  }
+  if not @kind.covers(kind) { @kind = kind }
 }
+
+pub fn Member.merge_into(edit self, close: CloseId) { @close = close }
 
 pub fn Member.bind(edit self, binding: Binding?) { @binding = binding }
 
@@ -228,7 +226,7 @@ pub fn Member.extend(edit self, extension: Duration) {
 
 // Makes it due for another poll, if its answer is out of date.
 pub fn Member.reopen(edit self) {
-  if @is_stale and @has_answered() { @is_reopened = true }
+  if @is_stale() and @has_answered() { @is_reopened = true }
 }
 
 pub fn Member.record(edit self, take answer: Answer, now: MonotonicTime) {
@@ -265,16 +263,12 @@ pub fn Member.hide_question(edit self) {
   if @stage is :showing(question) { @stage = :queued(question) }
 }
 
-// These say what `add_kind`, a merge, `bind` and `reopen` make of a member, for the Roster's
+// These say what `add_kind`, `merge_into`, `bind` and `reopen` make of a member, for the Roster's
 // claims.
 
 pub spec fn Member.with_kind(self, kind: Kind) -> Member {
   stage: Stage = if @is_done() { :unpolled } else { @stage }
-  if @kind.covers(kind) {
-    Member { ..self, stage }
-  } else {
-    Member { ..self, stage, kind, is_stale: @is_prepared() }
-  }
+  Member { ..self, stage, kind: if @kind.covers(kind) { @kind } else { kind } }
 }
 
 pub spec fn Member.with_close(self, close: CloseId) -> Member { Member { ..self, close } }
@@ -282,5 +276,5 @@ pub spec fn Member.with_close(self, close: CloseId) -> Member { Member { ..self,
 pub spec fn Member.with_binding(self, binding: Binding?) -> Member { Member { ..self, binding } }
 
 pub spec fn Member.reopened(self) -> Member {
-  if @is_stale and @has_answered() { Member { ..self, is_reopened: true } } else { self }
+  if @is_stale() and @has_answered() { Member { ..self, is_reopened: true } } else { self }
 }

@@ -226,7 +226,7 @@ pub fn Roster.merge(edit self, closes: Set<CloseId>, merged: CloseId) {
   }
 
   for _, edit member in @members {
-    if closes.has(member.close) { member.close = merged }
+    if closes.has(member.close) { member.merge_into(merged) }
   }
 }
 

@@ -7,7 +7,7 @@ internal spec type Consent = unprepared | outdated | awaited(Poll) | given(Poll)
 internal spec fn Coordinator.consent(self, participant: Participant) -> Consent {
   member = @roster.get(participant) else return :unprepared
   poll = member.poll else return :unprepared
-  if member.is_stale {
+  if member.is_stale() {
     :outdated
   } else if member.stage is :agreed {
     :given(poll)
@@ -21,13 +21,13 @@ spec fn Coordinator.has_same_consents(self, before: Coordinator) -> Bool {
 }
 
 // Whether its latest poll is out of date for no other reason than a change.
-internal spec fn Coordinator.has_changed(self, participant: Participant) -> Bool {
+internal spec fn Coordinator.needs_repeat(self, participant: Participant) -> Bool {
   @roster.get(participant) is some(member) and member.needs_repeat()
 }
 
-spec fn Coordinator.has_no_new_changes(self, before: Coordinator) -> Bool {
+spec fn Coordinator.needs_no_new_repeats(self, before: Coordinator) -> Bool {
   every each: Participant {
-    if @has_changed(each) { before.has_changed(each) }
+    if @needs_repeat(each) { before.needs_repeat(each) }
   }
 }
 

@@ -27,7 +27,7 @@ fn Coordinator.poll_next(edit self) -> Notice? {
   claim (old self).permits(result) and @reflects(result, old self)
   claim @now == old @now and @times(result, old self) and @charges(result, old self)
   claim @allowance_left() == (old self).allowance_left() - (old self).top_up(result)
-  claim @keeps_question(old self) and @has_no_new_changes(old self)
+  claim @keeps_question(old self) and @needs_no_new_repeats(old self)
   claim @marks_done(result, old self)
   claim @tops_up_fairly(result, old self)
   claim result is none | some(:prepare(_) | :reconsult(_))
@@ -44,7 +44,7 @@ fn Coordinator.poll(edit self, participant: Participant) -> Notice {
   claim (old self).permits(result) and @reflects(result, old self)
   claim @now == old @now and @times(result, old self) and @charges(result, old self)
   claim @allowance_left() == (old self).allowance_left() - (old self).top_up(result)
-  claim @keeps_question(old self) and @has_no_new_changes(old self)
+  claim @keeps_question(old self) and @needs_no_new_repeats(old self)
   claim @marks_done(result, old self)
   claim @tops_up_fairly(result, old self)
   claim result is :prepare(poll) | :reconsult(poll)
@@ -74,7 +74,7 @@ fn Coordinator.show_next(edit self) -> Notice? {
   proved require @shown is none
 
   claim (old self).permits(result) and @reflects(result, old self)
-  claim @has_same_turns(old self) and @has_no_new_changes(old self)
+  claim @has_same_turns(old self) and @needs_no_new_repeats(old self)
   claim @marks_done(result, old self)
   claim result is none | some(:show(_, _))
   claim if result is none { identical(self, old self) }
@@ -87,7 +87,7 @@ fn Coordinator.show(edit self, asker: Participant) -> Notice {
   proved require @shown is none and @roster.get(asker) is some(member) and member.has_question()
 
   claim (old self).permits(result) and @reflects(result, old self)
-  claim @has_same_turns(old self) and @has_no_new_changes(old self)
+  claim @has_same_turns(old self) and @needs_no_new_repeats(old self)
   claim @marks_done(result, old self)
   claim result is :show(poll, _) and poll.participant == asker and @shown == poll
   claim @awaits_user(asker)
@@ -133,7 +133,7 @@ fn Coordinator.conclude(edit self, close: CloseId) -> Notice? {
   claim result is some(:close(_) | :cancel(_))
     or @allowance_left() == (old self).allowance_left() - (old self).top_up(result)
   claim @tops_up_fairly(result, old self)
-  claim @keeps_question(old self) and @has_no_new_changes(old self)
+  claim @keeps_question(old self) and @needs_no_new_repeats(old self)
   claim @marks_done(result, old self)
   claim (old self).is_orderly(result) and @unregisters(result, old self)
   claim if result is some(:close(teardown)) {
@@ -174,7 +174,7 @@ fn Coordinator.tear_down(edit self, close: CloseId) -> Teardown {
   claim (old self).may_settle(:close(result)) and @has_ended(result.requests, old self)
   claim @now == old @now and @times(:close(result), old self)
   claim @keeps_open_shares(old self) and @has_only_open_shares()
-  claim @has_no_new_changes(old self)
+  claim @needs_no_new_repeats(old self)
 
   members = @roster.members_of(close).filter(each => not @roster.at(each).is_done())
   steps = newest_first(members).map(each => Step { participant: each, kind: @roster.at(each).kind })
@@ -252,7 +252,7 @@ fn Coordinator.tear_down_forced(
   claim (old self).may_settle(:close(result)) and @has_ended(result.requests, old self)
   claim @now == old @now and @times(:close(result), old self)
   claim @keeps_open_shares(old self) and @has_only_open_shares()
-  claim @has_no_new_changes(old self)
+  claim @needs_no_new_repeats(old self)
     and @next_number == old @next_number
     and @limits == old @limits
   claim every each in @forced { (old @forced).has(each) }
@@ -518,7 +518,7 @@ fn Coordinator.cancel(edit self, objector: Participant, take cause: Cause) -> Ca
   claim (old self).may_settle(:cancel(result)) and @has_ended(result.requests, old self)
   claim @now == old @now and @times(:cancel(result), old self)
   claim @keeps_open_shares(old self) and @has_only_open_shares()
-  claim @has_no_new_changes(old self)
+  claim @needs_no_new_repeats(old self)
 
   prove every each: Participant {
     if @roster.get(each) is some(member) and member.binding is some(binding) {

@@ -195,7 +195,7 @@ spec fn Coordinator.heeds_objections(self, notice: Notice?, now: MonotonicTime) 
       and @turn(cancellation.objector) is some(turn)
       and if cancellation.cause is :kept_changing {
         @is_unopposed(now)
-          and @has_changed(cancellation.objector)
+          and @needs_repeat(cancellation.objector)
           and turn.timer is not :bound(_)
           and turn.reconsults == @limits.reconsults
       } else {
@@ -214,7 +214,7 @@ spec fn Coordinator.is_unopposed(self, now: MonotonicTime) -> Bool {
 spec fn Coordinator.may_reconsult(self, poll: Poll) -> Bool {
   @turn(poll.participant) is some(turn)
     and if poll.kind == turn.poll.kind {
-      @has_changed(poll.participant) and turn.reconsults < @limits.reconsults
+      @needs_repeat(poll.participant) and turn.reconsults < @limits.reconsults
     } else {
       poll.kind == :quit
     }

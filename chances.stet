@@ -83,6 +83,15 @@ spec fn Coordinator.has_replied(self, participant: Participant) -> Bool {
   }
 }
 
+// Whether everyone in these steps that's still saving has reached its earliest cutoff.
+spec fn Coordinator.spares_saves(self, steps: [Step], now: MonotonicTime) -> Bool {
+  every step in steps {
+    if @turn(step.participant) is some(turn) and turn.answer is some(:saving) {
+      turn.timer is :bound(cutoff) and cutoff <= now
+    }
+  }
+}
+
 // Whether everyone that these steps quit has answered a poll to quit, or reached its earliest
 // cutoff.
 spec fn Coordinator.spares_unasked(self, steps: [Step], now: MonotonicTime) -> Bool {

@@ -7,7 +7,7 @@ spec fn Coordinator.binds(self, request: Request, participant: Participant) -> B
 }
 
 // Whether all that's asked of a participant is insisted on, so that a cancellation leaves it alone.
-spec fn Coordinator.is_spared(self, participant: Participant) -> Bool {
+spec fn Coordinator.is_fully_bound(self, participant: Participant) -> Bool {
   @roster.get(participant) is some(member) and member.is_fully_bound()
 }
 
@@ -36,15 +36,6 @@ spec fn Coordinator.is_held_up(self, target: Participant, kind: Kind) -> Bool {
 
 spec fn Coordinator.is_unsettled(self, participant: Participant, kind: Kind) -> Bool {
   @roster.get(participant) is some(member) and not member.is_settled(kind, @limits.reconsults)
-}
-
-// Whether everyone in these steps that's still saving has reached its earliest cutoff.
-spec fn Coordinator.spares_saves(self, steps: [Step], now: MonotonicTime) -> Bool {
-  every step in steps {
-    if @turn(step.participant) is some(turn) and turn.answer is some(:saving) {
-      turn.timer is :bound(cutoff) and cutoff <= now
-    }
-  }
 }
 
 // Why a step's participant hasn't agreed to it, or none if it has.
@@ -229,20 +220,42 @@ proof fn Coordinator.passes_target(
   }
 }
 
-// Whoever holds up a target holds up the next one outward.
-proof fn Coordinator.holds_up_outer(self, target: Participant, kind: Kind) {
-  require @is_held_up(target, kind)
+// Whether `after` has all of `before`, and otherwise only those that `inner` is within.
+spec fn Coordinator.only_adds_around(
+  self,
+  inner: Participant,
+  after: Set<Participant>,
+  before: Set<Participant>,
+) -> Bool {
+  (every each in before { after.has(each) })
+    and every each in after { before.has(each) or @tree.is_within(inner, [each]) }
+}
+
+// What's within a target is within the next one outward, which is older.
+proof fn Coordinator.is_within_outer(self, inner: Participant, target: Participant) {
+  require @tree.is_within(inner, [target])
 
   claim if outer_binding(@roster, @tree, target) is some(outer) {
-    @is_held_up(outer.target, kind) and outer.target.number < target.number
+    @tree.is_within(inner, [outer.target]) and outer.target.number < target.number
   }
 
   if @tree.parent(target) is some(parent) and @roster.binding(parent) is some(outer) {
     @binding_fits(parent)
+    @tree.nests(inner, target, outer.target)
+  }
+}
+
+// Whoever holds up a target holds up each that it's inside.
+proof fn Coordinator.holds_up_outer(self, target: Participant, kind: Kind) {
+  require @is_held_up(target, kind)
+
+  claim every outer: Participant {
+    if @tree.is_within(target, [outer]) { @is_held_up(outer, kind) }
+  } by {
     prove every each: Participant {
-      if @tree.is_within(each, [target]) { @tree.is_within(each, [outer.target]) }
+      if @tree.is_within(each, [target]) { @tree.is_within(each, [outer]) }
     } by {
-      @tree.nests(each, target, outer.target)
+      @tree.nests(each, target, outer)
     }
   }
 }

@@ -143,7 +143,8 @@ fn Coordinator.held_up(self, kind: Kind) -> Set<Participant> {
     invariant @reaches_outward(held) and every each in innermost[..at] { held.has(each) }
     invariant every each in held { @is_held_up(each, kind) }
 
-    @hold_up_outward(edit held, target, kind)
+    proof @holds_up_outer(target, kind)
+    @add_outward(edit held, target)
   }
 
   prove every request in @requests {
@@ -158,35 +159,29 @@ fn Coordinator.held_up(self, kind: Kind) -> Set<Participant> {
   held
 }
 
-// Adds a target, and each that it's inside. Only the claims use `kind`.
-fn Coordinator.hold_up_outward(
-  self,
-  edit held: Set<Participant>,
-  innermost: Participant,
-  kind: Kind,
-) {
-  proved require @reaches_outward(held) and @is_held_up(innermost, kind)
-  proved require every each in held { @is_held_up(each, kind) }
+// Adds a target, and each that it's inside.
+fn Coordinator.add_outward(self, edit targets: Set<Participant>, innermost: Participant) {
+  proved require @reaches_outward(targets)
 
-  claim @reaches_outward(held) and held.has(innermost) and every each in old held { held.has(each) }
-  claim every each in held { @is_held_up(each, kind) }
+  claim @reaches_outward(targets) and targets.has(innermost)
+  claim @only_adds_around(innermost, targets, old targets)
   claim terminates
 
   var target = innermost
-  while not held.has(target) {
-    invariant @is_held_up(target, kind) and every each in held { @is_held_up(each, kind) }
-    invariant (target == innermost or held.has(innermost))
-      and every each in old held { held.has(each) }
-    invariant every each in held {
+  while not targets.has(target) {
+    invariant @tree.is_within(innermost, [target])
+    invariant target == innermost or targets.has(innermost)
+    invariant @only_adds_around(innermost, targets, old targets)
+    invariant every each in targets {
       if outer_binding(@roster, @tree, each) is some(outer) {
-        held.has(outer.target) or outer.target == target
+        targets.has(outer.target) or outer.target == target
       }
     }
 
     decreases target.number
 
-    proof @holds_up_outer(target, kind)
-    held.add(target)
+    proof @is_within_outer(innermost, target)
+    targets.add(target)
     outer = outer_binding(@roster, @tree, target) else return
     target = outer.target
   }

@@ -7,7 +7,7 @@ pub data Grant { participant: Participant, time: Duration }
 
 // Makes the calls, and returns the extensions and top-ups of those who haven't been told to close
 // or carry on.
-pub fn extensions_held(limits: Limits, calls: [Call]) -> List<Grant> {
+pub fn extra_time_held(limits: Limits, calls: [Call]) -> List<Grant> {
   claim result.sum(grant => grant.time.micros()) <= limits.allowance.micros()
 
   var coordinator = Coordinator.new(limits), grants = List<Grant>()

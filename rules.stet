@@ -67,7 +67,7 @@ spec fn Coordinator.permits(self, notice: Notice?) -> Bool {
       @consent(step.participant) is :given(poll) and poll.kind == step.kind
     }
     some(:cancel(cancellation)) => every each in cancellation.carry_on {
-      @consent(each) is not :unprepared and not @is_spared(each)
+      @consent(each) is not :unprepared and not @is_fully_bound(each)
     }
     some(:show(_, _)) | some(:dismiss(_)) | none => true
   }
@@ -166,7 +166,7 @@ spec fn Coordinator.respects_question(self, notice: Notice?, now: MonotonicTime)
   asker = @shown?.participant else return true
   match notice {
     some(:dismiss(_)) => not @awaits_user(asker)
-      or (@is_opposed(asker, now) and not @is_spared(asker))
+      or (@is_opposed(asker, now) and not @is_fully_bound(asker))
       or @is_forced_next(asker, now)
     some(:close(teardown)) => not teardown.has(asker)
     some(:cancel(cancellation)) => not cancellation.carry_on.has(asker)

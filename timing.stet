@@ -92,7 +92,7 @@ spec fn Coordinator.is_being_forced(self, participant: Participant) -> Bool {
 // Why a participant's close has to be canceled on its account, if it does.
 spec fn Coordinator.objection(self, participant: Participant, now: MonotonicTime) -> Cause? {
   turn = try @turn(participant)
-  if turn.answer is some(:object(reason)) and not @is_spared(participant) {
+  if turn.answer is some(:object(reason)) and not @is_fully_bound(participant) {
     return :objected(reason)
   }
 
@@ -173,7 +173,7 @@ spec fn Coordinator.times(self, notice: Notice?, before: Coordinator) -> Bool {
           or (earlier.answer is some(:object(_))
             and earlier.poll.kind == :suspend
             and poll.kind == :quit
-            and before.is_spared(each)))
+            and before.is_fully_bound(each)))
         and earlier.timer is :stopped(_) | :bound(_)
         and @turn(each) == Turn {
           poll,

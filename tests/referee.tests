@@ -307,7 +307,7 @@ fn Referee.receive(edit self, notice: Notice) -> Text {
     :dismiss(poll) => {
       expect @shown.take() == poll
       expect @is_shown_settled
-        or (@first_objector(poll.participant) is not none and not @is_spared(poll.participant))
+        or (@first_objector(poll.participant) is not none and not @is_fully_bound(poll.participant))
         or (@next_to_force() is some(request) and @is_inside(poll.participant, request.target))
       "dismiss"
     }
@@ -455,11 +455,11 @@ fn Referee.cancel(edit self, cancellation: Cancellation) -> Text {
   objector = copy @prepared[cancellation.objector]
   for participant in cancellation.carry_on {
     expect @wanted(requests, participant) is not none and @shown?.participant != participant
-    expect @prepared.swap_remove(participant) is not none and not @is_spared(participant)
+    expect @prepared.swap_remove(participant) is not none and not @is_fully_bound(participant)
     if @is_bound(participant) { @seen.add("started over") }
   }
 
-  expect @prepared.all((each, _) => @wanted(requests, each) is none or @is_spared(each))
+  expect @prepared.all((each, _) => @wanted(requests, each) is none or @is_fully_bound(each))
   if @prepared.any((each, _) => @wanted(requests, each) is not none) { @seen.add("spared") }
   @end(cancellation.requests)
   match cancellation.cause {
@@ -508,7 +508,8 @@ fn Referee.update_joined(edit self) {
 fn Referee.check_nothing_is_stuck(self) {
   expect @next_to_force() is none and @cutoffs.all((_, cutoff) => cutoff > @now)
   for each, prepared in @prepared {
-    expect @is_open(prepared.poll) or (@is_spared(each) and prepared.answer is some(:object(_)))
+    expect @is_open(prepared.poll)
+      or (@is_fully_bound(each) and prepared.answer is some(:object(_)))
 
     // Nobody that's bound is left waiting for a reconsultation, unless it's the last.
     expect not @is_owed_reconsult(each)
@@ -555,7 +556,7 @@ fn Referee.cutoff(self, participant: Participant) -> MonotonicTime? {
 fn Referee.is_bound(self, participant: Participant) -> Bool { @cutoff(participant) is not none }
 
 // Whether the insisted requests ask as much of a participant as all of them do.
-fn Referee.is_spared(self, participant: Participant) -> Bool {
+fn Referee.is_fully_bound(self, participant: Participant) -> Bool {
   @wanted(@cutoffs.keys(), participant) == @asked_of(participant)
 }
 
@@ -654,7 +655,7 @@ fn Referee.has_question(self, participant: Participant) -> Bool {
 // being forced.
 fn Referee.objects(self, participant: Participant) -> Bool {
   prepared = @prepared.get(participant) else return false
-  (@has_objected(participant) and not @is_spared(participant))
+  (@has_objected(participant) and not @is_fully_bound(participant))
     or (prepared.time_left <= 0s
       and not @is_bound(participant)
       and @wanted(@forced, participant) is none)

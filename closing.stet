@@ -571,8 +571,11 @@ pub fn Coordinator.next(edit self, now: MonotonicTime) -> Notice? {
   }
 
   if @next_to_force() is some(request) {
-    if request.is_insisted() and @restless() is some(objector) {
-      return :cancel(@cancel(objector, :kept_changing))
+    if request.is_insisted() {
+      in_round = @roster.closes_in_round()
+      if @restless(close => not in_round.has(close)) is some(objector) {
+        return :cancel(@cancel(objector, :kept_changing))
+      }
     }
 
     prove @tree.has(request.target)
@@ -597,7 +600,7 @@ pub fn Coordinator.next(edit self, now: MonotonicTime) -> Notice? {
       binding.cutoff > @now and any other: Participant {
         @roster.get(other) is some(member)
           and member.close == @close_of(each)
-          and not member.has_answered()
+          and member.holds_up_round()
       }
     }
   } by {

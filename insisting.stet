@@ -186,23 +186,3 @@ fn Coordinator.add_outward(self, edit targets: Set<Participant>, innermost: Part
     target = outer.target
   }
 }
-
-// Returns the first member that isn't bound and keeps changing, in a close where all have answered.
-fn Coordinator.restless(self) -> Participant? {
-  claim if result is some(found) {
-    @roster.get(found) is some(member)
-      and not member.is_bound()
-      and member.keeps_changing(@limits.reconsults)
-      and every each: Participant {
-        if @close_of(each) == member.close { not @awaits_user(each) }
-      }
-  }
-
-  waiting =
-    @roster.closes_where((_, member) => not member.has_answered() and not member.has_objected())
-  @roster.find((_, member) => {
-    not member.is_bound()
-      and member.keeps_changing(@limits.reconsults)
-      and not waiting.has(member.close)
-  })
-}

@@ -86,7 +86,7 @@ pub fn Member.is_owed_reconsult(self, max_reconsults: Int) -> Bool {
   if not @is_stale() { return false }
   binding = @binding else return false
   if @has_objected() { return not @has_objected_to(binding.kind) }
-  @stage is :agreed | :queued(_) and not @keeps_changing(max_reconsults)
+  @has_answered() and not @keeps_changing(max_reconsults)
 }
 
 // Whether it's told to carry on if this close is canceled.
@@ -130,14 +130,22 @@ pub fn Member.needs_last_repeat(self, max_reconsults: Int) -> Bool {
   @needs_repeat() and @reconsults < max_reconsults and @reconsults + 1 == max_reconsults
 }
 
-// Whether it has yet to be polled, or to answer or object to its latest poll.
-pub fn Member.is_awaited(self) -> Bool { not (@has_answered() or @is_reopened or @has_objected()) }
-
 // Whether it has finished answering, though perhaps to a poll that's out of date. A question that
 // went out of date in the queue is dropped, or the user would have to answer twice.
 pub fn Member.has_answered(self) -> Bool {
-  not @is_reopened and (@stage is :agreed | :done or (@stage is :queued(_) and @is_stale()))
+  @stage is :agreed | :done or (@stage is :queued(_) and @is_stale())
 }
+
+// Whether its close has yet to hear from it. Nobody waits for an objector, whose answer is final.
+// This is what a bound participant's last reconsultation waits for.
+pub fn Member.is_awaited(self) -> Bool { not (@has_answered() or @has_objected()) }
+
+// Whether its close's round of polls isn't over, because it's awaited or is about to be
+// reconsulted. Until then, no new round begins, and nobody is blamed for changing too often.
+//
+// A last reconsultation can't wait for this. Two members that were reopened and then bound would
+// each wait for the other.
+pub fn Member.holds_up_round(self) -> Bool { @is_awaited() or @is_reopened }
 
 // Whether an insisted request of this kind has nothing more to wait for from it.
 pub fn Member.is_settled(self, kind: Kind, max_reconsults: Int) -> Bool {

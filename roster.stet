@@ -138,21 +138,26 @@ pub fn Roster.ready_bound_close(self) -> CloseId? {
   @members[try @find((_, member) => ready.has(member.close))].close
 }
 
-// Returns a close whose members have all answered, if there is one.
+// Returns the closes whose round of polls isn't over.
+pub fn Roster.closes_in_round(self) -> Set<CloseId> {
+  @closes_where((_, member) => member.holds_up_round())
+}
+
+// Returns the first close whose round of polls is over, if there is one.
 pub fn Roster.answered_close(self) -> CloseId? {
   claim if result is some(close) {
-    every _, member in @members { member.close != close or member.has_answered() }
+    every _, member in @members { member.close != close or not member.holds_up_round() }
   }
 
   claim if result is none { @has_no_answered_close() }
 
-  waiting = @closes_where((_, member) => not member.has_answered())
-  @members[try @find((_, member) => not waiting.has(member.close))].close
+  in_round = @closes_in_round()
+  @members[try @find((_, member) => not in_round.has(member.close))].close
 }
 
 pub spec fn Roster.has_no_answered_close(self) -> Bool {
   every _, member in @members {
-    any _, other in @members { other.close == member.close and not other.has_answered() }
+    any _, other in @members { other.close == member.close and other.holds_up_round() }
   }
 }
 

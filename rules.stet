@@ -197,7 +197,7 @@ proof fn Coordinator.has_only_to_wait(self) {
       and any each: Participant { @roster.get(each) is some(member) and member.has_question() })
 
   prove every each: Participant {
-    if @roster.get(each) is some(member) and not member.has_answered() {
+    if @roster.get(each) is some(member) and member.holds_up_round() {
       @waits_for(member) or (@shown is none and member.has_question())
     }
   } by {
@@ -210,7 +210,7 @@ proof fn Coordinator.has_only_to_wait(self) {
       any other: Participant {
         @roster.get(other) is some(awaited)
           and awaited.close == member.close
-          and not awaited.has_answered()
+          and awaited.holds_up_round()
       }
     }
   }

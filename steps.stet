@@ -22,6 +22,23 @@ fn Coordinator.objector(self) -> Participant? {
   })
 }
 
+// Returns the first member that isn't bound and keeps changing, among the closes that pass the
+// test. Those have to be closes whose round of polls is over.
+fn Coordinator.restless(self, is_answered: fn(CloseId) -> Bool) -> Participant? {
+  claim if result is some(found) {
+    @roster.get(found) is some(member)
+      and not member.is_bound()
+      and member.keeps_changing(@limits.reconsults)
+      and is_answered(member.close)
+  }
+
+  @roster.find((_, member) => {
+    member.keeps_changing(@limits.reconsults)
+      and not member.is_bound()
+      and is_answered(member.close)
+  })
+}
+
 // Polls the first member that's due, if any is.
 fn Coordinator.poll_next(edit self) -> Notice? {
   claim (old self).permits(result) and @reflects(result, old self)
@@ -113,7 +130,9 @@ fn Coordinator.dismiss(edit self) -> Notice {
 fn Coordinator.conclude(edit self, close: CloseId) -> Notice? {
   proved require @forced.is_empty()
   proved require every each: Participant {
-    if @roster.get(each) is some(member) and member.close == close { member.has_answered() }
+    if @roster.get(each) is some(member) and member.close == close {
+      member.has_answered() and not member.is_reopened
+    }
   }
 
   // Otherwise an insisted request would have been carried out.
@@ -153,9 +172,9 @@ fn Coordinator.conclude(edit self, close: CloseId) -> Notice? {
     return :close(@tear_down(close))
   }
 
-  restless =
-    @roster.find((_, member) => member.close == close and member.keeps_changing(@limits.reconsults))
-  if restless is some(objector) { return :cancel(@cancel(objector, :kept_changing)) }
+  if @restless(other => other == close) is some(objector) {
+    return :cancel(@cancel(objector, :kept_changing))
+  }
 
   @roster.reopen(close)
   @poll_next()

@@ -6,7 +6,11 @@
 
 pub module
 
-part chances, cutoffs, insisting, requests, rules, scope, spending, steps, timing, urgency
+// These parts decide on each notice, and make it.
+part canceling, forcing, insisting, polling, questions, teardown, urgency
+
+// These have the terms that the claims use.
+part chances, cutoffs, requests, rules, scope, spending, timing
 
 must only panic explicitly
 
@@ -742,6 +746,10 @@ fn Coordinator.enlist(edit self, affected: Set<Participant>, request: Request, c
       )
     }
   }
+}
+
+fn Coordinator.name_of(self, participant: Participant) -> Text {
+  @tree.name(participant) else panic("only one that's registered is named in a notice")
 }
 
 fn Coordinator.new_number(edit self) -> Int {

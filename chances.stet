@@ -1,5 +1,6 @@
 // The terms for the claims that those who are bound get their chance to save. They're put in terms
-// of polls and answers, and not of the tests that `urgent` makes. None of this is compiled.
+// of polls and answers, and not of the tests that `next_action` makes. None of this is
+// compiled.
 part of closing
 
 // Whether a poll, a question or the lack of a notice passes over nothing that's more urgent.

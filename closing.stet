@@ -7,7 +7,7 @@
 pub module
 
 // These parts decide on each notice, and make it.
-part canceling, forcing, insisting, polling, questions, teardown, urgency
+part canceling, forcing, insisting, order, polling, questions, teardown
 
 // These have the terms that the claims use.
 part chances, cutoffs, requests, rules, scope, spending, timing
@@ -484,6 +484,7 @@ pub fn Coordinator.note_change(edit self, participant: Participant) fails Gone {
 
 // Returns the next thing for the caller to do, or none if there's nothing until something else
 // happens. Each notice is decided by this call, so act on it before you ask for another.
+// order.stet gives the order that they come in.
 pub fn Coordinator.next(edit self, now: MonotonicTime) -> Notice? {
   // Nobody is closed without its consent, unless it's forced, or is released without being told.
   claim (old self).permits(result) and @reflects(result, old self)
@@ -560,64 +561,15 @@ pub fn Coordinator.next(edit self, now: MonotonicTime) -> Notice? {
   claim if @shown is some(poll) { @awaits_user(poll.participant) }
 
   @now = max(@now, now)
-  if @asker() is some(asker) and @roster.get(asker)?.stage is not some(:showing(_)) {
-    return @dismiss()
+  match try @next_action() {
+    :dismiss => @dismiss()
+    :cancel(objector, cause) => :cancel(@cancel(objector, cause))
+    :force(request, affected) => :close(@tear_down_forced(request, affected))
+    :tear_down(close) => :close(@tear_down(close))
+    :show(asker) => @show(asker)
+    :poll(participant) => @poll(participant)
+    :begin_round(first) => @begin_round(first)
   }
-
-  if @objector() is some(objector) {
-    close = @roster.at(objector).close
-
-    // The objector is the one that `is_opposed` looks for.
-    prove (old self).close_of(objector) == close
-      and (old self).objection(objector, @now) is not none
-    if @asker() is some(asker) and @roster.at(asker).carries_on(close) { return @dismiss() }
-    return :cancel(@cancel(objector, @roster.at(objector).cause()))
-  }
-
-  if @next_to_force() is some(request) {
-    if request.is_insisted() {
-      in_round = @roster.closes_in_round()
-      if @restless(close => not in_round.has(close)) is some(objector) {
-        return :cancel(@cancel(objector, :kept_changing))
-      }
-    }
-
-    prove @tree.has(request.target)
-    affected = @tree.subtree(request.target)
-    prove every each in affected { (old self).is_forced_next(each, @now) }
-    if @asker() is some(asker) and affected.has(asker) { return @dismiss() }
-    return :close(@tear_down_forced(request, affected))
-  }
-
-  prove (old self).has_none_ripe(@now)
-  match @urgent() {
-    some(:tear_down(close)) => return :close(@tear_down(close))
-    some(:show(asker)) => return @show(asker)
-    some(:poll(participant)) => return @poll(participant)
-    none => {}
-  }
-
-  if @poll_next() is some(notice) { return notice }
-
-  prove every each: Participant {
-    if @is_unready(each) and @roster.binding(each) is some(binding) {
-      binding.cutoff > @now and any other: Participant {
-        @roster.get(other) is some(member)
-          and member.close == @close_of(each)
-          and member.holds_up_round()
-      }
-    }
-  } by {
-    @is_still_waiting(each)
-  }
-
-  // Nobody is reconsulted until the rest of its close has answered. Otherwise one that changes
-  // often would be polled over and over while the others make up their minds.
-  if @roster.answered_close() is some(close) { return @conclude(close) }
-
-  proof @is_before_cutoffs()
-  proof @has_only_to_wait()
-  if @shown is none { @show_next() } else { none }
 }
 
 // Once `next` has returned none, this says when to call it again if nothing else has happened. It's

@@ -79,7 +79,9 @@ pub fn Member.is_done(self) -> Bool { @stage is :done }
 pub fn Member.is_prepared(self) -> Bool { @poll is not none }
 
 // Whether it isn't bound, and has to be polled.
-pub fn Member.is_due(self) -> Bool { (@stage is :unpolled or @is_reopened) and not @is_bound() }
+pub fn Member.needs_unbound_poll(self) -> Bool {
+  (@stage is :unpolled or @is_reopened) and not @is_bound()
+}
 
 // Whether it's bound, and has to be polled again. It doesn't wait to be reopened.
 pub fn Member.is_owed_reconsult(self, max_reconsults: Int) -> Bool {

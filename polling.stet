@@ -1,34 +1,70 @@
-// Telling a participant to prepare, and reconsulting it.
+// Who is polled next, and telling it to prepare or reconsulting it.
 part of closing
 
-// Polls the first member that's due, if any is.
-fn Coordinator.poll_next(edit self) -> Notice? {
-  claim (old self).permits(result) and @reflects(result, old self)
-  claim @now == old @now and @times(result, old self) and @charges(result, old self)
-  claim @allowance_left() == (old self).allowance_left() - (old self).top_up(result)
-  claim @keeps_question(old self) and @needs_no_new_repeats(old self)
-  claim @marks_done(result, old self)
-  claim @tops_up_fairly(result, old self)
-  claim result is none | some(:prepare(_) | :reconsult(_))
-  claim if result is some(:reconsult(poll)) { (old self).cutoff(poll.participant) is none }
-  claim if result is none { identical(self, old self) and @has_none_due() }
+// Of the bound members that have yet to be told to prepare, returns the one whose cutoff is first.
+fn Coordinator.next_bound_to_prepare(self) -> Participant? {
+  claim if result is some(found) {
+    @is_unasked(found) and @is_first_to_ask(found)
+  } else {
+    @has_asked_all()
+  }
 
-  @poll(try @roster.find((_, member) => member.is_due()))
+  @roster.find_least(member => if member.stage is :unpolled {
+    member.binding?.cutoff
+  } else {
+    none
+  })
+}
+
+// Of the bound members that have to be polled again, returns the one whose latest poll is oldest.
+// A last reconsultation waits for the rest of its close, whose saves may change it again.
+fn Coordinator.next_bound_to_reconsult(self) -> Participant? {
+  claim if result is some(found) {
+    @is_owed_poll_now(found) and @keeps_last_reconsult(found)
+  } else {
+    every each: Participant { not @is_owed_poll_now(each) }
+  }
+
+  limit = @limits.reconsults
+
+  // Finding the closes that wait for someone is slow, and most calls can do without.
+  has_last = @roster.find((_, member) => member.needs_last_repeat(limit)) is not none
+  waiting = if has_last {
+    @roster.closes_where((_, member) => member.is_awaited())
+  } else {
+    Set<CloseId>()
+  }
+
+  prove every each: Participant {
+    if @is_owed_poll_now(each) and @roster.get(each) is some(member) {
+      not (member.needs_last_repeat(limit) and waiting.has(member.close))
+    }
+  }
+
+  @roster.find_least(member => {
+    if not member.is_owed_reconsult(limit) { return none }
+    if member.needs_last_repeat(limit) and waiting.has(member.close) { return none }
+    member.poll?.number
+  })
+}
+
+// Of the members that aren't bound, returns the first that has yet to be told to prepare, or that a
+// round has yet to reconsult.
+fn Coordinator.next_unbound_to_poll(self) -> Participant? {
+  claim if result is some(found) {
+    @may_poll(found) and @cutoff(found) is none
+  } else {
+    @has_no_unbound_to_poll()
+  }
+
+  @roster.find((_, member) => member.needs_unbound_poll())
 }
 
 // Tells a member to prepare, or reconsults it. One that's reconsulted may be topped up.
 fn Coordinator.poll(edit self, participant: Participant) -> Notice {
   proved require @may_poll(participant)
 
-  claim (old self).permits(result) and @reflects(result, old self)
-  claim @now == old @now and @times(result, old self) and @charges(result, old self)
-  claim @allowance_left() == (old self).allowance_left() - (old self).top_up(result)
-  claim @keeps_question(old self) and @needs_no_new_repeats(old self)
-  claim @marks_done(result, old self)
-  claim @tops_up_fairly(result, old self)
-  claim result is :prepare(poll) | :reconsult(poll)
-    and poll.participant == participant
-    and old @next_number < poll.number <= @next_number
+  claim @has_polled(participant, result, old self)
 
   // One that's bound to quit is asked to quit, so a poll after its objection isn't a repeat.
   proof @binding_fits(participant)
@@ -45,57 +81,13 @@ fn Coordinator.poll(edit self, participant: Participant) -> Notice {
   notice
 }
 
-// Tears down a close whose members have all answered, or reconsults those who have changed. If one
-// of them has changed too often, it cancels the close instead.
-fn Coordinator.conclude(edit self, close: CloseId) -> Notice? {
-  proved require @forced.is_empty()
-  proved require every each: Participant {
-    if @roster.get(each) is some(member) and member.close == close {
-      member.has_answered() and not member.is_reopened
-    }
-  }
+// Makes each member of a close due for another poll if its answer is out of date, and reconsults
+// the first of them.
+fn Coordinator.begin_round(edit self, first: Participant) -> Notice {
+  proved require @may_begin_round(first)
 
-  // Otherwise an insisted request would have been carried out.
-  proved require every each: Participant {
-    if @close_of(each) == close and @is_unready(each) { @cutoff(each) is none }
-  }
+  claim @has_polled(first, result, old self) and result is :reconsult(_)
 
-  claim result is some(:prepare(_) | :reconsult(_) | :close(_) | :cancel(_))
-  claim if result is some(:reconsult(poll)) { (old self).cutoff(poll.participant) is none }
-  claim @next_number >= old @next_number and @limits == old @limits and @forced.is_empty()
-  claim if result is some(:prepare(poll) | :reconsult(poll)) {
-    old @next_number < poll.number <= @next_number
-  }
-
-  claim (old self).permits(result) and @reflects(result, old self)
-  claim @now == old @now and @times(result, old self) and @charges(result, old self)
-  claim result is some(:close(_) | :cancel(_))
-    or @allowance_left() == (old self).allowance_left() - (old self).top_up(result)
-  claim @tops_up_fairly(result, old self)
-  claim @keeps_question(old self) and @needs_no_new_repeats(old self)
-  claim @marks_done(result, old self)
-  claim (old self).is_orderly(result) and @unregisters(result, old self)
-  claim if result is some(:close(teardown)) {
-    not teardown.is_forced
-      and (old self).is_asked_for(teardown)
-      and (old self).names_holdouts(teardown)
-  }
-
-  claim if (old self).is_unopposed(@now) { (old self).heeds_objections(result, @now) }
-  claim (old self).may_settle(result) and @settles(result, old self)
-  claim if result is some(:close(_) | :cancel(_)) { @has_only_open_shares() }
-  claim if @shown is some(poll) and (old self).awaits_user(poll.participant) {
-    (old self).respects_question(result, @now)
-  }
-
-  if @roster.find((_, member) => member.close == close and not member.is_ready()) is none {
-    return :close(@tear_down(close))
-  }
-
-  if @restless(other => other == close) is some(objector) {
-    return :cancel(@cancel(objector, :kept_changing))
-  }
-
-  @roster.reopen(close)
-  @poll_next()
+  @roster.reopen(@roster.at(first).close)
+  @poll(first)
 }

@@ -4,20 +4,6 @@ part of closing
 // Returns the participant whose question is on the screen.
 fn Coordinator.asker(self) -> Participant? { @shown?.participant }
 
-// Shows the first question that's waiting, if any is.
-fn Coordinator.show_next(edit self) -> Notice? {
-  proved require @shown is none
-
-  claim (old self).permits(result) and @reflects(result, old self)
-  claim @has_same_turns(old self) and @needs_no_new_repeats(old self)
-  claim @marks_done(result, old self)
-  claim result is none | some(:show(_, _))
-  claim if result is none { identical(self, old self) }
-  claim if @shown is some(poll) { @awaits_user(poll.participant) }
-
-  @show(try @roster.find((_, member) => member.has_question()))
-}
-
 fn Coordinator.show(edit self, asker: Participant) -> Notice {
   proved require @shown is none and @roster.get(asker) is some(member) and member.has_question()
 

@@ -165,13 +165,17 @@ spec fn Coordinator.keeps_question(self, before: Coordinator) -> Bool {
 spec fn Coordinator.respects_question(self, notice: Notice?, now: MonotonicTime) -> Bool {
   asker = @shown?.participant else return true
   match notice {
-    some(:dismiss(_)) => not @awaits_user(asker)
-      or (@is_opposed(asker, now) and not @is_fully_bound(asker))
-      or @is_forced_next(asker, now)
+    some(:dismiss(_)) => @may_dismiss(asker, now)
     some(:close(teardown)) => not teardown.has(asker)
     some(:cancel(cancellation)) => not cancellation.carry_on.has(asker)
     else => true
   }
+}
+
+spec fn Coordinator.may_dismiss(self, asker: Participant, now: MonotonicTime) -> Bool {
+  not @awaits_user(asker)
+    or (@is_opposed(asker, now) and not @is_fully_bound(asker))
+    or @is_forced_next(asker, now)
 }
 
 // Whether anyone in a participant's close has objected, or has run out of time and isn't forced.
@@ -190,7 +194,7 @@ spec fn Coordinator.is_forced_next(self, participant: Participant, now: Monotoni
 // If `next` has found nothing else to do, then all that's left is to show a question, or to wait.
 proof fn Coordinator.has_only_to_wait(self) {
   require @forced.is_empty() and @is_unopposed(@now) and @has_none_ripe(@now)
-  require @roster.has_no_answered_close() and @has_none_due()
+  require @roster.has_no_answered_close() and @has_no_unbound_to_poll()
 
   claim @is_waiting()
     or (@shown is none
@@ -216,9 +220,9 @@ proof fn Coordinator.has_only_to_wait(self) {
   }
 }
 
-spec fn Coordinator.has_none_due(self) -> Bool {
+spec fn Coordinator.has_no_unbound_to_poll(self) -> Bool {
   every each: Participant {
-    if @roster.get(each) is some(member) { not member.is_due() }
+    if @roster.get(each) is some(member) { not member.needs_unbound_poll() }
   }
 }
 
@@ -227,6 +231,41 @@ spec fn Coordinator.may_poll(self, participant: Participant) -> Bool {
     and (member.stage is :unpolled
       or member.is_reopened
       or member.is_owed_reconsult(@limits.reconsults))
+}
+
+// Whether a notice is a new poll of this participant, and has had just the effects of one.
+spec fn Coordinator.has_polled(
+  self,
+  participant: Participant,
+  notice: Notice,
+  before: Coordinator,
+) -> Bool {
+  notice is :prepare(poll) | :reconsult(poll)
+    and poll.participant == participant
+    and before.next_number < poll.number <= @next_number
+    and before.permits(notice)
+    and @reflects(notice, before)
+    and @now == before.now
+    and @times(notice, before)
+    and @charges(notice, before)
+    and @allowance_left() == before.allowance_left() - before.top_up(notice)
+    and @tops_up_fairly(notice, before)
+    and @keeps_question(before)
+    and @needs_no_new_repeats(before)
+    and @marks_done(notice, before)
+}
+
+// Whether a participant's answer is out of date, and nobody in its close is bound or keeps
+// changing.
+spec fn Coordinator.may_begin_round(self, first: Participant) -> Bool {
+  @roster.get(first) is some(member)
+    and member.is_stale()
+    and member.has_answered()
+    and every each: Participant {
+      if @roster.get(each) is some(other) and other.close == member.close {
+        not other.is_bound() and not other.keeps_changing(@limits.reconsults)
+      }
+    }
 }
 
 // Whether a participant is bound, and is to be reconsulted without waiting for anyone.

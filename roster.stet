@@ -152,7 +152,16 @@ pub fn Roster.answered_close(self) -> CloseId? {
   claim if result is none { @has_no_answered_close() }
 
   in_round = @closes_in_round()
-  @members[try @find((_, member) => not in_round.has(member.close))].close
+  var latest: CloseId? = none
+  for _, member in @members {
+    invariant if latest is some(close) { in_round.has(close) }
+
+    // As in `closes_where`, a neighbor in the same close needn't be looked up again.
+    if member.close != latest and not in_round.has(member.close) { return member.close }
+    latest = member.close
+  }
+
+  none
 }
 
 pub spec fn Roster.has_no_answered_close(self) -> Bool {

@@ -98,15 +98,7 @@ fn Coordinator.cancel(edit self, objector: Participant, take cause: Cause) -> Ca
 
   // Everyone is bound as it was, by the same requests.
   prove every each: Participant { @roster.binding(each) == (old @roster).binding(each) }
-  prove every each: Participant { is_bound_right(@roster, @tree, @requests, each) } by {
-    keeps_sum(
-      @roster.binding(each),
-      outer_binding(@roster, @tree, each),
-      old @requests,
-      @requests,
-      each,
-    )
-  }
+  proof keeps_bindings(old self, @roster, @tree, @requests)
 
   @allowance.keep_only(@roster.closes())
   Cancellation { requests, objector, objector_name, cause, carry_on }

@@ -229,29 +229,9 @@ pub fn Coordinator.name(self, participant: Participant) -> Str? { @tree.name(par
 pub fn Coordinator.request(edit self, target: Participant, kind: Kind) -> ignorable Request
     fails Gone {
   claim fails == not @tree.has(target)
-  claim if succeeds {
-    result.target == target and result.kind == kind and result.cutoff is none
-  }
-
-  claim if succeeds {
-    old @next_number < result.number and @requests == old @requests + [result]
-  }
-
-  claim every each: Participant {
-    @consent(each) == (old self).consent(each)
-      or @consent(each) == (old self).consent(each).after_change()
-  }
-
-  // Those that it affects aren't done any more, and the rest are if they were.
-  claim if succeeds {
-    every each: Participant {
-      @is_done(each) == ((old self).is_done(each) and not @tree.is_within(each, [target]))
-    }
-  }
-
   claim if fails { identical(self, old self) }
   claim if succeeds {
-    any closes: List<CloseId> { @has_merged(old self, closes, CloseId(result.number)) }
+    result.asks(target, kind, none) and @has_added(result, old self)
   }
 
   @add_request(target, kind, none)
@@ -267,29 +247,9 @@ pub fn Coordinator.insist(
   cutoff: MonotonicTime,
 ) -> ignorable Request fails Gone {
   claim fails == not @tree.has(target)
-  claim if succeeds {
-    result.target == target and result.kind == kind and result.cutoff == cutoff
-  }
-
-  claim if succeeds {
-    old @next_number < result.number and @requests == old @requests + [result]
-  }
-
-  claim every each: Participant {
-    @consent(each) == (old self).consent(each)
-      or @consent(each) == (old self).consent(each).after_change()
-  }
-
-  // Those that it affects aren't done any more, and the rest are if they were.
-  claim if succeeds {
-    every each: Participant {
-      @is_done(each) == ((old self).is_done(each) and not @tree.is_within(each, [target]))
-    }
-  }
-
   claim if fails { identical(self, old self) }
   claim if succeeds {
-    any closes: List<CloseId> { @has_merged(old self, closes, CloseId(result.number)) }
+    result.asks(target, kind, cutoff) and @has_added(result, old self)
   }
 
   // A cutoff takes the place of a participant's own time, and its answer still stands.
@@ -600,6 +560,7 @@ fn Coordinator.add_request(
   kind: Kind,
   cutoff: MonotonicTime?,
 ) -> Request fails Gone {
+  claim if succeeds { @has_added(result, old self) }
   claim @needs_no_new_repeats(old self) and @has_bound_turns(old self)
 
   if not @tree.has(target) { fail Gone { participant: target } }
@@ -686,18 +647,7 @@ fn Coordinator.enlist(edit self, affected: Set<Participant>, request: Request, c
     }
   }
 
-  // So its binding is still right, since the new request adds nothing to its sum.
-  prove every each: Participant { is_bound_right(@roster, @tree, @requests, each) } by {
-    if not (request.is_insisted() and affected.has(each)) {
-      keeps_sum(
-        @roster.binding(each),
-        outer_binding(@roster, @tree, each),
-        old @requests,
-        @requests,
-        each,
-      )
-    }
-  }
+  proof keeps_bindings(old self, @roster, @tree, @requests)
 }
 
 fn Coordinator.name_of(self, participant: Participant) -> Text {

@@ -150,6 +150,36 @@ proof fn keeps_sum(
   claim is_sum(binding, outer, after, participant)
 }
 
+// Whoever is bound as it was, by the same requests, is still bound right. This takes the fields
+// that are being changed, since their Coordinator has yet to meet its claims again.
+proof fn keeps_bindings(before: Coordinator, roster: Roster, tree: Tree, requests: [Request]) {
+  claim every each: Participant {
+    if is_bound_as_before(before, roster, tree, requests, each) {
+      is_bound_right(roster, tree, requests, each)
+    }
+  } by {
+    outer = outer_binding(roster, tree, each)
+    keeps_sum(roster.binding(each), outer, before.requests, requests, each)
+  }
+}
+
+spec fn is_bound_as_before(
+  before: Coordinator,
+  roster: Roster,
+  tree: Tree,
+  requests: [Request],
+  participant: Participant,
+) -> Bool {
+  roster.binding(participant) == before.roster.binding(participant)
+    and outer_binding(roster, tree, participant)
+      == outer_binding(before.roster, before.tree, participant)
+    and every request: Request {
+      if request.target == participant and request.is_insisted() {
+        requests.has(request) == before.requests.has(request)
+      }
+    }
+}
+
 // A participant that an insisted request affects is in its close, and is bound at least as tightly.
 proof fn Coordinator.is_bound_by(self, request: Request, each: Participant) {
   require @requests.has(request) and @binds(request, each)

@@ -164,17 +164,7 @@ fn Coordinator.force_quit(edit self, affected: Set<Participant>, root: Participa
     }
   }
 
-  prove every each: Participant { is_bound_right(@roster, @tree, @requests, each) } by {
-    if not affected.has(each) {
-      keeps_sum(
-        @roster.binding(each),
-        outer_binding(@roster, @tree, each),
-        old @requests,
-        @requests,
-        each,
-      )
-    }
-  }
+  proof keeps_bindings(old self, @roster, @tree, @requests)
 }
 
 fn Coordinator.force_suspend(edit self, affected: Set<Participant>, root: Participant) {
@@ -229,17 +219,7 @@ fn Coordinator.force_suspend(edit self, affected: Set<Participant>, root: Partic
     }
   }
 
-  prove every each: Participant { is_bound_right(@roster, @tree, @requests, each) } by {
-    if not affected.has(each) {
-      keeps_sum(
-        @roster.binding(each),
-        outer_binding(@roster, @tree, each),
-        old @requests,
-        @requests,
-        each,
-      )
-    }
-  }
+  proof keeps_bindings(old self, @roster, @tree, @requests)
 }
 
 // Returns the requests that closing these participants fulfills, oldest first.

@@ -224,7 +224,11 @@ pub fn Member.add_kind(edit self, kind: Kind) {
   if not @kind.covers(kind) { @kind = kind }
 }
 
-pub fn Member.merge_into(edit self, close: CloseId) { @close = close }
+pub fn Member.merge_into(edit self, close: CloseId) {
+  claim self == (old self).with_close(close)
+
+  @close = close
+}
 
 pub fn Member.bind(edit self, binding: Binding?) { @binding = binding }
 

@@ -26,6 +26,15 @@ internal fn Request.new(
   Request { number, target, kind, cutoff }
 }
 
+internal spec fn Request.asks(
+  self,
+  target: Participant,
+  kind: Kind,
+  cutoff: MonotonicTime?,
+) -> Bool {
+  @target == target and @kind == kind and @cutoff == cutoff
+}
+
 internal fn Request.is_insisted(self) -> Bool { @cutoff is not none }
 
 internal fn Request.is_cut_off(self, now: MonotonicTime) -> Bool {

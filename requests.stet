@@ -1,5 +1,21 @@
-// The terms for the claims that each request ends once. None of this is compiled.
+// The terms for the claims about how requests begin and end. None of this is compiled.
 part of closing
+
+// Whether a new request is pending, and the closes that it merges have kept their shares. It may
+// put an answer out of date, but gives nobody's consent. Those that it affects aren't done any
+// more, and the rest are if they were.
+spec fn Coordinator.has_added(self, request: Request, before: Coordinator) -> Bool {
+  before.next_number < request.number
+    and @requests == before.requests + [request]
+    and (every each: Participant {
+      @consent(each) == before.consent(each)
+        or @consent(each) == before.consent(each).after_change()
+    })
+    and (every each: Participant {
+      @is_done(each) == (before.is_done(each) and not @tree.is_within(each, [request.target]))
+    })
+    and any closes: List<CloseId> { @has_merged(before, closes, CloseId(request.number)) }
+}
 
 // Whether a request has been made, and hasn't ended.
 spec fn Coordinator.is_pending(self, request: Request) -> Bool {

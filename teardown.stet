@@ -81,5 +81,18 @@ fn Coordinator.end(edit self, close: CloseId) -> List<Request> {
   @requests.retain(request => @roster.at(request.target).close != close)
   @roster.retain((_, member) => member.close != close)
   @allowance.keep_only(@roster.closes())
+
+  // Those in other closes are bound as they were, and nothing binds the rest.
+  prove every each: Participant {
+    if (old @roster).get(each)?.close == close {
+      @roster.binding(each) is none
+        and outer_binding(@roster, @tree, each) is none
+        and not is_target(@requests, each)
+    } else {
+      is_bound_as_before(old self, @roster, @tree, @requests, each)
+    }
+  }
+
+  proof keeps_bindings(old self, @roster, @tree, @requests)
   ended
 }

@@ -271,7 +271,6 @@ proof fn Coordinator.is_within_outer(self, inner: Participant, target: Participa
 
   if @tree.parent(target) is some(parent) and @roster.binding(parent) is some(outer) {
     @binding_fits(parent)
-    @tree.nests(inner, target, outer.target)
   }
 }
 

@@ -128,3 +128,68 @@ test "a last reconsultation waits for all of its own close, and for no other" {
   expect editor.notices() == "quit notes, quit window"
   expect editor.coordinator.deadline() == time_at(5s)
 }
+
+test "an extension can leave nothing for a top-up" {
+  var editor = Editor()
+  editor.request("notes", :quit)
+  editor.notices()
+  expect editor.extend("notes", 30s) == 30s
+  editor.now = time_at(34.9s)
+  editor.change("notes")
+  editor.agree("notes")
+  expect editor.notices() == "reconsult notes to quit"
+  editor.now = time_at(35s)
+  expect editor.notices() == "notes didn't answer in time, so carry on notes"
+}
+
+test "top-ups that nobody uses can leave nothing for a save" {
+  var editor = Editor.with_one_document(Limits { min_reconsult_time: 8s })
+  others = List.filled_by(10, number => "document{number}")
+  for name in others { editor.register(name, "window") }
+  editor.request("window", :quit)
+  editor.run((edit polled, name, is_first) => {
+    if is_first and others.has(name) { polled.change(name) }
+    if is_first or name != "document0" { polled.agree(name) }
+  })
+
+  expect editor.answer("notes", :saving) and editor.extend("notes", 10s) == 0s
+}
+
+test "an unanswered question holds up another close, which gets none of its allowance" {
+  var editor = Editor()
+  editor.request("notes", :quit)
+  editor.notices()
+  expect editor.extend("notes", 30s) == 30s
+  editor.ask("notes", "Save?")
+  editor.request("terminal", :quit)
+  expect editor.notices() == "prepare terminal to quit; show notes: Save?"
+  expect editor.extend("terminal", 1s) == 0s
+  editor.ask("terminal", "Stop the build?")
+  expect editor.notices() == "" and editor.coordinator.deadline() is none
+}
+
+test "a late choice for one question counts for the next on the same poll" {
+  var editor = Editor()
+  editor.request("notes", :quit)
+  editor.notices()
+  editor.ask("notes", "Save?")
+  expect editor.notices() == "show notes: Save?"
+  editor.ask("notes", "Overwrite?")
+  expect editor.notices() == "dismiss notes; show notes: Overwrite?"
+  expect editor.choose("notes") and editor.notices() == "dismiss notes"
+}
+
+test "one that's suspended during a quit is blamed unless the caller wakes it" {
+  var editor = Editor.with_one_document()
+  editor.request("window", :quit)
+  editor.notices()
+  editor.agree("window")
+  editor.ask("notes", "Save?")
+  editor.insist("window", :suspend, 2s)
+  expect editor.notices() == "show notes: Save?"
+  editor.now = time_at(2s)
+  expect editor.notices()
+    == "dismiss notes; forced: suspend notes, suspend window; prepare notes to quit; prepare window to quit"
+  editor.now = time_at(7s)
+  expect editor.notices() == "notes didn't answer in time, so carry on window notes"
+}

@@ -1,14 +1,25 @@
 # closing
-A Stet package that coordinates quitting or suspending across nested participants, such as an
-editor's windows and documents. Each may object, ask the user, take more time or save its work
-before anything is torn down.
+This Stet package helps a program to quit or suspend its parts without losing anyone's work. In an
+editor, for example, a window holds documents, and any of them may have unsaved changes. The package
+asks each part before anything is closed. A part may agree, object, put a question to the user, or
+take more time to save. The result is either a list of what to close, in order, or a cancellation
+that names the part that stopped it.
 
-You tell a `Coordinator` what has happened, and then call `next` and act on each notice until there
-are none. It draws a random identity when it's made. It does no other input or output, and never
-reads the clock.
+You tell a `Coordinator` what has happened, and it tells you what to do next. It draws a random
+identity when it's made. It does no other input or output, and never reads the clock.
 
-Add it with `stet add DIR local/closing`, where DIR is this folder. Then put an indented
+To use it, run `stet add DIR local/closing`, where DIR is this folder. Then put an indented
 `may use Random` below its entry in your package.stet, so that it can draw that identity.
+
+## Running a close
+1. Register each part, inside its parent if it has one. A registered part is a *participant*.
+2. Request that one of them quit or suspend. That starts a *close*, which affects it and everything
+   inside it.
+3. Call `next` until it returns none, and act on each *notice* that it returns. The first notices
+   are *polls*, each of which tells one participant to prepare. Bring back their answers.
+4. Call `next` again whenever you've reported something, and at the time that `deadline()` gives.
+
+The close ends in a *teardown*, which lists what to close, or in a *cancellation*.
 
 ```stet
 import local/closing { Coordinator, Question }
@@ -46,13 +57,82 @@ fn main() {
 }
 ```
 
-This prints the question, `quit notes.txt` and `quit window`. [demo/main.stet](demo/main.stet) adds
-a background save, a change and a cancellation. Build it with `stet build demo/main.stet -o
-tmp/demo`.
+This prints:
+
+```text
+Discard your edits? (yes)
+quit notes.txt
+quit window
+```
+
+[demo/main.stet](demo/main.stet) adds a background save, a change and a cancellation. You can run it
+with `stet run demo/main.stet`.
+
+| Notice | What to do |
+|-|-|
+| `:prepare(poll)` | Tell the participant to prepare for `poll.kind`, and bring back its answer. |
+| `:reconsult(poll)` | Ask it again. It has changed, or a suspend has become a quit. |
+| `:show(poll, question)` | Ask the user. When they choose, call `note_choice`, and then pass the choice to the participant, which answers the poll. |
+| `:dismiss(poll)` | Take the question down, if it's still up. |
+| `:close(teardown)` | Close each of its `steps` in order. Children come first, and otherwise the newest does. |
+| `:cancel(cancellation)` | Tell each of `carry_on` to carry on. The cancellation has the `objector` and the `cause`. |
+
+Carry out a teardown before you let anything change again, since it can't be called off. Don't block
+on a dialog while other answers may be arriving, because only the participants that are waiting for
+the user have their time stopped. A suspended participant stays registered, and a later request
+polls it like any other. Waking it up is your job.
+
+## How a close goes
+**Answers.** A participant has *agreed* if its last answer to its latest poll is agreement, and it
+hasn't changed since that poll. Agreeing to quit covers suspending, but not the reverse. An
+objection cancels the close, and is final for its poll. Any other answer can be replaced by a later
+one.
+
+**Changes.** Call `note_change` when a participant has something new to lose. If it has been polled,
+it's *reconsulted*, even if the change was its own save. Those who changed are reconsulted together,
+in a *round*, once everyone in their close has answered. If one changes again after all its
+`reconsults`, it cancels the close when the round is over, however little time has passed.
+
+**Time.** A participant gets one `reply_time` when it's told to prepare, and being reconsulted
+doesn't renew it. That time runs from each poll until it agrees or asks the user, and again while
+it's saving or after the user's choice. If it runs out, the participant cancels the close. An answer
+that comes at the deadline is too late, even if you haven't called `next` yet.
+
+**Extra time.** A participant can ask for an *extension* with `extend`. One that's reconsulted with
+less than `min_reconsult_time` left is *topped up* to that, counted from the notice, and doesn't
+have to ask. Nothing else tops anyone up. Extensions and top-ups come out of one `allowance`, which
+all the closes in progress share, and each is cut down to what's left of it. They're added up even
+if they run side by side, and unused time only comes back when its close ends. So if many
+participants may be slow at once, raise the allowance to cover them.
+
+**Overlapping requests.** Requests that overlap are merged into one close, and share its outcome. If
+closing a tab is merged with quitting, and another tab objects, then both are canceled. Where a quit
+and a suspend are merged, only those that a request asked to quit do so.
+
+## Forcing a close
+`force` closes a participant and everything inside it without asking, and gives nobody time to save.
+Use it to remove a participant that has crashed, too. A forced request is never merged or canceled.
+Until it's carried out, nobody that it affects cancels a close by running out of time.
+
+The teardown lists its *holdouts*, who are those that hadn't agreed, in the order of its steps. Each
+has its `participant`, its `name` and a `reason`:
+
+| Reason | What it means |
+|-|-|
+| `:objected(words)` | Its last answer was an objection. |
+| `:saving` | Its last answer was that it was saving. |
+| `:asking` | Its last answer was a question, whether or not that was shown. |
+| `:outdated` | It agreed, but has changed since, or only agreed to suspend. |
+| `:silent` | It wasn't polled, or hasn't answered since its poll or the user's choice. |
+
+If you force a participant to suspend during a close that only asks it to suspend, it's *done* with
+that close. It isn't polled, waited for or told to carry on, and only `force` tears it down again.
+It's told to prepare again if, after the forced teardown, it reports a change or a new request
+affects it. If the close asks it to quit, it prepares again at once.
 
 ## Shutting down
-When there's only so much time, `insist` on the close. Everyone gets until the cutoff to save,
-nobody can cancel it, and the teardown says who hadn't agreed.
+When there's only so much time, `insist` on the close and give a *cutoff*. Everyone gets until then
+to save, nobody can cancel it, and the teardown lists the holdouts.
 
 ```stet
 import clock { Timer }
@@ -93,108 +173,113 @@ fn main() {
 }
 ```
 
-This save never ends. So after 20 seconds it quits both, and names notes.txt as saving and the
-window as having objected.
+This save never ends, so after 20 seconds the program prints:
+
+```text
+quit notes.txt
+quit window
+notes.txt was still saving
+window objected: busy
+```
 
 Until an insisted request ends, everyone it affects is *bound*, newcomers too.
-- A bound participant's earliest cutoff is its only deadline, even while it waits for the user. An
-  answer or a choice at the cutoff is too late, an extension grants nothing, and it isn't topped up.
-- Once it has answered, it's reconsulted without waiting for others, within the usual limit. But if
-  it has changed and has just one reconsultation left, that one waits until the rest of its close
-  has answered or objected. The request waits for it, up to the cutoff.
+- A bound participant's earliest cutoff is its only deadline, even if its own had passed or it's
+  waiting for the user. An answer or a choice at the cutoff is too late. An extension grants it
+  nothing, and it isn't topped up.
+- Once it has answered, it's reconsulted without waiting for a round. But if it has changed and has
+  just one reconsultation left, that one waits until the rest of its close has answered or objected.
+  If it changes after that, it isn't polled again.
 - It cancels nothing by objecting or by changing. The exception is an objection from one that's
   asked to quit, when you've only insisted that it suspend.
 - Once you've insisted that it quit, its objection to a poll to suspend doesn't answer for that.
-  It's reconsulted, to quit, which uses up none of its reconsultations.
+  It's reconsulted, to quit.
 - A cancellation ends only the close's ordinary requests. A bound participant keeps its answer and
   its question, and isn't told to carry on. But one that was asked to quit, and now only has to
   suspend, carries on if it was prepared, and starts over.
 
-If everyone in its close has agreed or is done, the close ends unforced. Otherwise the request is
-carried out like a forced one, but without those who are done. That's at its cutoff, or sooner once
-everyone it affects has agreed or objected to it, is done, or has answered and changed with no
+If everyone in its close has agreed or is done, an insisted request ends unforced, even after its
+cutoff. Otherwise it's carried out like a forced one, but without those who are done. That happens
+at its cutoff, or sooner if it has nobody left to wait for. It waits for each participant that it
+affects until that one has agreed or objected to it, is done, or has answered and changed with no
 reconsultation left.
 
-Dismissals, forced teardowns and cancellations over an objection or a timeout come first. Then,
-before any other notice, come:
-1. the unforced teardown of a close that has an insisted request
-2. a bound participant's question, if none is on the screen
-3. telling bound participants to prepare, earliest cutoff first
-4. reconsulting bound participants, first the one whose latest poll is oldest.
+## The order of notices
+`next` does the first of these that applies:
+1. It dismisses a question that has had its answer or its choice.
+2. It cancels a close over an objection or a timeout.
+3. It carries out the oldest request that's forced, or that's insisted on and can't wait. If that's
+   an insisted one, then any cancellation by one that kept changing goes first.
+4. It tears down a close that has an insisted request, if everyone in it has agreed or is done.
+5. It shows a bound participant's question, if none is on the screen.
+6. It tells a bound participant to prepare, earliest cutoff first.
+7. It reconsults a bound participant, first the one whose latest poll is oldest.
+8. It tells anyone else to prepare, or goes on with a round of reconsultations.
+9. Once everyone in a close has answered, it tears the close down, cancels it because someone kept
+   changing, or begins another round.
+10. It shows anyone else's question, if none is on the screen.
 
-Ties go in the order of joining. Work can still be lost in these ways:
-- A save that's made while you handle a poll spends everyone's time. If it runs past a cutoff, the
-  teardown is late, and others may be closed unasked. So answer `:saving` to a long one, and make it
-  in the background.
-- Someone who never answers keeps a last reconsultation in its close from being sent. Several that
-  are waiting are sent one at a time, each once the one before has been answered, so their saves
-  can't overlap.
-- A question that's on the screen stays up, even if it's from another close, and a bound
-  participant's waits behind it.
+A question is always dismissed before its participant is told to close or carry on.
+[NOTES.md](NOTES.md) says how ties go, and has the other fine points.
 
 ## Calls
 | Call | What it does |
 |-|-|
-| `Coordinator.new(limits)` | The `Limits` are optional: `reply_time` is 5s, `allowance` is 30s, `reconsults` is 100, and `min_reconsult_time` is 1s. A participant that changes again after all its `reconsults` cancels its close, unless it's bound. |
-| `register(name, parent)` | Adds a participant, at the top if there's no parent. |
-| `request(target, kind)` | Asks to `:quit` or `:suspend` the target and everything inside it. Requests that overlap are merged, and share one outcome. |
-| `insist(target, kind, cutoff)` | Makes a request that can't be canceled, and that ends in a teardown by the cutoff. It's polled and merged like any other. |
-| `cutoff(participant)` | Returns its earliest cutoff, or none if it isn't bound. |
-| `force(target, kind)` | Closes them without asking. Use it to remove a participant that has crashed, too. Until it's carried out, none of them cancels a close by running out of time. |
+| `Coordinator.new(limits)` | Makes a coordinator. By default `reply_time` is 5s, `allowance` is 30s, `reconsults` is 100, and `min_reconsult_time` is 1s. Setting the last to 0s turns top-ups off. |
+| `register(name, parent)` | Adds a participant, at the top if there's no parent. If the parent is being closed, it joins that close. |
+| `request(target, kind)` | Asks to `:quit` or `:suspend` the target and everything inside it. |
+| `insist(target, kind, cutoff)` | Makes a request that can't be canceled, and that ends in a teardown by the cutoff. It's merged like any other. |
+| `force(target, kind)` | Closes the target and everything inside it without asking. |
 | `answer(poll, answer, now)` | Gives `:agree`, `:object(reason)`, `:ask(question)` or `:saving`. The last two need another answer later. It returns false if it's too late. |
 | `note_choice(poll, now)` | Says that the user has chosen. The question is dismissed, and the participant's time runs again, with what it had left. It still has to answer, and may ask again. It returns false, and only gives the time, unless the question was shown and hasn't since been dismissed, answered or chosen. It does the same once the participant's cutoff has come. |
 | `extend(poll, wanted, now)` | Asks for more time, and returns how much was granted. |
 | `note_change(participant)` | Says that it has something new to lose, so its agreement no longer counts. |
 | `next(now)` | Returns the next notice, if there is one. |
 | `deadline()` | Says when to call `next` again, if nothing happens before then. It includes every pending cutoff. |
-| `name(participant)`, `allowance_left()` | Return what they say. |
+| `cutoff(participant)` | Returns its earliest cutoff, or none if it isn't bound. |
+| `name(participant)` | Returns the name that it registered with. |
+| `allowance_left()` | Returns how much extra time can still be granted. |
 
 A call that names a participant that has quit, or is another coordinator's, fails with `Gone`, apart
 from `name` and `cutoff`, which return none. Another coordinator's poll is treated as one that's too
 late. Two coordinators' participants, polls and requests never compare equal.
 
 `Coordinator.new` uses the `Random` port, so it can't be a field's default. Call it for each
-coordinator that you need, since a copy has the same identity as its original.
+coordinator that you need. A copy has the same identity as its original, so each accepts the other's
+polls.
 
-## Notices
-| Notice | What to do |
-|-|-|
-| `:prepare(poll)` | Tell the participant to prepare for `poll.kind`, and bring back its answer. |
-| `:reconsult(poll)` | Ask it again. It has changed, or a suspend has become a quit. Its time may have been topped up. |
-| `:show(poll, question)` | Ask the user. When they choose, call `note_choice`, and then pass the choice to the participant, which answers the poll. |
-| `:dismiss(poll)` | Take the question down, if it's still up. |
-| `:close(teardown)` | Close each of its `steps` in order: children first, and otherwise newest first. Its `holdouts` are those who hadn't agreed, in the same order. |
-| `:cancel(cancellation)` | Tell each of `carry_on` to carry on. It has the `objector` and the `cause`. |
+## Limits
+Work can still be lost in a shutdown, in these ways:
+- A save that's made while you handle a poll spends everyone's time. If it runs past a cutoff, the
+  teardown is late, and others may be closed unasked. So answer `:saving` to a long one, and make it
+  in the background.
+- Someone who never answers keeps a last reconsultation in its close from being sent.
+- Last reconsultations in one close go one at a time, each once the one before has been answered, so
+  their saves can't overlap. With `reconsults` at 1, ten saves of 3 s don't fit in 20 s.
+- A question that's on the screen stays up, even if it's from another close, and a bound
+  participant's waits behind it.
+- A participant whose question about suspending is on the screen isn't polled to quit until that's
+  been answered. If the user is away, it's quit at the cutoff without having been told to prepare
+  for that.
+- An insisted suspend's cutoff also shuts out answers about an ordinary quit. If a participant has
+  agreed to quit and then objects at that cutoff, the objection doesn't count. It may then be quit
+  unforced, and isn't named as a holdout.
 
-To have *agreed*, a participant's last answer to its latest poll is agreement, and it hasn't changed
-since that poll. Agreeing to quit covers suspending, but not the reverse. Each holdout, whether you
-insisted or forced, has its `participant`, its `name` and a `reason`:
-
-| Reason | Its last answer |
-|-|-|
-| `:objected(words)` | An objection. |
-| `:saving` | That it was saving. |
-| `:asking` | A question, whether or not it was shown. |
-| `:outdated` | An agreement that doesn't count. |
-| `:silent` | None. It wasn't polled, or hasn't answered since its poll or the user's choice. |
-
-A participant that's reconsulted with less than `min_reconsult_time` left is *topped up* to that,
-counted from the notice, unless it's bound. It doesn't have to ask, and 0s turns this off. Being
-told to prepare gives just `reply_time`, and the user's choice tops nobody up. Top-ups and
-extensions come out of the same `allowance`, and are cut down to what's left of it. So if many
-participants may be slow at once, raise the allowance to cover them.
-
-Carry out a teardown before you let anything change again, since it can't be called off. Don't block
-on a dialog while other answers may be arriving: only the participants that are waiting for the user
-have their time stopped.
-
-A participant may answer without `note_choice`. But if it hangs instead, no other question is shown,
-and it has no deadline unless it's bound.
-
-After a forced suspend, a participant that its close only asks to suspend is *done* with that close.
-It isn't polled, waited for or told to carry on, and only `force` tears it down again. It's told to
-prepare again if, after the forced teardown, it reports a change or a new request affects it. One
-that's asked to quit prepares again at once.
+These can cancel or hold up a close, or misreport it:
+- Extensions can leave nothing for a top-up. A participant that saves until just before its deadline
+  is then reconsulted with almost no time, and may be blamed for running out.
+- Top-ups that nobody uses can leave nothing for an extension, so that a slow save cancels the
+  close.
+- A question that's never answered keeps all others from being shown, and its close keeps its share
+  of the allowance. Unless you insist, there's no deadline for it. The same goes for a participant
+  that hangs on the user's choice, if you don't call `note_choice`, which is optional.
+- A choice doesn't say which question it's for. If a participant asks twice on one poll, a late
+  `note_choice` for the first question dismisses the second.
+- An answer doesn't outlive being told to close or carry on. So if you insist on a suspend and then
+  a quit, with one cutoff, the second teardown can name those who had agreed to quit as `:silent`.
+- An objection to an insisted suspend that's still pending cancels a later request to quit, at once,
+  though nobody was asked about that. Others may be told to carry on in the middle of a save.
+- Those who are made to suspend during a quit are told to prepare again at once. Unless you wake
+  them, they run out of time and cancel the quit.
 
 Most calls take time in proportion to the number of participants. Closing 5,000 at once, each with a
 question, takes about 0.2 s in all, or 1.5 s as 5,000 separate requests. Insisting on them at once
@@ -203,13 +288,12 @@ take about four times as long, and that counts against `reply_time`: just pollin
 default, unless each answer is given before the next poll is taken.
 
 ## What's proved
-These hold for any limits and any series of calls, apart from the gaps under
-[Where the proofs stop](#where-the-proofs-stop). The claims are in [closing.stet](closing.stet).
-[proved.stet](proved.stet) and [ledger.stet](ledger.stet) prove the main rules about agreement and
-time again, from a caller's own record of its calls.
+Stet's prover checks that the rules below hold for any limits and any series of calls, apart from
+the gaps under [Where the proofs stop](#where-the-proofs-stop). The claims are in
+[closing.stet](closing.stet). [proved.stet](proved.stet) and [ledger.stet](ledger.stet) prove the
+main rules about agreement and time again, from a caller's own record of its calls.
 
-The rules use these words:
-- A *close* is a request, together with any that are merged with it.
+The rules use three more words:
 - A teardown is *forced* if `is_forced` is set. It comes from `force` or from `insist`.
 - A bound participant is *fully bound*, unless it's asked to quit and you've only insisted that it
   suspend.
@@ -325,21 +409,36 @@ its own books:
 - Bound participants are reconsulted in turn, oldest poll first, and a last reconsultation is sent
   once the rest have answered. An insisted request waits for it.
 - Closes with an insisted request are torn down before other unforced ones, and ties among bound
-  participants go in the order of joining.
+  participants go to the one that joined its close first.
 - Once you've insisted that it quit, one that objected to suspending is reconsulted.
 - Requests are merged just when they overlap. A cancellation ends all of its close's ordinary
   requests, and no other.
-- Nobody is reconsulted before the rest of its close has answered, apart from one that's bound,
-  which only waits for its last.
+- A round only begins once everyone in its close has answered, and nobody is blamed for changing
+  until it's over. One that's bound doesn't wait for a round.
 - Forced and insisted requests go oldest first, and an insisted one goes after a cancellation by one
   that kept changing.
 - After a cancellation, a bound participant that now only has to suspend carries on and starts over.
-- Questions, holdouts and a notice's requests come in the order that [NOTES.md](NOTES.md) gives, and
-  of several objectors, the one that joined first is named.
+- Holdouts come in the order of their steps. Questions, a notice's requests and the choice among
+  several objectors follow the order that [NOTES.md](NOTES.md) gives.
 - Two coordinators that are made and used alike refuse each other's polls and participants.
-- The default limits are the ones given above.
+- The defaults in `Limits` are the ones given above.
 - Names, and the contents of a question, are passed on as they were given.
 
 [test/large.stet](test/large.stet) runs the closes of 5,000 participants that are timed above,
 tops up 5,000, sends 5,000 last reconsultations, forces 5,000 that have hung, and cuts off 5,000
 saves.
+
+## Finding your way in the code
+Start with [closing.stet](closing.stet), which has the calls and their claims, and then read
+[order.stet](order.stet), which decides on each notice.
+
+| Files | What they hold |
+|-|-|
+| polling, questions, teardown, forcing, canceling | These make the notices. |
+| insisting, binding | These work out who is bound, and when an insisted request can't wait. |
+| messages, tree, member, roster, allowance | These have the types that a coordinator is made of. |
+| rules, requests, scope, timing, spending, cutoffs, chances | These define the terms that the claims use, and aren't compiled. |
+| proved, ledger | These prove the main rules again, from a caller's side. |
+| tests/ | The examples use editor.tests, and the random sessions are checked by referee.tests. |
+
+To check a change, run `stet prove` and `stet test --scripts`.

@@ -1,5 +1,5 @@
-// Checks the rules in NOTES.md from outside. The Referee keeps its own books, using only the calls
-// that it makes and the notices that it gets.
+// Checks the rules in README.md and NOTES.md from outside. The Referee keeps its own books, using
+// only the calls that it makes and the notices that it gets.
 import closing {
   Answer, Cancellation, Coordinator, Gone, Holdout, Kind, Limits, Notice, Participant, Poll, Reason,
   Request, Teardown,
